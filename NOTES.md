@@ -1,0 +1,14 @@
+# Notes
+
+## Open questions
+- Is a step that a condition reads also a dependency? The spec lists them separately, so it isn't: changing an age from 30 to 31 doesn't reopen the steps for adults, unless they declare that they depend on it.
+- May someone pass an *optional* answer that is marked for confirmation? No. They have to confirm, change or skip it, or the result would either hold a doubtful answer or lose one silently.
+
+## Rules that must always hold
+1. Nobody gets past a required step that they haven't finished.
+2. The finished result has every answer on my live route, and nothing else.
+3. An answer that was set aside isn't lost: it comes back when its branch does.
+4. If something that my answer depended on has changed, I have to confirm it before I can finish.
+5. After a change from the review page, I'm only taken to the steps that the change affected.
+6. One person's answers never end up under another person.
+7. Progress counts only what's really done, and never says 100% while there's something left to do.
