@@ -1,0 +1,28 @@
+// Most tests use plain text for their answers.
+import wizard { Form, Part, Step, Wizard }
+
+pub fn start(take parts: List<Part<Text>>) -> Wizard<Text> { Wizard.new(Form.new(parts)) }
+
+pub fn plain(id: Str) -> Part<Text> { :step(Step { id }) }
+
+// Gives each answer to whichever step is current.
+pub fn fill(edit session: Wizard<Text>, answers: [Str]) {
+  for answer in answers {
+    page = session.current() else panic("there's no step left for \"{answer}\"")
+    session.answer(page.key, answer)
+  }
+}
+
+pub fn place(session: Wizard<Text>) -> Text {
+  if session.current() is some(page) { "{page.key}" } else { "review" }
+}
+
+pub fn route(session: Wizard<Text>) -> Text { session.route().map(page => "{page.key}").join(" ") }
+
+pub fn reachable(session: Wizard<Text>) -> Text {
+  session.reachable().map(page => "{page.key}").join(" ")
+}
+
+pub fn finished(session: Wizard<Text>) -> Text {
+  session.finish().by_key.map((key, answer) => "{key}={answer}").join(" ")
+}
