@@ -1,7 +1,8 @@
 // Works out the live route from a form and what has been entered. The route depends on nothing
 // else, so it can't matter in which order the answers were given.
-import ./answers { StepKey }
-import ./forms { Form, Part, Step }
+import ./answers { Answers, StepKey }
+import ./conditions { Condition }
+import ./forms { Form, Part, Section, Step }
 
 // What was last entered for a step, whether or not that step is on the live route now.
 pub data Entry<A: Owned + Copy + Equal> { answer: A }
@@ -35,14 +36,53 @@ pub fn live_route<A: Owned + Copy + Equal>(
   form: Form<A>,
   entries: Map<StepKey, Entry<A>>,
 ) -> Route<A> {
-  var route = Route<A> {}
-  for part in form.parts {
+  var walk = Walk<A> { entries }
+  walk.visit_parts(form.parts)
+  walk.route
+}
+
+// One pass through a form, from its first part to its last.
+type Walk<A: Owned + Copy + Equal> {
+  entries: read Map<StepKey, Entry<A>>,
+  route: Route<A> = Route {},
+  // Where each step is among the pages so far.
+  found: Map<StepKey, Size> = Map(),
+}
+
+fn Walk.visit_parts(edit self, parts: [Part<A>]) {
+  for part in parts {
     match part {
-      :step(step) => route.pages.push(page_for(step, StepKey(step.id), entries))
+      :step(step) => @visit_step(step)
+      :section(section) => @visit_section(section)
     }
   }
+}
 
-  route
+fn Walk.visit_step(edit self, step: Step<A>) {
+  if not @holds(step.when) { return }
+
+  key = StepKey(step.id)
+  @found[key] = @route.pages.size
+  @route.pages.push(page_for(step, key, @entries))
+}
+
+fn Walk.visit_section(edit self, section: Section<A>) {
+  if @holds(section.when) { @visit_parts(section.parts) }
+}
+
+fn Walk.holds(self, condition: Condition<A>) -> Bool {
+  condition.holds(@answers_to(condition.reads()))
+}
+
+// This reads the pages and not the entries, so an answer that's set aside has no effect.
+fn Walk.answers_to(self, ids: [Text]) -> Answers<A> {
+  var by_key = Map<StepKey, A>()
+  for id in ids {
+    page = @route.pages[@found.get(StepKey(id)) else continue]
+    if page.answer() is some(answer) { by_key[page.key] = answer }
+  }
+
+  Answers { by_key }
 }
 
 fn page_for<A: Owned + Copy + Equal>(

@@ -7,6 +7,7 @@
 pub module
 
 import ./answers
+import ./conditions
 import ./forms
 import ./routes { Route, live_route }
 
@@ -17,6 +18,8 @@ pub type Form<A> = forms.Form<A>
 pub type FormError = forms.FormError
 pub type Part<A> = forms.Part<A>
 pub type Step<A> = forms.Step<A>
+pub type Section<A> = forms.Section<A>
+pub type Condition<A> = conditions.Condition<A>
 
 pub type Page<A> = routes.Page<A>
 pub type Status<A> = routes.Status<A>
@@ -59,6 +62,12 @@ pub fn Wizard.current(self) -> read Page<A>? { @live.pages.get(@position) }
 
 // The pages that can be opened: those up to the first that's in the way, and that one too.
 pub fn Wizard.reachable(self) -> [Page<A>] { @live.pages.first_items(furthest(@live.pages) + 1) }
+
+// The steps that are off the route, and whose answers are kept in case they come back.
+pub fn Wizard.set_aside(self) -> List<StepKey> {
+  on_route = Set.of(@live.pages.map(page => page.key))
+  @entries.keys().filter(key => not on_route.has(key))
+}
 
 // Whether the review page can be opened, and the form finished.
 pub fn Wizard.can_finish(self) -> Bool { furthest(@live.pages) == @live.pages.size }

@@ -26,3 +26,7 @@ pub fn reachable(session: Wizard<Text>) -> Text {
 pub fn finished(session: Wizard<Text>) -> Text {
   session.finish().by_key.map((key, answer) => "{key}={answer}").join(" ")
 }
+
+pub fn set_aside(session: Wizard<Text>) -> Text {
+  session.set_aside().map(key => "{key}").join(" ")
+}
