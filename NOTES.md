@@ -12,3 +12,8 @@
 5. After a change from the review page, I'm only taken to the steps that the change affected.
 6. One person's answers never end up under another person.
 7. Progress counts only what's really done, and never says 100% while there's something left to do.
+
+## Other rules
+- A dependency has changed if its answer is different, or if it has gained or lost one, as by leaving the route. Changing it back removes the mark.
+- A change only spreads as far as answers really change. If C depends on B and B on A, then changing A marks B, and C is only marked if B's answer then changes.
+- An answer that's waiting to be confirmed still decides the route after it.

@@ -2,7 +2,12 @@
 import ./conditions { Condition }
 
 // One page of the form. `A` is the app's own type for an answer.
-pub data Step<A: Owned + Copy + Equal> { id: Text, when: Condition<A> = :always }
+pub data Step<A: Owned + Copy + Equal> {
+  id: Text,
+  when: Condition<A> = :always,
+  // The earlier steps that the answer is based on. It has to be confirmed if their answers change.
+  depends_on: List<Text> = [],
+}
 
 // Parts that share a condition.
 pub data Section<A: Owned + Copy + Equal> { when: Condition<A> = :always, parts: List<Part<A>> }
@@ -41,7 +46,7 @@ fn declare<A: Owned + Copy + Equal>(parts: [Part<A>], edit declared: Set<Text>) 
     match part {
       :step(step) => {
         if declared.has(step.id) { fail :duplicate_step(step.id) }
-        check_declared(step.when.reads(), declared)
+        check_declared(step.when.reads() + step.depends_on, declared)
         declared.add(step.id)
       }
       :section(section) => {

@@ -5,17 +5,31 @@ import ./conditions { Condition }
 import ./forms { Form, Part, Section, Step }
 
 // What was last entered for a step, whether or not that step is on the live route now.
-pub data Entry<A: Owned + Copy + Equal> { answer: A }
+pub data Entry<A: Owned + Copy + Equal> {
+  answer: A,
+  // Its dependencies' answers at the time. Keeping these, and not a flag, catches a change that's
+  // made while the entry is set aside, and forgives one that's undone.
+  based_on: Answers<A>,
+}
 
-pub type Status<A: Owned + Copy + Equal> = unanswered | answered(A)
+pub type Status<A: Owned + Copy + Equal> =
+  | unanswered
+  | answered(A)
+  // It was answered before these dependencies changed.
+  | needs_confirmation(answer: A, changed: List<StepKey>)
 
 // A step on the live route.
-pub data Page<A: Owned + Copy + Equal> { key: StepKey, status: Status<A> }
+pub data Page<A: Owned + Copy + Equal> {
+  key: StepKey,
+  status: Status<A>,
+  // The present answers to the steps that it depends on.
+  dependencies: Answers<A>,
+}
 
 // The answer to fill the page in with.
 pub fn Page.answer(self) -> A? {
   match @status {
-    :answered(answer) => answer
+    :answered(answer) | :needs_confirmation(answer, _) => answer
     :unanswered => none
   }
 }
@@ -25,7 +39,7 @@ pub fn Page.is_done(self) -> Bool { @status is :answered(_) }
 // Whether this page has to be dealt with before any later one can be reached.
 pub fn Page.is_blocking(self) -> Bool {
   match @status {
-    :unanswered => true
+    :unanswered | :needs_confirmation(_, _) => true
     :answered(_) => false
   }
 }
@@ -62,8 +76,10 @@ fn Walk.visit_step(edit self, step: Step<A>) {
   if not @holds(step.when) { return }
 
   key = StepKey(step.id)
+  dependencies = @answers_to(step.depends_on)
+  status = status_of(@entries.get(key), dependencies)
   @found[key] = @route.pages.size
-  @route.pages.push(page_for(step, key, @entries))
+  @route.pages.push(Page { key, status, dependencies })
 }
 
 fn Walk.visit_section(edit self, section: Section<A>) {
@@ -85,16 +101,15 @@ fn Walk.answers_to(self, ids: [Text]) -> Answers<A> {
   Answers { by_key }
 }
 
-fn page_for<A: Owned + Copy + Equal>(
-  step: Step<A>,
-  take key: StepKey,
-  entries: Map<StepKey, Entry<A>>,
-) -> Page<A> {
-  status: Status<A> = if entries.get(key) is some(entry) {
+fn status_of<A: Owned + Copy + Equal>(
+  entered: read Entry<A>?,
+  dependencies: Answers<A>,
+) -> Status<A> {
+  entry = entered else return :unanswered
+  changed = dependencies.changes_since(entry.based_on)
+  if changed.is_empty() {
     :answered(entry.answer)
   } else {
-    :unanswered
+    :needs_confirmation(entry.answer, changed)
   }
-
-  Page { key, status }
 }

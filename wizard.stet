@@ -29,12 +29,14 @@ pub type Refusal =
   | not_on_route(StepKey)
   // This step is in the way, and has to be dealt with first.
   | unfinished(StepKey)
+  | nothing_to_confirm(StepKey)
 
 pub Refusal is Shown {
   fn text(self) -> Text {
     match self {
       :not_on_route(key) => "{key} isn't on the route"
       :unfinished(key) => "{key} has to be finished first"
+      :nothing_to_confirm(key) => "{key} has no answer to confirm"
     }
   }
 }
@@ -77,6 +79,12 @@ pub fn Wizard.can_finish(self) -> Bool { furthest(@live.pages) == @live.pages.si
 pub fn Wizard.answer(edit self, key: StepKey, take answer: A) fails Refusal {
   at = @reach(key)
   @enter(at, answer)
+}
+
+// Keeps a reachable step's answer as it is, and moves on from it.
+pub fn Wizard.confirm(edit self, key: StepKey) fails Refusal {
+  answer = @live.pages[@reach(key)].answer() else fail :nothing_to_confirm(key)
+  @answer(key, answer)
 }
 
 // Returns to the previous page. Returns false on the first one.
@@ -124,7 +132,7 @@ fn Wizard.jump(edit self, target: Size) { @position = target }
 // Records what was entered on the page at a position, and moves on from it.
 fn Wizard.enter(edit self, at: Size, take answer: A) {
   page = @live.pages[at]
-  @entries[page.key] = routes.Entry { answer }
+  @entries[page.key] = routes.Entry { answer, based_on: page.dependencies }
   @live = live_route(@form, @entries)
   @position = at + 1
 }

@@ -1,5 +1,5 @@
 // Most tests use plain text for their answers.
-import wizard { Form, Part, Step, Wizard }
+import wizard { Form, Part, Status, Step, Wizard }
 
 pub fn start(take parts: List<Part<Text>>) -> Wizard<Text> { Wizard.new(Form.new(parts)) }
 
@@ -29,4 +29,10 @@ pub fn finished(session: Wizard<Text>) -> Text {
 
 pub fn set_aside(session: Wizard<Text>) -> Text {
   session.set_aside().map(key => "{key}").join(" ")
+}
+
+pub fn status(session: Wizard<Text>, name: Str) -> Status<Text> {
+  page =
+    session.route().first_where(page => "{page.key}" == name) else panic("{name} is off the route")
+  page.status
 }
