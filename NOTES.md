@@ -17,3 +17,4 @@
 - A dependency has changed if its answer is different, or if it has gained or lost one, as by leaving the route. Changing it back removes the mark.
 - A change only spreads as far as answers really change. If C depends on B and B on A, then changing A marks B, and C is only marked if B's answer then changes.
 - An answer that's waiting to be confirmed still decides the route after it.
+- An answer that holds a NaN is refused, since it never equals itself.

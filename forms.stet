@@ -1,4 +1,5 @@
 // What a developer declares, and the checks that make it a Form.
+import ./answers { Answers }
 import ./conditions { Condition }
 
 // One page of the form. `A` is the app's own type for an answer.
@@ -7,6 +8,20 @@ pub data Step<A: Owned + Copy + Equal> {
   when: Condition<A> = :always,
   // The earlier steps that the answer is based on. It has to be confirmed if their answers change.
   depends_on: List<Text> = [],
+  // Says what's wrong with an answer, or returns none. It's also given the dependencies' answers.
+  validate: (fn(A, Answers<A>) -> Text?)? = none,
+}
+
+// Why the step can't take this answer, if it can't.
+internal fn Step.objection(self, answer: A, dependencies: Answers<A>) -> Text? {
+  if @validate is some(validate) and validate(answer, dependencies) is some(reason) {
+    return reason
+  }
+
+  // It would always seem to have changed, so what depends on it could never be confirmed.
+  if answer != answer { return "it has a value that isn't a number" }
+
+  none
 }
 
 // Parts that share a condition.
@@ -31,34 +46,37 @@ pub FormError is Shown {
 }
 
 // A declaration that has been checked.
-pub type Form<A: Owned + Copy + Equal> { internal parts: List<Part<A>> }
+pub type Form<A: Owned + Copy + Equal> {
+  internal parts: List<Part<A>>,
+  internal steps: Map<Text, Step<A>> = Map(),
+}
 
 // The parts are in the order in which they're asked. Each may only refer to earlier steps, which
 // rules out cycles, and means that an answer never changes the route before it.
 pub fn Form.new(take parts: List<Part<A>>) -> Form<A> fails FormError {
-  var declared = Set<Text>()
-  declare(parts, edit declared)
-  Form { parts }
+  var form = Form<A> { parts }
+  form.declare(parts)
+  form
 }
 
-fn declare<A: Owned + Copy + Equal>(parts: [Part<A>], edit declared: Set<Text>) fails FormError {
+fn Form.declare(edit self, parts: [Part<A>]) fails FormError {
   for part in parts {
     match part {
       :step(step) => {
-        if declared.has(step.id) { fail :duplicate_step(step.id) }
-        check_declared(step.when.reads() + step.depends_on, declared)
-        declared.add(step.id)
+        if @steps.has(step.id) { fail :duplicate_step(step.id) }
+        @check_declared(step.when.reads() + step.depends_on)
+        @steps[step.id] = step
       }
       :section(section) => {
-        check_declared(section.when.reads(), declared)
-        declare(section.parts, edit declared)
+        @check_declared(section.when.reads())
+        @declare(section.parts)
       }
     }
   }
 }
 
-fn check_declared(ids: [Text], declared: Set<Text>) fails FormError {
+fn Form.check_declared(self, ids: [Text]) fails FormError {
   for id in ids {
-    if not declared.has(id) { fail :not_declared_earlier(id) }
+    if not @steps.has(id) { fail :not_declared_earlier(id) }
   }
 }

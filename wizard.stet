@@ -30,6 +30,7 @@ pub type Refusal =
   // This step is in the way, and has to be dealt with first.
   | unfinished(StepKey)
   | nothing_to_confirm(StepKey)
+  | invalid(key: StepKey, reason: Text)
 
 pub Refusal is Shown {
   fn text(self) -> Text {
@@ -37,6 +38,7 @@ pub Refusal is Shown {
       :not_on_route(key) => "{key} isn't on the route"
       :unfinished(key) => "{key} has to be finished first"
       :nothing_to_confirm(key) => "{key} has no answer to confirm"
+      :invalid(key, reason) => "the answer to {key} isn't valid: {reason}"
     }
   }
 }
@@ -78,10 +80,14 @@ pub fn Wizard.can_finish(self) -> Bool { furthest(@live.pages) == @live.pages.si
 // submitted twice, or from an old tab, can't answer some other step.
 pub fn Wizard.answer(edit self, key: StepKey, take answer: A) fails Refusal {
   at = @reach(key)
+  if @form.steps[key.step].objection(answer, @live.pages[at].dependencies) is some(reason) {
+    fail :invalid(key, reason)
+  }
+
   @enter(at, answer)
 }
 
-// Keeps a reachable step's answer as it is, and moves on from it.
+// Keeps a reachable step's answer as it is, and moves on from it. It has to still be valid.
 pub fn Wizard.confirm(edit self, key: StepKey) fails Refusal {
   answer = @live.pages[@reach(key)].answer() else fail :nothing_to_confirm(key)
   @answer(key, answer)
