@@ -18,3 +18,4 @@
 - A change only spreads as far as answers really change. If C depends on B and B on A, then changing A marks B, and C is only marked if B's answer then changes.
 - An answer that's waiting to be confirmed still decides the route after it.
 - An answer that holds a NaN is refused, since it never equals itself.
+- Jumping past an unanswered optional step skips it. A skipped step is offered again if its dependencies change.

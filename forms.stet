@@ -8,6 +8,7 @@ pub data Step<A: Owned + Copy + Equal> {
   when: Condition<A> = :always,
   // The earlier steps that the answer is based on. It has to be confirmed if their answers change.
   depends_on: List<Text> = [],
+  is_required: Bool = true,
   // Says what's wrong with an answer, or returns none. It's also given the dependencies' answers.
   validate: (fn(A, Answers<A>) -> Text?)? = none,
 }

@@ -6,7 +6,7 @@ import ./forms { Form, Part, Section, Step }
 
 // What was last entered for a step, whether or not that step is on the live route now.
 pub data Entry<A: Owned + Copy + Equal> {
-  answer: A,
+  answer: A?,  // This is none if the step was skipped.
   // Its dependencies' answers at the time. Keeping these, and not a flag, catches a change that's
   // made while the entry is set aside, and forgives one that's undone.
   based_on: Answers<A>,
@@ -15,12 +15,14 @@ pub data Entry<A: Owned + Copy + Equal> {
 pub type Status<A: Owned + Copy + Equal> =
   | unanswered
   | answered(A)
+  | skipped
   // It was answered before these dependencies changed.
   | needs_confirmation(answer: A, changed: List<StepKey>)
 
 // A step on the live route.
 pub data Page<A: Owned + Copy + Equal> {
   key: StepKey,
+  is_required: Bool,
   status: Status<A>,
   // The present answers to the steps that it depends on.
   dependencies: Answers<A>,
@@ -30,17 +32,19 @@ pub data Page<A: Owned + Copy + Equal> {
 pub fn Page.answer(self) -> A? {
   match @status {
     :answered(answer) | :needs_confirmation(answer, _) => answer
-    :unanswered => none
+    :unanswered | :skipped => none
   }
 }
 
-pub fn Page.is_done(self) -> Bool { @status is :answered(_) }
+pub fn Page.is_done(self) -> Bool { @status is :answered(_) | :skipped }
 
 // Whether this page has to be dealt with before any later one can be reached.
 pub fn Page.is_blocking(self) -> Bool {
   match @status {
-    :unanswered | :needs_confirmation(_, _) => true
-    :answered(_) => false
+    :unanswered => @is_required
+    // Passing even an optional one would either keep a doubtful answer or lose it.
+    :needs_confirmation(_, _) => true
+    :answered(_) | :skipped => false
   }
 }
 
@@ -79,7 +83,7 @@ fn Walk.visit_step(edit self, step: Step<A>) {
   dependencies = @answers_to(step.depends_on)
   status = status_of(@entries.get(key), dependencies)
   @found[key] = @route.pages.size
-  @route.pages.push(Page { key, status, dependencies })
+  @route.pages.push(Page { key, is_required: step.is_required, status, dependencies })
 }
 
 fn Walk.visit_section(edit self, section: Section<A>) {
@@ -107,9 +111,11 @@ fn status_of<A: Owned + Copy + Equal>(
 ) -> Status<A> {
   entry = entered else return :unanswered
   changed = dependencies.changes_since(entry.based_on)
-  if changed.is_empty() {
-    :answered(entry.answer)
-  } else {
-    :needs_confirmation(entry.answer, changed)
+
+  // A step that was skipped is offered again once there may be a reason to answer it.
+  answer = entry.answer else {
+    return if changed.is_empty() { :skipped } else { :unanswered }
   }
+
+  if changed.is_empty() { :answered(answer) } else { :needs_confirmation(answer, changed) }
 }

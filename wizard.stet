@@ -9,7 +9,7 @@ pub module
 import ./answers
 import ./conditions
 import ./forms
-import ./routes { Route, live_route }
+import ./routes { Entry, Route, live_route }
 
 pub type StepKey = answers.StepKey
 pub type Answers<A> = answers.Answers<A>
@@ -30,6 +30,7 @@ pub type Refusal =
   // This step is in the way, and has to be dealt with first.
   | unfinished(StepKey)
   | nothing_to_confirm(StepKey)
+  | not_optional(StepKey)
   | invalid(key: StepKey, reason: Text)
 
 pub Refusal is Shown {
@@ -38,6 +39,7 @@ pub Refusal is Shown {
       :not_on_route(key) => "{key} isn't on the route"
       :unfinished(key) => "{key} has to be finished first"
       :nothing_to_confirm(key) => "{key} has no answer to confirm"
+      :not_optional(key) => "{key} can't be skipped"
       :invalid(key, reason) => "the answer to {key} isn't valid: {reason}"
     }
   }
@@ -46,14 +48,14 @@ pub Refusal is Shown {
 // One person's way through a form.
 pub type Wizard<A: Owned + Copy + Equal> {
   form: Form<A>,
-  entries: Map<StepKey, routes.Entry<A>>,
+  entries: Map<StepKey, Entry<A>>,
   live: Route<A>,
   // The index of the current page. The review comes after the last one.
   position: Size,
 }
 
 pub fn Wizard.new(take form: Form<A>) -> Wizard<A> {
-  entries = Map<StepKey, routes.Entry<A>>()
+  entries = Map<StepKey, Entry<A>>()
   live = live_route(form, entries)
   Wizard { form, entries, live, position: 0 }
 }
@@ -70,7 +72,7 @@ pub fn Wizard.reachable(self) -> [Page<A>] { @live.pages.first_items(furthest(@l
 // The steps that are off the route, and whose answers are kept in case they come back.
 pub fn Wizard.set_aside(self) -> List<StepKey> {
   on_route = Set.of(@live.pages.map(page => page.key))
-  @entries.keys().filter(key => not on_route.has(key))
+  @entries.keys().filter(key => not on_route.has(key) and @entries[key].answer is not none)
 }
 
 // Whether the review page can be opened, and the form finished.
@@ -93,6 +95,13 @@ pub fn Wizard.confirm(edit self, key: StepKey) fails Refusal {
   @answer(key, answer)
 }
 
+// Leaves a reachable optional step blank, and moves on from it. Any answer that it had is erased.
+pub fn Wizard.skip(edit self, key: StepKey) fails Refusal {
+  at = @reach(key)
+  if @live.pages[at].is_required { fail :not_optional(key) }
+  @enter(at, none)
+}
+
 // Returns to the previous page. Returns false on the first one.
 pub fn Wizard.back(edit self) -> ignorable Bool {
   if @position == 0 { return false }
@@ -100,7 +109,8 @@ pub fn Wizard.back(edit self) -> ignorable Bool {
   true
 }
 
-// Opens a reachable step, as a "change" link on the review page does.
+// Opens a reachable step, as a "change" link on the review page does. Any unanswered optional steps
+// before it are skipped.
 pub fn Wizard.go_to(edit self, key: StepKey) fails Refusal { @jump(@reach(key)) }
 
 pub fn Wizard.go_to_review(edit self) fails Refusal {
@@ -133,14 +143,31 @@ fn Wizard.check_way_to(self, target: Size) fails Refusal {
   }
 }
 
-fn Wizard.jump(edit self, target: Size) { @position = target }
+fn Wizard.jump(edit self, target: Size) {
+  skip_unanswered(edit @entries, @live.pages[..target])
+  @live = live_route(@form, @entries)
+  @position = target
+}
 
 // Records what was entered on the page at a position, and moves on from it.
-fn Wizard.enter(edit self, at: Size, take answer: A) {
+fn Wizard.enter(edit self, at: Size, take answer: A?) {
+  skip_unanswered(edit @entries, @live.pages[..at])
   page = @live.pages[at]
-  @entries[page.key] = routes.Entry { answer, based_on: page.dependencies }
+  @entries[page.key] = Entry { answer, based_on: page.dependencies }
   @live = live_route(@form, @entries)
   @position = at + 1
+}
+
+// Records that pages were passed over, so that they count as done and aren't offered again.
+fn skip_unanswered<A: Owned + Copy + Equal>(
+  edit entries: Map<StepKey, Entry<A>>,
+  passed: [Page<A>],
+) {
+  for page in passed {
+    if page.status is :unanswered {
+      entries[page.key] = Entry { answer: none, based_on: page.dependencies }
+    }
+  }
 }
 
 // The furthest position that can be reached.
