@@ -19,3 +19,4 @@
 - An answer that's waiting to be confirmed still decides the route after it.
 - An answer that holds a NaN is refused, since it never equals itself.
 - Jumping past an unanswered optional step skips it. A skipped step is offered again if its dependencies change.
+- During a change from the review, Back retraces the steps that the change led through. From the first of them, or from the review itself, it goes to the previous step on the route.

@@ -52,6 +52,9 @@ pub type Wizard<A: Owned + Copy + Equal> {
   live: Route<A>,
   // The index of the current page. The review comes after the last one.
   position: Size,
+  has_seen_review: Bool = false,
+  // The positions that led here since the review was left, for `back` to retrace.
+  trail: List<Size> = [],
 }
 
 pub fn Wizard.new(take form: Form<A>) -> Wizard<A> {
@@ -78,8 +81,11 @@ pub fn Wizard.set_aside(self) -> List<StepKey> {
 // Whether the review page can be opened, and the form finished.
 pub fn Wizard.can_finish(self) -> Bool { furthest(@live.pages) == @live.pages.size }
 
-// Answers a reachable step, and moves on from it. The step is named, so that a page that's
-// submitted twice, or from an old tab, can't answer some other step.
+// Answers a reachable step, and moves to the next one. Once the review has been seen, it moves to
+// the next one that isn't done instead, or back to the review.
+//
+// The step is named, so that a page that's submitted twice, or from an old tab, can't answer some
+// other step.
 pub fn Wizard.answer(edit self, key: StepKey, take answer: A) fails Refusal {
   at = @reach(key)
   if @form.steps[key.step].objection(answer, @live.pages[at].dependencies) is some(reason) {
@@ -102,10 +108,11 @@ pub fn Wizard.skip(edit self, key: StepKey) fails Refusal {
   @enter(at, none)
 }
 
-// Returns to the previous page. Returns false on the first one.
+// Returns to the previous page, passing over any that a change from the review did. Returns false
+// on the first one.
 pub fn Wizard.back(edit self) -> ignorable Bool {
   if @position == 0 { return false }
-  @position -= 1
+  @move_to(@trail.last() else (@position - 1))
   true
 }
 
@@ -146,7 +153,7 @@ fn Wizard.check_way_to(self, target: Size) fails Refusal {
 fn Wizard.jump(edit self, target: Size) {
   skip_unanswered(edit @entries, @live.pages[..target])
   @live = live_route(@form, @entries)
-  @position = target
+  @move_to(target)
 }
 
 // Records what was entered on the page at a position, and moves on from it.
@@ -155,7 +162,23 @@ fn Wizard.enter(edit self, at: Size, take answer: A?) {
   page = @live.pages[at]
   @entries[page.key] = Entry { answer, based_on: page.dependencies }
   @live = live_route(@form, @entries)
-  @position = at + 1
+
+  if @has_seen_review {
+    @trail.retain(earlier => earlier < at)
+    @trail.push(at)
+    @move_to(@live.pages.find_where(later => not later.is_done()) else @live.pages.size)
+  } else {
+    @move_to(at + 1)
+  }
+}
+
+fn Wizard.move_to(edit self, position: Size) {
+  @position = position
+  @trail.retain(earlier => earlier < position)
+  if position == @live.pages.size {
+    @has_seen_review = true
+    @trail.clear()
+  }
 }
 
 // Records that pages were passed over, so that they count as done and aren't offered again.
