@@ -20,3 +20,5 @@
 - An answer that holds a NaN is refused, since it never equals itself.
 - Jumping past an unanswered optional step skips it. A skipped step is offered again if its dependencies change.
 - During a change from the review, Back retraces the steps that the change led through. From the first of them, or from the review itself, it goes to the previous step on the route.
+- Reordering a list marks nothing, apart from the steps that depend on the list itself.
+- A section can't repeat over a list inside another section that repeats over the same list.

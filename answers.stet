@@ -1,18 +1,32 @@
 // Names the pages of a form, and holds answers under those names.
 
-// Names one page of a form.
-pub data StepKey { step: Text }
+// Names one page of a form. `items` has an item's id for each repeating section around the step,
+// outermost first.
+pub data StepKey { step: Text, items: List<Text> = [] }
 
-pub fn StepKey.new(step: Str) -> StepKey { StepKey { step } }
+pub fn StepKey.new(step: Str, take items: List<Text> = []) -> StepKey { StepKey { step, items } }
 
 pub StepKey is Shown {
-  fn text(self) -> Text { @step }
+  fn text(self) -> Text { @step + @items.map(item => "[{item}]").join("") }
+}
+
+fn StepKey.is_within(self, step: Str, items: [Text]) -> Bool {
+  @step == step and @items.first_items(items.size) == items
 }
 
 // Some answers, in the order of the route.
 pub data Answers<A: Owned + Copy + Equal> { by_key: Map<StepKey, A> = Map() }
 
-pub fn Answers.get(self, step: Str) -> A? { @by_key.get(StepKey(step)) }
+// A step's answer. If it repeats and `items` leaves more than one, this is the first.
+pub fn Answers.get(self, step: Str, items: [Text] = []) -> A? {
+  if @by_key.get(StepKey(step, items)) is some(answer) { return answer }
+  @all(step, items).first()
+}
+
+// A repeated step's answers: all of them, or those within the given outer items.
+pub fn Answers.all(self, step: Str, items: [Text] = []) -> List<A> {
+  @by_key.filter((key, _) => key.is_within(step, items)).values()
+}
 
 // The keys whose answers were changed, added or removed.
 internal fn Answers.changes_since(self, before: Answers<A>) -> List<StepKey> {

@@ -3,6 +3,9 @@ import ./answers { Answers }
 
 // A test of earlier steps' answers, which it names by their ids. It only sees answers on the live
 // route, so a step whose answer is set aside counts as having none.
+//
+// Inside a section that repeats over the same list, a repeated step's id means this item's answer.
+// Elsewhere it means every item's, and `answered`, `equals` and `matches` hold if any of them fits.
 pub type Condition<A: Owned + Copy + Equal> =
   | always
   | answered(Text)

@@ -11,6 +11,14 @@ pub data Step<A: Owned + Copy + Equal> {
   is_required: Bool = true,
   // Says what's wrong with an answer, or returns none. It's also given the dependencies' answers.
   validate: (fn(A, Answers<A>) -> Text?)? = none,
+  // Makes the step a list that sections can repeat over, by giving the ids of the items in an
+  // answer. An id has to stay with its person or thing, so it can't be a position or be used again
+  // for another.
+  items: (fn(A) -> List<Text>)? = none,
+}
+
+internal fn Step.item_ids(self, answer: A) -> List<Text> {
+  if @items is some(items) { items(answer) } else { [] }
 }
 
 // Why the step can't take this answer, if it can't.
@@ -22,11 +30,24 @@ internal fn Step.objection(self, answer: A, dependencies: Answers<A>) -> Text? {
   // It would always seem to have changed, so what depends on it could never be confirmed.
   if answer != answer { return "it has a value that isn't a number" }
 
+  // Two items with one id would share their answers.
+  var seen = Set<Text>()
+  for id in @item_ids(answer) {
+    if seen.has(id) { return "it lists \"{id}\" twice" }
+    seen.add(id)
+  }
+
   none
 }
 
-// Parts that share a condition.
-pub data Section<A: Owned + Copy + Equal> { when: Condition<A> = :always, parts: List<Part<A>> }
+// Parts that share a condition, or repeat, or both.
+pub data Section<A: Owned + Copy + Equal> {
+  // This is tested once, and not for each item.
+  when: Condition<A> = :always,
+  // The id of an earlier step that has `items`. The parts repeat for each item in its answer.
+  for_each: Text? = none,
+  parts: List<Part<A>>,
+}
 
 pub type Part<A: Owned + Copy + Equal> = step(Step<A>) | section(Section<A>)
 
@@ -35,6 +56,12 @@ pub type FormError =
   | duplicate_step(Text)
   // Something refers to this step, which doesn't come before it.
   | not_declared_earlier(Text)
+  // A section repeats over this step, which has no `items`.
+  | not_a_list(Text)
+  // This list is asked for each item of another, and is used where that item isn't known.
+  | list_out_of_scope(Text)
+  // A section repeats over this list inside another that does, so "this item" would be ambiguous.
+  | list_inside_itself(Text)
 
 pub FormError is Shown {
   fn text(self) -> Text {
@@ -42,6 +69,10 @@ pub FormError is Shown {
       :duplicate_step(id) => "the step \"{id}\" is declared twice"
       :not_declared_earlier(id) =>
         "the step \"{id}\" isn't declared before the part that refers to it"
+      :not_a_list(id) => "a section repeats over \"{id}\", which has no items"
+      :list_out_of_scope(id) =>
+        "a section repeats over \"{id}\" outside the sections that repeat \"{id}\""
+      :list_inside_itself(id) => "a section repeats over \"{id}\" inside another that does"
     }
   }
 }
@@ -50,27 +81,35 @@ pub FormError is Shown {
 pub type Form<A: Owned + Copy + Equal> {
   internal parts: List<Part<A>>,
   internal steps: Map<Text, Step<A>> = Map(),
+  // For each step, the lists that the sections around it repeat over, outermost first.
+  internal scopes: Map<Text, List<Text>> = Map(),
 }
 
 // The parts are in the order in which they're asked. Each may only refer to earlier steps, which
 // rules out cycles, and means that an answer never changes the route before it.
 pub fn Form.new(take parts: List<Part<A>>) -> Form<A> fails FormError {
   var form = Form<A> { parts }
-  form.declare(parts)
+  form.declare(parts, [])
   form
 }
 
-fn Form.declare(edit self, parts: [Part<A>]) fails FormError {
+fn Form.declare(edit self, parts: [Part<A>], scope: [Text]) fails FormError {
   for part in parts {
     match part {
       :step(step) => {
         if @steps.has(step.id) { fail :duplicate_step(step.id) }
         @check_declared(step.when.reads() + step.depends_on)
         @steps[step.id] = step
+        @scopes[step.id] = scope
       }
       :section(section) => {
         @check_declared(section.when.reads())
-        @declare(section.parts)
+        if section.for_each is some(list) {
+          @check_list(list, scope)
+          @declare(section.parts, scope + [list])
+        } else {
+          @declare(section.parts, scope)
+        }
       }
     }
   }
@@ -80,4 +119,11 @@ fn Form.check_declared(self, ids: [Text]) fails FormError {
   for id in ids {
     if not @steps.has(id) { fail :not_declared_earlier(id) }
   }
+}
+
+fn Form.check_list(self, id: Str, scope: [Text]) fails FormError {
+  step = @steps.get(id) else fail :not_declared_earlier(id)
+  if step.items is none { fail :not_a_list(id) }
+  if not @scopes[id].all(outer => scope.has(outer)) { fail :list_out_of_scope(id) }
+  if scope.has(id) { fail :list_inside_itself(id) }
 }

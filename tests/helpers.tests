@@ -1,5 +1,5 @@
 // Most tests use plain text for their answers.
-import wizard { Form, Part, Status, Step, Wizard }
+import wizard { Form, Part, Section, Status, Step, Wizard }
 
 pub fn start(take parts: List<Part<Text>>) -> Wizard<Text> { Wizard.new(Form.new(parts)) }
 
@@ -35,4 +35,13 @@ pub fn status(session: Wizard<Text>, name: Str) -> Status<Text> {
   page =
     session.route().first_where(page => "{page.key}" == name) else panic("{name} is off the route")
   page.status
+}
+
+pub fn words(answer: Text) -> List<Text> { answer.words().map(word => "{word}") }
+
+// A step whose answer lists its items' ids, with spaces between them.
+pub fn list(id: Str) -> Part<Text> { :step(Step { id, items: words }) }
+
+pub fn repeat(list_id: Str, take parts: List<Part<Text>>) -> Part<Text> {
+  :section(Section { for_each: list_id, parts })
 }

@@ -1,0 +1,99 @@
+import wizard { Step, StepKey, Wizard }
+import ./helpers { fill, finished, list, place, plain, repeat, route, set_aside, start, status }
+
+fn household() -> Wizard<Text> {
+  var session = start([
+    list("people"),
+    repeat("people", [plain("age")]),
+    :step(Step { id: "childcare", when: :equals("age", "child") }),
+    repeat("people", [:step(Step { id: "income", depends_on: ["age"] })]),
+    :step(Step { id: "total", depends_on: ["income"] }),
+  ])
+  fill(edit session, ["ann bob", "adult", "child", "nursery", "900", "5", "905"])
+  session
+}
+
+test "a section repeats for each item" {
+  session = household()
+  expect route(session) == "people age[ann] age[bob] childcare income[ann] income[bob] total"
+  result = session.finish()
+  expect result.get("income", ["bob"]) == "5" and result.get("income", ["cy"]) is none
+  expect result.all("income") == ["900", "5"] and result.get("income") == "900"
+}
+
+test "removing a person sets aside their answers and nobody else's" {
+  var session = household()
+  session.answer(StepKey("people"), "bob")
+  expect set_aside(session) == "age[ann] income[ann]"
+  expect status(session, "total") == :needs_confirmation("905", [StepKey("income", ["ann"])])
+  fill(edit session, ["5"])
+  expect finished(session) == "people=bob age[bob]=child childcare=nursery income[bob]=5 total=5"
+}
+
+test "a person who's put back, anywhere in the list, has their answers again" {
+  var session = household()
+  session.answer(StepKey("people"), "ann")
+  expect set_aside(session) == "age[bob] childcare income[bob]"
+  session.answer(StepKey("people"), "bob ann")
+  expect place(session) == "review" and session.finish().all("income") == ["5", "900"]
+}
+
+test "a change to one person only affects that person's steps" {
+  var session = household()
+  session.answer(StepKey("age", ["ann"]), "retired")
+  expect place(session) == "income[ann]"
+  session.confirm(StepKey("income", ["ann"]))
+  expect place(session) == "review"
+}
+
+test "a list may be empty, but can't have an id twice" {
+  var session = household()
+  expect session.answer(StepKey("people"), "ann bob ann") fails :invalid(_, `it lists "ann" twice`)
+  session.answer(StepKey("people"), "")
+  expect route(session) == "people total"
+}
+
+test "sections nest" {
+  var session = start([
+    list("people"),
+    repeat("people", [
+      list("jobs"),
+      repeat("jobs", [plain("pay")]),
+      :step(Step { id: "tax", depends_on: ["pay"] }),
+    ]),
+  ])
+  fill(edit session, ["ann bob", "acme cafe", "1", "2", "3", "acme", "4", "5"])
+  expect session.finish().all("pay", ["ann"]) == ["1", "2"]
+  session.answer(StepKey("pay", ["ann", "acme"]), "6")
+  expect place(session) == "tax[ann]" and status(session, "tax[bob]") == :answered("5")
+  expect status(session, "pay[bob][acme]") == :answered("4")
+}
+
+test "an id means the same person's answer however the sections are nested" {
+  var session = start([
+    list("people"),
+    repeat("people", [plain("drives")]),
+    list("cars"),
+    repeat("cars", [
+      repeat("people", [:step(Step { id: "miles", when: :equals("drives", "yes") })]),
+    ]),
+    repeat("people", [:step(Step { id: "fuel", when: :answered("miles") })]),
+  ])
+  fill(edit session, ["ann bob", "no", "yes", "van mini", "10", "20", "30"])
+  expect finished(session)
+    .ends_with("cars=van mini miles[van][bob]=10 miles[mini][bob]=20 fuel[bob]=30")
+}
+
+test "a section needs one earlier list to repeat over" {
+  expect start([repeat("people", []), list("people")]) fails :not_declared_earlier("people")
+  expect start([plain("name"), repeat("name", [])]) fails :not_a_list("name")
+  expect start([
+    list("people"),
+    repeat("people", [repeat("people", [])]),
+  ]) fails :list_inside_itself("people")
+  expect start([
+    list("people"),
+    repeat("people", [list("jobs")]),
+    repeat("jobs", []),
+  ]) fails :list_out_of_scope("jobs")
+}
