@@ -22,3 +22,4 @@
 - During a change from the review, Back retraces the steps that the change led through. From the first of them, or from the review itself, it goes to the previous step on the route.
 - Reordering a list marks nothing, apart from the steps that depend on the list itself.
 - A section can't repeat over a list inside another section that repeats over the same list.
+- Progress may go down, when a list turns out to have several items or a change reopens steps.

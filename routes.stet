@@ -1,8 +1,9 @@
 // Works out the live route from a form and what has been entered. The route depends on nothing
 // else, so it can't matter in which order the answers were given.
 import ./answers { Answers, StepKey }
-import ./conditions { Condition }
+import ./conditions { Condition, Verdict, all_of, certain }
 import ./forms { Form, Part, Section, Step }
+import ./progress { Outlook }
 
 // What was last entered for a step, whether or not that step is on the live route now.
 pub data Entry<A: Owned + Copy + Equal> {
@@ -48,7 +49,12 @@ pub fn Page.is_blocking(self) -> Bool {
   }
 }
 
-pub data Route<A: Owned + Copy + Equal> { pages: List<Page<A>> = [] }
+pub data Route<A: Owned + Copy + Equal> {
+  pages: List<Page<A>> = [],
+  // How many steps are off the route, but not ruled out.
+  possible: Size = 0,
+  outlook: Outlook = :settled,
+}
 
 pub fn live_route<A: Owned + Copy + Equal>(
   form: Form<A>,
@@ -64,16 +70,29 @@ type Walk<A: Owned + Copy + Equal> {
   form: read Form<A>,
   entries: read Map<StepKey, Entry<A>>,
   route: Route<A> = Route {},
-  // The positions of the pages so far. pay[ann][acme] is also listed under pay[ann] and pay, so
-  // that finding one item's answers doesn't mean searching every item's.
-  found: Map<StepKey, List<Size>> = Map(),
+  // The steps so far that aren't ruled out. pay[ann][acme] is also listed under pay[ann] and pay,
+  // so that finding one item's answers doesn't mean searching every item's.
+  found: Map<StepKey, List<Visit>> = Map(),
 }
 
-// The lists that the enclosing sections repeat over, and the item that each has got to.
-type Place { lists: List<Text> = [], items: List<Text> = [] } where lists.size == items.size
+type Visit {
+  items: List<Text>,
+  position: Size?,  // This is none if the step is off the route.
+  // Whether its answer may change as the remaining steps are done.
+  is_open: Bool,
+}
 
-fn Place.inside(self, list: Text, item: Text) -> Place {
-  Place { lists: @lists + [list], items: @items + [item] }
+// Where the walk is among the sections.
+type Place {
+  // The lists that the enclosing sections repeat over, and the item that each has got to.
+  lists: List<Text> = [],
+  items: List<Text> = [],
+  // Whether all of those sections and items are on the route.
+  presence: Verdict = certain,
+} where lists.size == items.size
+
+fn Place.inside(self, list: Text, item: Text, presence: Verdict) -> Place {
+  Place { lists: @lists + [list], items: @items + [item], presence }
 }
 
 fn Place.item_of(self, list: Str) -> Text? { @items[try @lists.find(list)] }
@@ -82,7 +101,7 @@ fn Walk.visit_parts(edit self, parts: [Part<A>], place: Place) {
   for part in parts {
     match part {
       :step(step) => @visit_step(step, place)
-      :section(section) => for inner in @places_in(section, place) {
+      :section(section) => for inner in @enter(section, place) {
         @visit_parts(section.parts, inner)
       }
     }
@@ -90,36 +109,70 @@ fn Walk.visit_parts(edit self, parts: [Part<A>], place: Place) {
 }
 
 // Gives a place for each time that a section's parts are to be visited.
-fn Walk.places_in(self, section: Section<A>, place: Place) -> List<Place> {
-  if not @holds(section.when, place) { return [] }
-  list = section.for_each else return [place]
-  answer = @answers_to([list], place).get(list) else return []
-  @form.steps[list].item_ids(answer).map(item => place.inside(list, item))
+fn Walk.enter(edit self, section: Section<A>, place: Place) -> List<Place> {
+  presence = @presence(section.when, place)
+  if presence.is_ruled_out() { return [] }
+  list = section.for_each else return [Place { ..place, presence }]
+
+  answer = @answers_to([list], place).get(list)
+  items: List<Text> = if answer is some(given) { @form.steps[list].item_ids(given) } else { [] }
+  if not @is_open(list, place) { return items.map(item => place.inside(list, item, presence)) }
+
+  @route.outlook = :open_ended
+  if items.is_empty() {
+    // This item stands for those that are to come. It's counted, but never on the route.
+    return [place.inside(list, "", Verdict { holds: false, is_settled: false })]
+  }
+
+  items.map(item => place.inside(list, item, Verdict { ..presence, is_settled: false }))
 }
 
 fn Walk.visit_step(edit self, step: Step<A>, place: Place) {
-  if not @holds(step.when, place) { return }
+  presence = @presence(step.when, place)
+  if presence.is_ruled_out() { return }
+  if not presence.is_settled and @route.outlook is :settled { @route.outlook = :bounded }
 
+  var visit = Visit { items: place.items, position: none, is_open: true }
+  if presence.holds {
+    page = @page_for(step, place)
+    visit.position = @route.pages.size
+    visit.is_open = not presence.is_settled
+      or not page.is_done()
+      or step.depends_on.any(id => @is_open(id, place))
+    @route.pages.push(page)
+  } else {
+    @route.possible += 1
+  }
+
+  for depth in 0..=place.items.size {
+    @found.get_or_insert(StepKey(step.id, place.items[..depth]), []).push(visit)
+  }
+}
+
+fn Walk.page_for(self, step: Step<A>, place: Place) -> Page<A> {
   key = StepKey(step.id, place.items)
   dependencies = @answers_to(step.depends_on, place)
   status = status_of(@entries.get(key), dependencies)
-  for depth in 0..=key.items.size {
-    @found.get_or_insert(StepKey(step.id, key.items[..depth]), []).push(@route.pages.size)
-  }
-
-  @route.pages.push(Page { key, is_required: step.is_required, status, dependencies })
+  Page { key, is_required: step.is_required, status, dependencies }
 }
 
-fn Walk.holds(self, condition: Condition<A>, place: Place) -> Bool {
-  condition.holds(@answers_to(condition.reads(), place))
+// Whether a part with this condition is on the route.
+fn Walk.presence(self, condition: Condition<A>, place: Place) -> Verdict {
+  ids = condition.reads()
+  open = ids.filter(id => @is_open(id, place))
+  all_of([place.presence, condition.judge(@answers_to(ids, place), open)])
+}
+
+fn Walk.is_open(self, id: Str, place: Place) -> Bool {
+  @resolve(id, place).any(visit => visit.is_open)
 }
 
 // This reads the pages and not the entries, so an answer that's set aside has no effect.
 fn Walk.answers_to(self, ids: [Text], place: Place) -> Answers<A> {
   var by_key = Map<StepKey, A>()
   for id in ids {
-    for at in @resolve(id, place) {
-      page = @route.pages[at]
+    for visit in @resolve(id, place) {
+      page = @route.pages[visit.position else continue]
       if page.answer() is some(answer) { by_key[page.key] = answer }
     }
   }
@@ -129,13 +182,13 @@ fn Walk.answers_to(self, ids: [Text], place: Place) -> Answers<A> {
 
 // Finds what a step's id means at a place: the same item of each list that the two share, and every
 // item of the step's other lists.
-fn Walk.resolve(self, id: Str, place: Place) -> List<Size> {
+fn Walk.resolve(self, id: Str, place: Place) -> List<Visit> {
   wanted = @form.scopes[id].map(list => place.item_of(list))
   var prefix = StepKey(id)
   for item in wanted { prefix.items.push(item else break) }
 
   candidates = @found.get(prefix) else return []
-  candidates.filter(at => fits(@route.pages[at].key.items, wanted))
+  candidates.filter(visit => fits(visit.items, wanted))
 }
 
 fn fits(items: [Text], wanted: [Text?]) -> Bool {

@@ -9,6 +9,7 @@ pub module
 import ./answers
 import ./conditions
 import ./forms
+import ./progress
 import ./routes { Entry, Route, live_route }
 
 pub type StepKey = answers.StepKey
@@ -23,6 +24,8 @@ pub type Condition<A> = conditions.Condition<A>
 
 pub type Page<A> = routes.Page<A>
 pub type Status<A> = routes.Status<A>
+pub type Progress = progress.Progress
+pub type Outlook = progress.Outlook
 
 // Why a wizard didn't do what it was asked to.
 pub type Refusal =
@@ -71,6 +74,15 @@ pub fn Wizard.current(self) -> read Page<A>? { @live.pages.get(@position) }
 
 // The pages that can be opened: those up to the first that's in the way, and that one too.
 pub fn Wizard.reachable(self) -> [Page<A>] { @live.pages.first_items(furthest(@live.pages) + 1) }
+
+pub fn Wizard.progress(self) -> Progress {
+  Progress {
+    done: @live.pages.count(page => page.is_done()),
+    total: @live.pages.size,
+    possible: @live.possible,
+    outlook: @live.outlook,
+  }
+}
 
 // The steps that are off the route, and whose answers are kept in case they come back.
 pub fn Wizard.set_aside(self) -> List<StepKey> {
