@@ -23,3 +23,4 @@
 - Reordering a list marks nothing, apart from the steps that depend on the list itself.
 - A section can't repeat over a list inside another section that repeats over the same list.
 - Progress may go down, when a list turns out to have several items or a change reopens steps.
+- A draft's answers to steps that the form no longer has are set aside. A step that was skipped, and is now required, is asked again.

@@ -1,8 +1,10 @@
 // Names the pages of a form, and holds answers under those names.
+import bytes { Bytes }
+import json { Json }
 
 // Names one page of a form. `items` has an item's id for each repeating section around the step,
 // outermost first.
-pub data StepKey { step: Text, items: List<Text> = [] }
+pub data StepKey is Json, Bytes { step: Text, items: List<Text> = [] }
 
 pub fn StepKey.new(step: Str, take items: List<Text> = []) -> StepKey { StepKey { step, items } }
 
@@ -16,6 +18,9 @@ fn StepKey.is_within(self, step: Str, items: [Text]) -> Bool {
 
 // Some answers, in the order of the route.
 pub data Answers<A: Owned + Copy + Equal> { by_key: Map<StepKey, A> = Map() }
+
+pub Answers<A: Json> is Json
+pub Answers<A: Bytes<For>> is Bytes
 
 // A step's answer. If it repeats and `items` leaves more than one, this is the first.
 pub fn Answers.get(self, step: Str, items: [Text] = []) -> A? {

@@ -19,6 +19,8 @@ pub type Status<A: Owned + Copy + Equal> =
   | skipped
   // It was answered before these dependencies changed.
   | needs_confirmation(answer: A, changed: List<StepKey>)
+  // The answer came from a draft, and the form no longer takes it.
+  | invalid(answer: A, reason: Text)
 
 // A step on the live route.
 pub data Page<A: Owned + Copy + Equal> {
@@ -32,7 +34,7 @@ pub data Page<A: Owned + Copy + Equal> {
 // The answer to fill the page in with.
 pub fn Page.answer(self) -> A? {
   match @status {
-    :answered(answer) | :needs_confirmation(answer, _) => answer
+    :answered(answer) | :needs_confirmation(answer, _) | :invalid(answer, _) => answer
     :unanswered | :skipped => none
   }
 }
@@ -44,7 +46,7 @@ pub fn Page.is_blocking(self) -> Bool {
   match @status {
     :unanswered => @is_required
     // Passing even an optional one would either keep a doubtful answer or lose it.
-    :needs_confirmation(_, _) => true
+    :needs_confirmation(_, _) | :invalid(_, _) => true
     :answered(_) | :skipped => false
   }
 }
@@ -115,7 +117,14 @@ fn Walk.enter(edit self, section: Section<A>, place: Place) -> List<Place> {
   list = section.for_each else return [Place { ..place, presence }]
 
   answer = @answers_to([list], place).get(list)
-  items: List<Text> = if answer is some(given) { @form.steps[list].item_ids(given) } else { [] }
+
+  // A draft's answer may list an id twice, and no two pages may share a key.
+  items: List<Text> = if answer is some(given) {
+    Set.of(@form.steps[list].item_ids(given)).keys()
+  } else {
+    []
+  }
+
   if not @is_open(list, place) { return items.map(item => place.inside(list, item, presence)) }
 
   @route.outlook = :open_ended
@@ -152,7 +161,7 @@ fn Walk.visit_step(edit self, step: Step<A>, place: Place) {
 fn Walk.page_for(self, step: Step<A>, place: Place) -> Page<A> {
   key = StepKey(step.id, place.items)
   dependencies = @answers_to(step.depends_on, place)
-  status = status_of(@entries.get(key), dependencies)
+  status = status_of(step, @entries.get(key), dependencies)
   Page { key, is_required: step.is_required, status, dependencies }
 }
 
@@ -196,16 +205,18 @@ fn fits(items: [Text], wanted: [Text?]) -> Bool {
 }
 
 fn status_of<A: Owned + Copy + Equal>(
+  step: Step<A>,
   entered: read Entry<A>?,
   dependencies: Answers<A>,
 ) -> Status<A> {
   entry = entered else return :unanswered
   changed = dependencies.changes_since(entry.based_on)
-
-  // A step that was skipped is offered again once there may be a reason to answer it.
   answer = entry.answer else {
-    return if changed.is_empty() { :skipped } else { :unanswered }
+    // A step that was skipped is offered again once there may be a reason to answer it.
+    return if changed.is_empty() and not step.is_required { :skipped } else { :unanswered }
   }
 
-  if changed.is_empty() { :answered(answer) } else { :needs_confirmation(answer, changed) }
+  if not changed.is_empty() { return :needs_confirmation(answer, changed) }
+  if step.objection(answer, dependencies) is some(reason) { return :invalid(answer, reason) }
+  :answered(answer)
 }

@@ -6,6 +6,8 @@
 
 pub module
 
+import bytes { Bytes }
+import json { Json }
 import ./answers
 import ./conditions
 import ./forms
@@ -60,10 +62,55 @@ pub type Wizard<A: Owned + Copy + Equal> {
   trail: List<Size> = [],
 }
 
+// All that a wizard knows apart from its form, for saving. It includes the answers that are set
+// aside, so it's never the thing to submit.
+pub type Draft<A: Owned + Copy + Equal> {
+  entries: Map<StepKey, Entry<A>>,
+  current: StepKey?,
+  has_seen_review: Bool,
+  trail: List<StepKey>,
+}
+
+pub Draft<A: Json> is Json
+pub Draft<A: Bytes<For>> is Bytes
+Draft is Equal
+
 pub fn Wizard.new(take form: Form<A>) -> Wizard<A> {
-  entries = Map<StepKey, Entry<A>>()
-  live = live_route(form, entries)
-  Wizard { form, entries, live, position: 0 }
+  Wizard.resume(form, Draft { entries: Map(), current: none, has_seen_review: false, trail: [] })
+}
+
+// Carries on from a draft. The form may have changed since, so every answer is validated again, and
+// this stops short of the draft's page if an earlier one isn't done.
+pub fn Wizard.resume(take form: Form<A>, draft: Draft<A>) -> Wizard<A> {
+  live = live_route(form, draft.entries)
+  position = live.pages.find_where(page => page.key == draft.current or not page.is_done())
+    else live.pages.size
+  on_trail = Set.of(draft.trail)
+  var trail = List<Size>()
+  for at, page in live.pages {
+    if on_trail.has(page.key) { trail.push(at) }
+  }
+
+  var resumed = Wizard {
+    form,
+    entries: draft.entries,
+    live,
+    position: 0,
+    has_seen_review: draft.has_seen_review,
+    trail,
+  }
+
+  resumed.move_to(position)
+  resumed
+}
+
+pub fn Wizard.draft(self) -> Draft<A> {
+  Draft {
+    entries: @entries,
+    current: @current()?.key,
+    has_seen_review: @has_seen_review,
+    trail: @trail.map(at => @live.pages[at].key),
+  }
 }
 
 // The live route, in order. This is what a review page lists.
