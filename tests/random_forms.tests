@@ -1,0 +1,86 @@
+// Makes small random forms. They have few possible answers, so branches often close and reopen.
+import random { Rng }
+import wizard { Answers, Condition, Part, Section, Step }
+import ./helpers { words }
+
+const answers: List<Text> = ["a", "b", "a b", "b a", "", "a a"]
+
+pub fn random_answer(edit rng: Rng) -> Text { answers[rng.below(answers.size)] }
+
+pub fn random_parts(seed: u64) -> List<Part<Text>> {
+  var maker = Maker { rng: random.new(seed) }
+  maker.parts(7, [], depth: 0)
+}
+
+type Maker {
+  rng: Rng,
+  ids: List<Text> = [],
+  // Each list so far, with the lists that it's repeated over.
+  lists: Map<Text, List<Text>> = Map(),
+}
+
+fn Maker.parts(edit self, count: Int, scope: [Text], depth: Int) -> List<Part<Text>> {
+  var parts = List<Part<Text>>()
+  for _ in 0..count {
+    if depth < 3 and @rng.below(3) == 0 {
+      parts.push(:section(@section(scope, depth)))
+    } else {
+      parts.push(:step(@step(scope)))
+    }
+  }
+
+  parts
+}
+
+fn Maker.section(edit self, scope: [Text], depth: Int) -> Section<Text> {
+  when: Condition<Text> = if @rng.below(3) == 0 { @condition() } else { :always }
+  usable =
+    @lists.filter((id, outer) => not scope.has(id) and outer.all(list => scope.has(list))).keys()
+  for_each: Text? = @rng.choice(usable)
+  inner: List<Text> = if for_each is some(list) { scope + [list] } else { scope }
+  Section { when, for_each, parts: @parts(2, inner, depth + 1) }
+}
+
+fn Maker.step(edit self, scope: [Text]) -> Step<Text> {
+  var step = Step<Text> {
+    id: "s{@ids.size}",
+    depends_on: @earlier_ids(),
+    is_required: @rng.below(3) > 0,
+  }
+
+  if @rng.below(2) == 0 { step.when = @condition() }
+  if @rng.below(4) == 0 { step.validate = is_no_repeat }
+  if @rng.below(3) == 0 {
+    step.items = words
+    @lists[step.id] = scope
+  }
+
+  @ids.push(step.id)
+  step
+}
+
+fn Maker.earlier_ids(edit self) -> List<Text> {
+  var ids = List<Text>()
+  for _ in 0..@rng.below(3) { ids.push(@rng.choice(@ids) else break) }
+  ids
+}
+
+fn Maker.condition(edit self) -> Condition<Text> {
+  id: Text = @rng.choice(@ids) else return :always
+  match @rng.below(10) {
+    0 => :all_of([@condition(), @condition()])
+    1 => :any_of([@condition(), @condition()])
+    2 => :none_of([@condition(), @condition()])
+    3 => :answered(id)
+    4 => :computed(@earlier_ids(), has_odd_count)
+    5..=7 => :matches(id, starts_with_a)
+    else => :equals(id, random_answer(edit @rng))
+  }
+}
+
+fn starts_with_a(answer: Text) -> Bool { answer.starts_with("a") }
+fn has_odd_count(given: Answers<Text>) -> Bool { given.by_key.size % 2 == 1 }
+
+fn is_no_repeat(answer: Text, dependencies: Answers<Text>) -> Text? {
+  if answer != "a" and dependencies.by_key.values().has(answer) { "it's a repeat" } else { none }
+}

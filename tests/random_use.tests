@@ -1,0 +1,145 @@
+import json
+import random { Rng }
+import wizard { Draft, Form, Page, Progress, StepKey, Wizard }
+import ./helpers { route, start }
+import ./model { Action, Model, State, can_reach }
+import ./random_forms { random_answer, random_parts }
+
+test "a wizard agrees with the model, whatever is done to it" (seed: u64) {
+  parts = random_parts(seed)
+  var rng = random.new(~seed), session = start(parts), plain = Model { parts }
+  for _ in 0..80 {
+    action = random_action(edit rng, session)
+    before = session.draft()
+    is_taken = act(edit session, action)
+    expect is_taken == plain.act(action)
+    expect is_taken or session.draft() == before
+    expect_same(session, plain)
+  }
+}
+
+test "saving and resuming between calls makes no difference" (seed: u64) {
+  form = Form.new(random_parts(seed))
+  var rng = random.new(~seed), kept = Wizard.new(form), saved = json.encode(kept.draft())
+  for _ in 0..40 {
+    action = random_action(edit rng, kept)
+    var resumed = Wizard.resume(form, json.decode<Draft<Text>>(saved))
+    expect act(edit resumed, action) == act(edit kept, action)
+    expect resumed.draft() == kept.draft() and resumed.route() == kept.route()
+    saved = json.encode(resumed.draft())
+  }
+}
+
+test "progress keeps its promises, however the remaining steps are answered" (seed: u64) {
+  var rng = random.new(~seed), session = start(random_parts(seed))
+  for _ in 0..4 {
+    complete(edit rng, edit session)
+    for _ in 0..5 { _ = act(edit session, random_action(edit rng, session)) }
+  }
+}
+
+test "a draft of some other form can still be completed" (seed: u64, other_seed: u64) {
+  var rng = random.new(~seed), session = start(random_parts(seed))
+  for _ in 0..40 { _ = act(edit session, random_action(edit rng, session)) }
+  session = Wizard.resume(Form.new(random_parts(other_seed)), session.draft())
+  expect if session.current() is some(page) {
+    session.reachable().has(page)
+  } else {
+    session.can_finish()
+  }
+
+  complete(edit rng, edit session)
+}
+
+// Does each step that isn't done, and holds every progress report on the way to what it said.
+fn complete(edit rng: Rng, edit session: Wizard<Text>) {
+  var reports = List<(Progress, Text)>()
+  while session.route().find_where(page => not page.is_done()) is some(at) {
+    key = session.route()[at].key
+    expect session.progress().percent() < 100
+    reports.push((session.progress(), route(session)))
+    while not act(edit session, random_entry(edit rng, key)) {}
+
+    for (report, promised) in reports {
+      match report.outlook {
+        :settled => expect route(session) == promised and report.possible == 0
+        :bounded => expect session.route().size <= report.expected()
+        :open_ended => {}
+      }
+    }
+  }
+
+  expect session.progress().percent() == 100 and session.progress().outlook == :settled
+  expect session.can_finish()
+}
+
+fn expect_same(session: Wizard<Text>, plain: Model) {
+  sheets = plain.sheets()
+  expect session.route().size == sheets.size
+  for at, page in session.route() {
+    expect page.key == sheets[at].key and state_of(page) == sheets[at].state
+    expect page.answer() == sheets[at].answer and page.dependencies.by_key == sheets[at].inputs
+    expect (at < session.reachable().size) == can_reach(sheets, at)
+  }
+
+  expect session.current()?.key == sheets.get(plain.position)?.key
+  expect session.progress().done == sheets.count(sheet => sheet.state is :given | :skipped)
+
+  live = plain.answers.filter((key, _) => sheets.any(sheet => sheet.key == key))
+  expect Set.of(session.set_aside())
+    == Set.of(plain.answers.keys().filter(key => not live.has(key)))
+  expect session.can_finish() == can_reach(sheets, sheets.size)
+  if session.can_finish() {
+    expect session.finish().by_key == live
+  } else {
+    expect session.finish() fails :unfinished(_)
+  }
+}
+
+fn state_of(page: Page<Text>) -> State {
+  match page.status {
+    :unanswered => :blank
+    :answered(_) => :given
+    :skipped => :skipped
+    :needs_confirmation(_, _) => :marked
+    :invalid(_, _) => panic("only another form's draft can hold an invalid answer")
+  }
+}
+
+fn act(edit session: Wizard<Text>, action: Action) -> Bool {
+  {
+    match action {
+      :answer(key, answer) => session.answer(key, answer)
+      :confirm(key) => session.confirm(key)
+      :skip(key) => session.skip(key)
+      :go_to(key) => session.go_to(key)
+      :review => session.go_to_review()
+      :back => return session.back()
+    }
+  } catch _ {
+    return false
+  }
+
+  true
+}
+
+// This mostly works on the current page, so that many runs get to the review.
+fn random_action(edit rng: Rng, session: Wizard<Text>) -> Action {
+  keys = session.route().map(page => page.key) + session.set_aside() + [StepKey("unknown")]
+  any_key = keys[rng.below(keys.size)]
+  match rng.below(12) {
+    0 => :back
+    1 => :review
+    2 => :go_to(any_key)
+    3 => random_entry(edit rng, any_key)
+    else => random_entry(edit rng, session.current()?.key else any_key)
+  }
+}
+
+fn random_entry(edit rng: Rng, key: StepKey) -> Action {
+  match rng.below(6) {
+    0 => :skip(key)
+    1 => :confirm(key)
+    else => :answer(key, random_answer(edit rng))
+  }
+}
