@@ -100,7 +100,7 @@ fn Form.declare(edit self, parts: [Part<A>], scope: [Text]) fails FormError {
         if @steps.has(step.id) { fail :duplicate_step(step.id) }
         @check_declared(step.when.reads() + step.depends_on)
         @steps[step.id] = step
-        @scopes[step.id] = scope
+        @scopes[step.id] = copy scope
       }
       :section(section) => {
         @check_declared(section.when.reads())

@@ -154,7 +154,7 @@ fn Walk.visit_step(edit self, step: Step<A>, place: Place) {
   }
 
   for depth in 0..=place.items.size {
-    @found.get_or_insert(StepKey(step.id, place.items[..depth]), []).push(visit)
+    @found.get_or_insert(StepKey(step.id, copy place.items[..depth]), []).push(visit)
   }
 }
 

@@ -10,6 +10,7 @@ import bytes { Bytes }
 import json { Json }
 import ./answers
 import ./conditions
+import ./cursors { Cursor, is_done_before }
 import ./forms
 import ./progress
 import ./routes { Entry, Route, live_route }
@@ -55,12 +56,12 @@ pub type Wizard<A: Owned + Copy + Equal> {
   form: Form<A>,
   entries: Map<StepKey, Entry<A>>,
   live: Route<A>,
-  // The index of the current page. The review comes after the last one.
-  position: Size,
-  has_seen_review: Bool = false,
-  // The positions that led here since the review was left, for `back` to retrace.
-  trail: List<Size> = [],
+  cursor: Cursor,
 }
+  // Nobody is ever past a step that isn't done.
+  claim is_done_before(@live.pages, @cursor.position)
+  // The route is never out of date.
+  claim identical(@live, live_route(@form, @entries))
 
 // All that a wizard knows apart from its form, for saving. It includes the answers that are set
 // aside, so it's never the thing to submit.
@@ -83,33 +84,23 @@ pub fn Wizard.new(take form: Form<A>) -> Wizard<A> {
 // this stops short of the draft's page if an earlier one isn't done.
 pub fn Wizard.resume(take form: Form<A>, draft: Draft<A>) -> Wizard<A> {
   live = live_route(form, draft.entries)
-  position = live.pages.find_where(page => page.key == draft.current or not page.is_done())
-    else live.pages.size
   on_trail = Set.of(draft.trail)
-  var trail = List<Size>()
+  var cursor = Cursor { has_seen_review: draft.has_seen_review }
   for at, page in live.pages {
-    if on_trail.has(page.key) { trail.push(at) }
+    if on_trail.has(page.key) { cursor.trail.push(at) }
   }
 
-  var resumed = Wizard {
-    form,
-    entries: draft.entries,
-    live,
-    position: 0,
-    has_seen_review: draft.has_seen_review,
-    trail,
-  }
-
-  resumed.move_to(position)
-  resumed
+  target = live.pages.find_where(page => page.key == draft.current) else live.pages.size
+  cursor.move_toward(target, live.pages)
+  Wizard { form, entries: draft.entries, live, cursor }
 }
 
 pub fn Wizard.draft(self) -> Draft<A> {
   Draft {
     entries: @entries,
     current: @current()?.key,
-    has_seen_review: @has_seen_review,
-    trail: @trail.map(at => @live.pages[at].key),
+    has_seen_review: @cursor.has_seen_review,
+    trail: @cursor.trail.map(at => @live.pages[at].key),
   }
 }
 
@@ -117,7 +108,7 @@ pub fn Wizard.draft(self) -> Draft<A> {
 pub fn Wizard.route(self) -> [Page<A>] { @live.pages }
 
 // The page to show, or none on the review page.
-pub fn Wizard.current(self) -> read Page<A>? { @live.pages.get(@position) }
+pub fn Wizard.current(self) -> read Page<A>? { @live.pages.get(@cursor.position) }
 
 // The pages that can be opened: those up to the first that's in the way, and that one too.
 pub fn Wizard.reachable(self) -> [Page<A>] { @live.pages.first_items(furthest(@live.pages) + 1) }
@@ -170,8 +161,7 @@ pub fn Wizard.skip(edit self, key: StepKey) fails Refusal {
 // Returns to the previous page, passing over any that a change from the review did. Returns false
 // on the first one.
 pub fn Wizard.back(edit self) -> ignorable Bool {
-  if @position == 0 { return false }
-  @move_to(@trail.last() else (@position - 1))
+  @cursor.move_toward(@cursor.previous() else return false, @live.pages)
   true
 }
 
@@ -212,7 +202,7 @@ fn Wizard.check_way_to(self, target: Size) fails Refusal {
 fn Wizard.jump(edit self, target: Size) {
   skip_unanswered(edit @entries, @live.pages[..target])
   @live = live_route(@form, @entries)
-  @move_to(target)
+  @cursor.move_toward(target, @live.pages)
 }
 
 // Records what was entered on the page at a position, and moves on from it.
@@ -221,23 +211,7 @@ fn Wizard.enter(edit self, at: Size, take answer: A?) {
   page = @live.pages[at]
   @entries[page.key] = Entry { answer, based_on: page.dependencies }
   @live = live_route(@form, @entries)
-
-  if @has_seen_review {
-    @trail.retain(earlier => earlier < at)
-    @trail.push(at)
-    @move_to(@live.pages.find_where(later => not later.is_done()) else @live.pages.size)
-  } else {
-    @move_to(at + 1)
-  }
-}
-
-fn Wizard.move_to(edit self, position: Size) {
-  @position = position
-  @trail.retain(earlier => earlier < position)
-  if position == @live.pages.size {
-    @has_seen_review = true
-    @trail.clear()
-  }
+  @cursor.advance(at, @live.pages)
 }
 
 // Records that pages were passed over, so that they count as done and aren't offered again.
