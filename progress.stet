@@ -24,6 +24,9 @@ pub fn Progress.expected(self) -> Int { @total + @possible }
 
 // This allows for the steps that may be added, and rounds down, so 100 means that nothing is left.
 pub fn Progress.percent(self) -> Int {
+  claim 0 <= result <= 100
+  claim (result == 100) == (@done == @total and @possible == 0)
+
   if @expected() == 0 { 100 } else { @done * 100 / @expected() }
 }
 

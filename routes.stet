@@ -51,6 +51,18 @@ pub fn Page.is_blocking(self) -> Bool {
   }
 }
 
+// Whether a page tells the truth about what was entered for it.
+internal spec fn Page.reflects(self, entries: Map<StepKey, Entry<A>>) -> Bool {
+  entry = entries.get(@key) else return @status is :unanswered
+  is_current = @dependencies.by_key == entry.based_on.by_key
+  match @status {
+    :unanswered => entry.answer is none
+    :skipped => entry.answer is none and is_current and not @is_required
+    :answered(answer) | :invalid(answer, _) => identical(entry.answer, some(answer)) and is_current
+    :needs_confirmation(answer, _) => identical(entry.answer, some(answer)) and not is_current
+  }
+}
+
 pub data Route<A: Owned + Copy + Equal> {
   pages: List<Page<A>> = [],
   // How many steps are off the route, but not ruled out.
@@ -62,6 +74,8 @@ pub fn live_route<A: Owned + Copy + Equal>(
   form: Form<A>,
   entries: Map<StepKey, Entry<A>>,
 ) -> Route<A> {
+  claim every page in result.pages { page.reflects(entries) }
+
   var walk = Walk<A> { form, entries }
   walk.visit_parts(form.parts, Place {})
   walk.route
@@ -76,6 +90,7 @@ type Walk<A: Owned + Copy + Equal> {
   // so that finding one item's answers doesn't mean searching every item's.
   found: Map<StepKey, List<Visit>> = Map(),
 }
+  claim every page in @route.pages { page.reflects(@entries) }
 
 type Visit {
   items: List<Text>,

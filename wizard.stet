@@ -62,6 +62,8 @@ pub type Wizard<A: Owned + Copy + Equal> {
   claim is_done_before(@live.pages, @cursor.position)
   // The route is never out of date.
   claim identical(@live, live_route(@form, @entries))
+  // A step on the route has its last answer, which is marked exactly if its dependencies changed.
+  claim every page in @live.pages { page.reflects(@entries) }
 
 // All that a wizard knows apart from its form, for saving. It includes the answers that are set
 // aside, so it's never the thing to submit.
@@ -114,6 +116,10 @@ pub fn Wizard.current(self) -> read Page<A>? { @live.pages.get(@cursor.position)
 pub fn Wizard.reachable(self) -> [Page<A>] { @live.pages.first_items(furthest(@live.pages) + 1) }
 
 pub fn Wizard.progress(self) -> Progress {
+  claim result.total == @route().size
+  claim result.done == @route().count(page => page.status is :answered(_) | :skipped)
+  claim if result.percent() == 100 { can_pass(@route()) }
+
   Progress {
     done: @live.pages.count(page => page.is_done()),
     total: @live.pages.size,
@@ -129,7 +135,11 @@ pub fn Wizard.set_aside(self) -> List<StepKey> {
 }
 
 // Whether the review page can be opened, and the form finished.
-pub fn Wizard.can_finish(self) -> Bool { furthest(@live.pages) == @live.pages.size }
+pub fn Wizard.can_finish(self) -> Bool {
+  claim result == can_pass(@route())
+
+  furthest(@live.pages) == @live.pages.size
+}
 
 // Answers a reachable step, and moves to the next one. Once the review has been seen, it moves to
 // the next one that isn't done instead, or back to the review.
@@ -137,6 +147,13 @@ pub fn Wizard.can_finish(self) -> Bool { furthest(@live.pages) == @live.pages.si
 // The step is named, so that a page that's submitted twice, or from an old tab, can't answer some
 // other step.
 pub fn Wizard.answer(edit self, key: StepKey, take answer: A) fails Refusal {
+  claim if succeeds {
+    (old self).can_open(key) and identical(@entries.get(key)?.answer, some(old answer))
+  }
+
+  claim if fails { identical(self, old self) }
+  claim keeps_answers(old @entries, @entries, except_for: key)
+
   at = @reach(key)
   if @form.steps[key.step].objection(answer, @live.pages[at].dependencies) is some(reason) {
     fail :invalid(key, reason)
@@ -147,12 +164,21 @@ pub fn Wizard.answer(edit self, key: StepKey, take answer: A) fails Refusal {
 
 // Keeps a reachable step's answer as it is, and moves on from it. It has to still be valid.
 pub fn Wizard.confirm(edit self, key: StepKey) fails Refusal {
+  claim if succeeds { (old self).can_open(key) }
+  claim identical(@entries.get(key)?.answer, (old @entries).get(key)?.answer)
+  claim if fails { identical(self, old self) }
+  claim keeps_answers(old @entries, @entries, except_for: key)
+
   answer = @live.pages[@reach(key)].answer() else fail :nothing_to_confirm(key)
   @answer(key, answer)
 }
 
 // Leaves a reachable optional step blank, and moves on from it. Any answer that it had is erased.
 pub fn Wizard.skip(edit self, key: StepKey) fails Refusal {
+  claim if succeeds { (old self).can_open(key) }
+  claim if fails { identical(self, old self) }
+  claim keeps_answers(old @entries, @entries, except_for: key)
+
   at = @reach(key)
   if @live.pages[at].is_required { fail :not_optional(key) }
   @enter(at, none)
@@ -161,25 +187,59 @@ pub fn Wizard.skip(edit self, key: StepKey) fails Refusal {
 // Returns to the previous page, passing over any that a change from the review did. Returns false
 // on the first one.
 pub fn Wizard.back(edit self) -> ignorable Bool {
+  claim if old @cursor.position > 0 { result }
+  claim identical(@entries, old @entries)
+
   @cursor.move_toward(@cursor.previous() else return false, @live.pages)
   true
 }
 
 // Opens a reachable step, as a "change" link on the review page does. Any unanswered optional steps
 // before it are skipped.
-pub fn Wizard.go_to(edit self, key: StepKey) fails Refusal { @jump(@reach(key)) }
+pub fn Wizard.go_to(edit self, key: StepKey) fails Refusal {
+  claim succeeds == (old self).can_open(key)
+  claim if fails { identical(self, old self) }
+  claim keeps_answers(old @entries, @entries, except_for: none)
+
+  @jump(@reach(key))
+}
 
 pub fn Wizard.go_to_review(edit self) fails Refusal {
+  claim succeeds == can_pass((old self).route())
+  claim if fails { identical(self, old self) }
+  claim keeps_answers(old @entries, @entries, except_for: none)
+
   @check_way_to(@live.pages.size)
   @jump(@live.pages.size)
 }
 
 // The finished result, which has only the answers on the live route.
 pub fn Wizard.finish(self) -> Answers<A> fails Refusal {
+  claim succeeds == can_pass(@route())
+  claim if succeeds {
+    every key, _ in result.by_key {
+      any page in @route() { page.key == key }
+    }
+  }
+
+  claim if succeeds {
+    every page in @route() { identical(result.by_key.get(page.key), page.answer()) }
+  }
+
+  // No application is sent with a required answer missing.
+  claim if succeeds {
+    every page in @route() { result.by_key.has(page.key) or not page.is_required }
+  }
+
   @check_way_to(@live.pages.size)
 
   var by_key = Map<StepKey, A>()
-  for page in @live.pages {
+  for at, page in @live.pages {
+    invariant every key, answer in by_key { identical(@entries.get(key)?.answer, some(answer)) }
+    invariant every earlier in @live.pages[..at] {
+      by_key.has(earlier.key) or earlier.answer() is none
+    }
+
     if page.status is :answered(answer) { by_key[page.key] = answer }
   }
 
@@ -207,6 +267,18 @@ fn Wizard.jump(edit self, target: Size) {
 
 // Records what was entered on the page at a position, and moves on from it.
 fn Wizard.enter(edit self, at: Size, take answer: A?) {
+  require at < @live.pages.size
+  spec key = (old @live).pages[at].key
+
+  claim identical(@entries.get(key)?.answer, old answer)
+  claim identical(@entries.get(key)?.based_on, some((old @live).pages[at].dependencies))
+  claim keeps_answers(old @entries, @entries, except_for: key)
+
+  // Once someone has seen the review, they're never led to a step that's already done.
+  claim if old @cursor.has_seen_review and @current() is some(next) {
+    next.status is not (:answered(_) | :skipped)
+  }
+
   skip_unanswered(edit @entries, @live.pages[..at])
   page = @live.pages[at]
   @entries[page.key] = Entry { answer, based_on: page.dependencies }
@@ -219,7 +291,12 @@ fn skip_unanswered<A: Owned + Copy + Equal>(
   edit entries: Map<StepKey, Entry<A>>,
   passed: [Page<A>],
 ) {
+  proved require every page in passed { page.reflects(entries) }
+  claim keeps_answers(old entries, entries, except_for: none)
+
   for page in passed {
+    invariant keeps_answers(old entries, entries, except_for: none)
+
     if page.status is :unanswered {
       entries[page.key] = Entry { answer: none, based_on: page.dependencies }
     }
@@ -229,4 +306,26 @@ fn skip_unanswered<A: Owned + Copy + Equal>(
 // The furthest position that can be reached.
 fn furthest<A: Owned + Copy + Equal>(pages: [Page<A>]) -> Size {
   pages.find_where(page => page.is_blocking()) else pages.size
+}
+
+// Whether every required page is answered, and no answer is in doubt.
+spec fn can_pass<A: Owned + Copy + Equal>(pages: [Page<A>]) -> Bool {
+  every page in pages {
+    page.status is :answered(_) or (not page.is_required and page.status is :unanswered | :skipped)
+  }
+}
+
+spec fn Wizard.can_open(self, key: StepKey) -> Bool {
+  @live.pages.find_where(page => page.key == key) is some(at) and can_pass(@live.pages[..at])
+}
+
+// Whether every answer, on the route or set aside, is still there with what it was based on.
+spec fn keeps_answers<A: Owned + Copy + Equal>(
+  before: Map<StepKey, Entry<A>>,
+  after: Map<StepKey, Entry<A>>,
+  except_for: StepKey?,
+) -> Bool {
+  every key, entry in before {
+    entry.answer is none or key == except_for or identical(after.get(key), some(entry))
+  }
 }
