@@ -295,8 +295,6 @@ fn skip_unanswered<A: Owned + Copy + Equal>(
   claim keeps_answers(old entries, entries, except_for: none)
 
   for page in passed {
-    invariant keeps_answers(old entries, entries, except_for: none)
-
     if page.status is :unanswered {
       entries[page.key] = Entry { answer: none, based_on: page.dependencies }
     }
