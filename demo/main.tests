@@ -1,0 +1,29 @@
+import system { FakeLog, FakeStdin, FakeStdout }
+
+test "the rent is set aside, and comes back to be confirmed in the new currency" {
+  first_pass = "GBP\nyes\n800\n/skip\nAnn Bob\n34\n1500\n9\n"
+  changes = "/go 2\nno\n/go 1\nEUR\n1700\n/go 2\nyes\n/finish\n\n/finish\n"
+  var stdout = FakeStdout.new()
+  code = with Stdin = FakeStdin.new(first_pass + changes),
+      Console = edit stdout,
+      Log = FakeLog.new() {
+    main()
+  }
+
+  printed = stdout.out.utf8_lossy()
+  expect code == 0
+  expect printed.contains(
+    "[7 of 8 done] What's the monthly rent? Is it still 800? You changed currency."
+  )
+  expect printed.contains("Sorry, rent has to be finished first.")
+  expect printed.ends_with("""
+    currency = EUR
+    rents = yes
+    rent = 800
+    people = Ann, Bob
+    age[Ann] = 34
+    income[Ann] = 1700
+    age[Bob] = 9
+
+    """)
+}
