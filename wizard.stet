@@ -60,6 +60,7 @@ pub type Wizard<A: Owned + Copy + Equal> {
 }
   // Nobody is ever past a step that isn't done.
   claim is_done_before(@live.pages, @cursor.position)
+  claim every earlier in @cursor.trail { earlier < @cursor.position }
   // The route is never out of date.
   claim identical(@live, live_route(@form, @entries))
   // A step on the route has its last answer, which is marked exactly if its dependencies changed.
@@ -187,7 +188,8 @@ pub fn Wizard.skip(edit self, key: StepKey) fails Refusal {
 // Returns to the previous page, passing over any that a change from the review did. Returns false
 // on the first one.
 pub fn Wizard.back(edit self) -> ignorable Bool {
-  claim if old @cursor.position > 0 { result }
+  claim result == (old @cursor.position > 0)
+  claim if result { @cursor.position < old @cursor.position }
   claim identical(@entries, old @entries)
 
   @cursor.move_toward(@cursor.previous() else return false, @live.pages)
