@@ -1,5 +1,5 @@
 import wizard { Condition, Section, Step, StepKey, Wizard }
-import ./helpers { fill, list, plain, repeat, start }
+import ./helpers { fill, list, plain, repeat, start, words }
 
 fn shown(session: Wizard<Text>) -> Text { "{session.progress()}, {session.progress().percent()}%" }
 
@@ -43,6 +43,30 @@ test "the total is only an estimate until a list is given" {
   expect shown(session) == "3 of up to 5, 60%"
   fill(edit session, ["adult"])
   expect shown(session) == "4 of 4, 100%"
+}
+
+test "a list that needs confirming reopens what its items had decided" {
+  var session = start([
+    plain("address"),
+    :step(Step { id: "people", items: words, depends_on: ["address"] }),
+    repeat("people", [plain("age")]),
+    :step(Step { id: "childcare", when: :equals("age", "child") }),
+  ])
+  fill(edit session, ["Leeds", "ann", "adult"])
+  session.answer(StepKey("address"), "York")
+  expect shown(session) == "2 of about 4, 50%"
+}
+
+test "an answer that may yet leave the route doesn't rule anything out" {
+  var session = start([
+    plain("address"),
+    :step(Step { id: "works", depends_on: ["address"] }),
+    :step(Step { id: "pay", when: :equals("works", "yes") }),
+    :step(Step { id: "benefits", when: :none_of([:answered("pay")]) }),
+  ])
+  fill(edit session, ["Leeds", "yes", "900"])
+  session.answer(StepKey("address"), "York")
+  expect shown(session) == "2 of up to 4, 50%"
 }
 
 // The progress when a is "yes", b is unanswered, and a third step has this condition.
