@@ -1,8 +1,8 @@
 // A slow, plain wizard, written from SPEC.md and NOTES.md. It uses the package's data types, and
 // none of its functions.
-import wizard { Answers, Condition, Part, Step, StepKey }
+import wizard { Answers, Condition, Part, Refusal, Step, StepKey }
 
-pub type State = blank | given | skipped | marked
+pub type State = blank | given | skipped | marked(Set<StepKey>) | invalid(Text)
 
 pub data Sheet {
   key: StepKey,
@@ -60,7 +60,7 @@ fn subjects(for_each: Text?, subject: Map<Text, Text>, sheets: [Sheet]) -> List<
     for item in answer.words() {
       var inner = copy subject
       inner[list] = item
-      all.push(inner)
+      all.push_unique(inner)
     }
   }
 
@@ -70,15 +70,21 @@ fn subjects(for_each: Text?, subject: Map<Text, Text>, sheets: [Sheet]) -> List<
 fn Model.sheet(self, step: Step<Text>, subject: Map<Text, Text>, sheets: [Sheet]) -> Sheet {
   key = StepKey { step: step.id, items: subject.values() }
   inputs = visible(step.depends_on, subject, sheets)
-  is_fresh = @seen.has(key) and @seen[key] == inputs
-  state: State = match (@answers.has(key), is_fresh) {
-    (true, true) => :given
-    (true, false) => :marked
-    (false, true) => :skipped
-    (false, false) => :blank
+  Sheet { key, step, subject, inputs, answer: @answers.get(key), state: @state(key, step, inputs) }
+}
+
+fn Model.state(self, key: StepKey, step: Step<Text>, inputs: Map<StepKey, Text>) -> State {
+  seen = @seen.get(key) else return :blank
+  answer = @answers.get(key) else {
+    return if seen == inputs and not step.is_required { :skipped } else { :blank }
   }
 
-  Sheet { key, step, subject, inputs, answer: @answers.get(key), state }
+  if seen != inputs {
+    either = seen.keys() + inputs.keys()
+    return :marked(Set.of(either.filter(input => seen.get(input) != inputs.get(input))))
+  }
+
+  if fault(step, answer, inputs) is some(reason) { :invalid(reason) } else { :given }
 }
 
 fn visible(ids: [Text], subject: Map<Text, Text>, sheets: [Sheet]) -> Map<StepKey, Text> {
@@ -107,14 +113,18 @@ fn is_met(condition: Condition<Text>, subject: Map<Text, Text>, sheets: [Sheet])
   }
 }
 
-pub fn can_reach(sheets: [Sheet], position: Int) -> Bool {
-  not sheets[..position].any(
-    sheet => sheet.state == :marked or (sheet.state == :blank and sheet.step.is_required)
-  )
+// The first sheet that's in the way of a position.
+pub fn obstacle(sheets: [Sheet], position: Int) -> StepKey? {
+  for sheet in sheets[..position] {
+    if sheet.state is :marked(_) | :invalid(_) { return sheet.key }
+    if sheet.state is :blank and sheet.step.is_required { return sheet.key }
+  }
+
+  none
 }
 
-// Returns false if the action is refused.
-pub fn Model.act(edit self, action: Action) -> Bool {
+// Returns false if there's no page to go back to.
+pub fn Model.act(edit self, action: Action) -> Bool fails Refusal {
   sheets = @sheets()
   if action is :back {
     if @position == 0 { return false }
@@ -124,19 +134,21 @@ pub fn Model.act(edit self, action: Action) -> Bool {
 
   at = match action {
     :answer(key, _) | :confirm(key) | :skip(key) | :go_to(key) =>
-      sheets.find_where(sheet => sheet.key == key) else return false
+      sheets.find_where(sheet => sheet.key == key) else fail :not_on_route(key)
     :review | :back => sheets.size
   }
 
-  if not can_reach(sheets, at) { return false }
+  if obstacle(sheets, at) is some(key) { fail :unfinished(key) }
   match action {
-    :answer(key, answer) => if accepts(sheets[at], answer) {
+    :answer(key, answer) => {
+      check_answer(sheets[at], answer)
       @answers[key] = answer
-    } else {
-      return false
     }
-    :confirm(_) => if not accepts(sheets[at], sheets[at].answer else return false) { return false }
-    :skip(key) => if sheets[at].step.is_required { return false } else { @answers.swap_remove(key) }
+    :confirm(key) => check_answer(sheets[at], sheets[at].answer else fail :nothing_to_confirm(key))
+    :skip(key) => {
+      if sheets[at].step.is_required { fail :not_optional(key) }
+      @answers.swap_remove(key)
+    }
     :go_to(_) | :review | :back => {}
   }
 
@@ -156,10 +168,35 @@ pub fn Model.act(edit self, action: Action) -> Bool {
   true
 }
 
-fn accepts(sheet: Sheet, answer: Text) -> Bool {
-  if sheet.step.items is not none and answer == "a a" { return false }
-  validate = sheet.step.validate else return true
-  validate(answer, Answers { by_key: sheet.inputs }) is none
+// Carries on under another form: from the same page, or from an earlier one that isn't done.
+pub fn Model.change_form(edit self, take parts: List<Part<Text>>) {
+  before = @sheets().map(sheet => sheet.key)
+  current: StepKey? = before.get(@position)
+  retraced = @history.map(at => before[at])
+  @parts = parts
+  @history = []
+
+  var position = 0
+  for sheet in @sheets() {
+    if sheet.key == current or sheet.state is not (:given | :skipped) { break }
+    if retraced.has(sheet.key) { @history.push(position) }
+    position += 1
+  }
+
+  @open(position)
+}
+
+fn check_answer(sheet: Sheet, answer: Text) fails Refusal {
+  if fault(sheet.step, answer, sheet.inputs) is some(reason) { fail :invalid(sheet.key, reason) }
+}
+
+fn fault(step: Step<Text>, answer: Text, inputs: Map<StepKey, Text>) -> Text? {
+  if step.validate is some(validate)
+      and validate(answer, Answers { by_key: inputs }) is some(reason) {
+    return reason
+  }
+
+  if step.items is not none and answer == "a a" { `it lists "a" twice` } else { none }
 }
 
 fn Model.open(edit self, position: Int) {

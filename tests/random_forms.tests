@@ -12,6 +12,37 @@ pub fn random_parts(seed: u64) -> List<Part<Text>> {
   maker.parts(7, [], depth: 0)
 }
 
+// A later version of a form, which is close enough for most of a draft's answers to still apply.
+pub fn revised(edit rng: Rng, parts: [Part<Text>]) -> List<Part<Text>> {
+  var changed = List<Part<Text>>()
+  for part in parts {
+    if rng.below(12) == 0 {
+      changed.push(:step(Step { id: "new {rng.below(1 << 60)}", is_required: rng.below(2) == 0 }))
+    }
+
+    changed.push(match part {
+      :step(step) => :step(revised_step(edit rng, step))
+      :section(section) => :section(Section { ..section, parts: revised(edit rng, section.parts) })
+    })
+  }
+
+  changed
+}
+
+fn revised_step(edit rng: Rng, take step: Step<Text>) -> Step<Text> {
+  match rng.below(12) {
+    0 => step.is_required = not step.is_required
+    1 => step.depends_on = []
+    2 => step.when = :none_of([step.when])
+    3 => step.items = words
+    4 => step.validate = none
+    5..=6 => step.validate = is_one_word
+    else => {}
+  }
+
+  step
+}
+
 type Maker {
   rng: Rng,
   ids: List<Text> = [],
@@ -83,4 +114,8 @@ fn has_odd_count(given: Answers<Text>) -> Bool { given.by_key.size % 2 == 1 }
 
 fn is_no_repeat(answer: Text, dependencies: Answers<Text>) -> Text? {
   if answer != "a" and dependencies.by_key.values().has(answer) { "it's a repeat" } else { none }
+}
+
+fn is_one_word(answer: Text, _: Answers<Text>) -> Text? {
+  if answer.has(' ') { "it has two words" } else { none }
 }

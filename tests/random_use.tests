@@ -1,19 +1,33 @@
 import json
 import random { Rng }
-import wizard { Draft, Form, Page, Progress, StepKey, Wizard }
+import wizard { Draft, Form, Page, Progress, Refusal, StepKey, Wizard }
 import ./helpers { route, start }
-import ./model { Action, Model, State, can_reach }
-import ./random_forms { random_answer, random_parts }
+import ./model { Action, Model, State, obstacle }
+import ./random_forms { random_answer, random_parts, revised }
+
+type Outcome = taken | at_first_page | refused(Refusal)
 
 test "a wizard agrees with the model, whatever is done to it" (seed: u64) {
   parts = random_parts(seed)
   var rng = random.new(~seed), session = start(parts), plain = Model { parts }
-  for _ in 0..80 {
-    action = random_action(edit rng, session)
-    before = session.draft()
-    is_taken = act(edit session, action)
-    expect is_taken == plain.act(action)
-    expect is_taken or session.draft() == before
+  for _ in 0..80 { act_on_both(edit rng, edit session, edit plain) }
+}
+
+test "a wizard agrees with the model when it's resumed under a changed form" (seed: u64) {
+  var parts = random_parts(seed)
+  var rng = random.new(~seed), session = start(parts), plain = Model { parts }
+  for _ in 0..5 {
+    for _ in 0..20 { act_on_both(edit rng, edit session, edit plain) }
+
+    // An unrelated form uses the same ids, so its steps get answers that were meant for others.
+    parts = if rng.below(4) == 0 {
+      random_parts(u64(rng.below(1 << 60)))
+    } else {
+      revised(edit rng, parts)
+    }
+
+    session = Wizard.resume(Form.new(parts), session.draft())
+    plain.change_form(parts)
     expect_same(session, plain)
   }
 }
@@ -58,7 +72,7 @@ fn complete(edit rng: Rng, edit session: Wizard<Text>) {
     key = session.route()[at].key
     expect session.progress().percent() < 100
     reports.push((session.progress(), route(session)))
-    while not act(edit session, random_entry(edit rng, key)) {}
+    while act(edit session, random_entry(edit rng, key)) != :taken {}
 
     for (report, promised) in reports {
       match report.outlook {
@@ -73,13 +87,23 @@ fn complete(edit rng: Rng, edit session: Wizard<Text>) {
   expect session.can_finish()
 }
 
+fn act_on_both(edit rng: Rng, edit session: Wizard<Text>, edit plain: Model) {
+  action = random_action(edit rng, session)
+  before = session.draft()
+  outcome = act(edit session, action)
+  expect outcome == act_on_model(edit plain, action)
+  expect outcome == :taken or session.draft() == before
+  expect_same(session, plain)
+}
+
 fn expect_same(session: Wizard<Text>, plain: Model) {
   sheets = plain.sheets()
   expect session.route().size == sheets.size
   for at, page in session.route() {
     expect page.key == sheets[at].key and state_of(page) == sheets[at].state
     expect page.answer() == sheets[at].answer and page.dependencies.by_key == sheets[at].inputs
-    expect (at < session.reachable().size) == can_reach(sheets, at)
+    expect page.is_required == sheets[at].step.is_required
+    expect (at < session.reachable().size) == (obstacle(sheets, at) is none)
   }
 
   expect session.current()?.key == sheets.get(plain.position)?.key
@@ -88,11 +112,11 @@ fn expect_same(session: Wizard<Text>, plain: Model) {
   live = plain.answers.filter((key, _) => sheets.any(sheet => sheet.key == key))
   expect Set.of(session.set_aside())
     == Set.of(plain.answers.keys().filter(key => not live.has(key)))
-  expect session.can_finish() == can_reach(sheets, sheets.size)
-  if session.can_finish() {
-    expect session.finish().by_key == live
+  if obstacle(sheets, sheets.size) is some(key) {
+    expect not session.can_finish()
+    expect session.finish() fails :unfinished(key)
   } else {
-    expect session.finish() fails :unfinished(_)
+    expect session.can_finish() and session.finish().by_key == live
   }
 }
 
@@ -101,12 +125,15 @@ fn state_of(page: Page<Text>) -> State {
     :unanswered => :blank
     :answered(_) => :given
     :skipped => :skipped
-    :needs_confirmation(_, _) => :marked
-    :invalid(_, _) => panic("only another form's draft can hold an invalid answer")
+    :needs_confirmation(_, changed) => {
+      expect Set.of(changed).size == changed.size
+      :marked(Set.of(changed))
+    }
+    :invalid(_, reason) => :invalid(reason)
   }
 }
 
-fn act(edit session: Wizard<Text>, action: Action) -> Bool {
+fn act(edit session: Wizard<Text>, action: Action) -> Outcome {
   {
     match action {
       :answer(key, answer) => session.answer(key, answer)
@@ -114,13 +141,18 @@ fn act(edit session: Wizard<Text>, action: Action) -> Bool {
       :skip(key) => session.skip(key)
       :go_to(key) => session.go_to(key)
       :review => session.go_to_review()
-      :back => return session.back()
+      :back => if not session.back() { return :at_first_page }
     }
-  } catch _ {
-    return false
+  } catch refusal {
+    return :refused(refusal)
   }
 
-  true
+  :taken
+}
+
+fn act_on_model(edit plain: Model, action: Action) -> Outcome {
+  is_taken = plain.act(action) catch refusal { return :refused(refusal) }
+  if is_taken { :taken } else { :at_first_page }
 }
 
 // This mostly works on the current page, so that many runs get to the review.
