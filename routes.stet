@@ -194,14 +194,24 @@ fn Walk.is_open(self, id: Str, place: Place) -> Bool {
 // This reads the pages and not the entries, so an answer that's set aside has no effect.
 fn Walk.answers_to(self, ids: [Text], place: Place) -> Answers<A> {
   var by_key = Map<StepKey, A>()
-  for id in ids {
-    for visit in @resolve(id, place) {
-      page = @route.pages[visit.position else continue]
-      if page.answer() is some(answer) { by_key[page.key] = answer }
-    }
+  for at in @positions_of(ids, place) {
+    page = @route.pages[at]
+    if page.answer() is some(answer) { by_key[page.key] = answer }
   }
 
   Answers { by_key }
+}
+
+// Where the pages are that some ids mean at a place, in the order of the route.
+fn Walk.positions_of(self, ids: [Text], place: Place) -> List<Size> {
+  var positions = List<Size>()
+  for id in ids {
+    for visit in @resolve(id, place) { positions.push(visit.position else continue) }
+  }
+
+  positions.sort()
+  positions.dedup()
+  positions
 }
 
 // Finds what a step's id means at a place: the same item of each list that the two share, and every

@@ -55,6 +55,13 @@ test "a dependency changes when it leaves the route, and when it returns" {
   expect status(session, "savings") == :needs_confirmation("50", [StepKey("pay")])
 }
 
+test "dependencies are in the order of the route, however they're declared" {
+  var session =
+    start([plain("a"), plain("b"), :step(Step { id: "c", depends_on: ["b", "a", "b"] })])
+  fill(edit session, ["one", "two", "three"])
+  expect session.route()[2].dependencies.by_key.values() == ["one", "two"]
+}
+
 test "a step with no answer can't be confirmed" {
   var session = start([plain("name")])
   expect session.confirm(StepKey("name")) fails :nothing_to_confirm(_)

@@ -98,19 +98,25 @@ fn Maker.earlier_ids(edit self) -> List<Text> {
 
 fn Maker.condition(edit self) -> Condition<Text> {
   id: Text = @rng.choice(@ids) else return :always
-  match @rng.below(10) {
+  match @rng.below(11) {
     0 => :all_of([@condition(), @condition()])
     1 => :any_of([@condition(), @condition()])
     2 => :none_of([@condition(), @condition()])
     3 => :answered(id)
     4 => :computed(@earlier_ids(), has_odd_count)
-    5..=7 => :matches(id, starts_with_a)
+    5 => :computed(@earlier_ids(), is_led_by_a)
+    6..=8 => :matches(id, starts_with_a)
     else => :equals(id, random_answer(edit @rng))
   }
 }
 
 fn starts_with_a(answer: Text) -> Bool { answer.starts_with("a") }
 fn has_odd_count(given: Answers<Text>) -> Bool { given.by_key.size % 2 == 1 }
+
+// This one can tell in which order the answers come.
+fn is_led_by_a(given: Answers<Text>) -> Bool {
+  given.by_key.values().first() is some(answer) and starts_with_a(answer)
+}
 
 fn is_no_repeat(answer: Text, dependencies: Answers<Text>) -> Text? {
   if answer != "a" and dependencies.by_key.values().has(answer) { "it's a repeat" } else { none }

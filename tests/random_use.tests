@@ -101,7 +101,8 @@ fn expect_same(session: Wizard<Text>, plain: Model) {
   expect session.route().size == sheets.size
   for at, page in session.route() {
     expect page.key == sheets[at].key and state_of(page) == sheets[at].state
-    expect page.answer() == sheets[at].answer and page.dependencies.by_key == sheets[at].inputs
+    expect page.answer() == sheets[at].answer
+    expect page.dependencies.by_key.entry_list() == sheets[at].inputs.entry_list()
     expect page.is_required == sheets[at].step.is_required
     expect (at < session.reachable().size) == (obstacle(sheets, at) is none)
   }
@@ -117,6 +118,8 @@ fn expect_same(session: Wizard<Text>, plain: Model) {
     expect session.finish() fails :unfinished(key)
   } else {
     expect session.can_finish() and session.finish().by_key == live
+    expect session.finish().by_key.keys()
+      == sheets.map(sheet => sheet.key).filter(key => live.has(key))
   }
 }
 
