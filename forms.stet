@@ -21,8 +21,17 @@ internal fn Step.item_ids(self, answer: A) -> List<Text> {
   if @items is some(items) { items(answer) } else { [] }
 }
 
+// Whether an answer is valid: the validator passes it, it holds no NaN, and it lists no id twice.
+internal spec fn Step.accepts(self, answer: A, dependencies: Answers<A>) -> Bool {
+  (if @validate is some(validate) { validate(answer, dependencies) is none })
+    and answer == answer
+    and (if @items is some(items) { items(answer).all_distinct(id => id) })
+}
+
 // Why the step can't take this answer, if it can't.
 internal fn Step.objection(self, answer: A, dependencies: Answers<A>) -> Text? {
+  claim (result is none) == @accepts(answer, dependencies)
+
   if @validate is some(validate) and validate(answer, dependencies) is some(reason) {
     return reason
   }
@@ -32,7 +41,11 @@ internal fn Step.objection(self, answer: A, dependencies: Answers<A>) -> Text? {
 
   // Two items with one id would share their answers.
   var seen = Set<Text>()
-  for id in @item_ids(answer) {
+  ids = @item_ids(answer)
+  for at, id in ids {
+    invariant every other: Text { seen.has(other) == ids[..at].has(other) }
+    invariant ids[..at].all_distinct(each => each)
+
     if seen.has(id) { return "it lists \"{id}\" twice" }
     seen.add(id)
   }

@@ -13,6 +13,13 @@ pub data Entry<A: Owned + Copy + Equal> {
   based_on: Answers<A>,
 }
 
+pub spec fn answer_in<A: Owned + Copy + Equal>(
+  entries: Map<StepKey, Entry<A>>,
+  key: StepKey,
+) -> A? {
+  entries.get(key)?.answer
+}
+
 pub type Status<A: Owned + Copy + Equal> =
   | unanswered
   | answered(A)

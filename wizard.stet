@@ -13,7 +13,7 @@ import ./conditions
 import ./cursors { Cursor, is_done_before }
 import ./forms
 import ./progress
-import ./routes { Entry, Route, live_route }
+import ./routes { Entry, Route, answer_in, live_route }
 
 pub type StepKey = answers.StepKey
 pub type Answers<A> = answers.Answers<A>
@@ -114,7 +114,12 @@ pub fn Wizard.route(self) -> [Page<A>] { @live.pages }
 pub fn Wizard.current(self) -> read Page<A>? { @live.pages.get(@cursor.position) }
 
 // The pages that can be opened: those up to the first that's in the way, and that one too.
-pub fn Wizard.reachable(self) -> [Page<A>] { @live.pages.first_items(furthest(@live.pages) + 1) }
+pub fn Wizard.reachable(self) -> [Page<A>] {
+  claim result.size <= @route().size and identical(result, @route()[..result.size])
+  claim every at in 0..@route().size { (at < result.size) == can_pass(@route()[..at]) }
+
+  @live.pages.first_items(furthest(@live.pages) + 1)
+}
 
 pub fn Wizard.progress(self) -> Progress {
   claim result.total == @route().size
@@ -131,6 +136,10 @@ pub fn Wizard.progress(self) -> Progress {
 
 // The steps that are off the route, and whose answers are kept in case they come back.
 pub fn Wizard.set_aside(self) -> List<StepKey> {
+  claim every key: StepKey {
+    result.has(key) == (answer_in(@entries, key) is not none and @page(key) is none)
+  }
+
   on_route = Set.of(@live.pages.map(page => page.key))
   @entries.keys().filter(key => not on_route.has(key) and @entries[key].answer is not none)
 }
@@ -148,10 +157,9 @@ pub fn Wizard.can_finish(self) -> Bool {
 // The step is named, so that a page that's submitted twice, or from an old tab, can't answer some
 // other step.
 pub fn Wizard.answer(edit self, key: StepKey, take answer: A) fails Refusal {
-  claim if succeeds {
-    (old self).can_open(key) and identical(@entries.get(key)?.answer, some(old answer))
-  }
-
+  // A valid answer to a reachable step is always accepted, and no other is.
+  claim succeeds == ((old self).can_open(key) and (old self).takes(key, old answer))
+  claim if succeeds { identical(answer_in(@entries, key), some(old answer)) }
   claim if fails { identical(self, old self) }
   claim keeps_answers(old @entries, @entries, except_for: key)
 
@@ -165,8 +173,11 @@ pub fn Wizard.answer(edit self, key: StepKey, take answer: A) fails Refusal {
 
 // Keeps a reachable step's answer as it is, and moves on from it. It has to still be valid.
 pub fn Wizard.confirm(edit self, key: StepKey) fails Refusal {
-  claim if succeeds { (old self).can_open(key) }
-  claim identical(@entries.get(key)?.answer, (old @entries).get(key)?.answer)
+  claim succeeds
+    == ((old self).can_open(key)
+      and answer_in(old @entries, key) is some(kept)
+      and (old self).takes(key, kept))
+  claim identical(answer_in(@entries, key), answer_in(old @entries, key))
   claim if fails { identical(self, old self) }
   claim keeps_answers(old @entries, @entries, except_for: key)
 
@@ -176,7 +187,8 @@ pub fn Wizard.confirm(edit self, key: StepKey) fails Refusal {
 
 // Leaves a reachable optional step blank, and moves on from it. Any answer that it had is erased.
 pub fn Wizard.skip(edit self, key: StepKey) fails Refusal {
-  claim if succeeds { (old self).can_open(key) }
+  claim succeeds == ((old self).can_open(key) and (old self).page(key)?.is_required == false)
+  claim if succeeds { answer_in(@entries, key) is none }
   claim if fails { identical(self, old self) }
   claim keeps_answers(old @entries, @entries, except_for: key)
 
@@ -272,7 +284,7 @@ fn Wizard.enter(edit self, at: Size, take answer: A?) {
   require at < @live.pages.size
   spec key = (old @live).pages[at].key
 
-  claim identical(@entries.get(key)?.answer, old answer)
+  claim identical(answer_in(@entries, key), old answer)
   claim identical(@entries.get(key)?.based_on, some((old @live).pages[at].dependencies))
   claim keeps_answers(old @entries, @entries, except_for: key)
 
@@ -319,13 +331,27 @@ spec fn Wizard.can_open(self, key: StepKey) -> Bool {
   @live.pages.find_where(page => page.key == key) is some(at) and can_pass(@live.pages[..at])
 }
 
-// Whether every answer, on the route or set aside, is still there with what it was based on.
+spec fn Wizard.page(self, key: StepKey) -> Page<A>? {
+  @live.pages.get(try @live.pages.find_where(page => page.key == key))
+}
+
+// Whether an answer is valid for a page on the route.
+spec fn Wizard.takes(self, key: StepKey, answer: A) -> Bool {
+  @page(key) is some(page)
+    and @form.steps.get(key.step) is some(step)
+    and step.accepts(answer, page.dependencies)
+}
+
+// Whether every answer, on the route or set aside, is still there with what it was based on, and no
+// step has gained one.
 spec fn keeps_answers<A: Owned + Copy + Equal>(
   before: Map<StepKey, Entry<A>>,
   after: Map<StepKey, Entry<A>>,
   except_for: StepKey?,
 ) -> Bool {
-  every key, entry in before {
-    entry.answer is none or key == except_for or identical(after.get(key), some(entry))
+  every key: StepKey {
+    key == except_for
+      or identical(after.get(key), before.get(key))
+      or (answer_in(before, key) is none and answer_in(after, key) is none)
   }
 }
