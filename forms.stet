@@ -92,22 +92,49 @@ pub FormError is Shown {
 
 // A declaration that has been checked.
 pub type Form<A: Owned + Copy + Equal> {
-  internal parts: List<Part<A>>,
-  internal steps: Map<Text, Step<A>> = Map(),
-  // For each step, the lists that the sections around it repeat over, outermost first.
-  internal scopes: Map<Text, List<Text>> = Map(),
+  internal readonly parts: List<Part<A>>,
+  internal readonly index: Index<A>,
 }
+  claim has_unique_ids(@parts)
+  claim @index.describes(@parts, [])
 
 // The parts are in the order in which they're asked. Each may only refer to earlier steps, which
 // rules out cycles, and means that an answer never changes the route before it.
 pub fn Form.new(take parts: List<Part<A>>) -> Form<A> fails FormError {
-  var form = Form<A> { parts }
-  form.declare(parts, [])
-  form
+  claim if succeeds { identical(result.parts, old parts) }
+
+  var index = Index<A> {}
+  index.declare(parts, [])
+  Form { parts, index }
 }
 
-fn Form.declare(edit self, parts: [Part<A>], scope: [Text]) fails FormError {
-  for part in parts {
+// Finds a form's steps by their ids.
+internal data Index<A: Owned + Copy + Equal> {
+  steps: Map<Text, Step<A>> = Map(),
+  // For each step, the lists that the sections around it repeat over, outermost first.
+  scopes: Map<Text, List<Text>> = Map(),
+}
+
+fn Index.declare(edit self, parts: [Part<A>], scope: [Text]) fails FormError {
+  claim if succeeds {
+    @describes(parts, scope) and has_unique_ids(parts) and @extends(old self)
+  }
+
+  claim if succeeds {
+    every id: Text {
+      if declares(parts, id) { @steps.has(id) and not (old @steps).has(id) }
+    }
+  }
+
+  for at, part in parts {
+    invariant @describes(parts[..at], scope)
+    invariant has_unique_ids(parts[..at])
+    invariant @extends(old self)
+    invariant every id: Text {
+      if declares(parts[..at], id) { @steps.has(id) and not (old @steps).has(id) }
+    }
+
+    spec before = self
     match part {
       :step(step) => {
         if @steps.has(step.id) { fail :duplicate_step(step.id) }
@@ -125,18 +152,85 @@ fn Form.declare(edit self, parts: [Part<A>], scope: [Text]) fails FormError {
         }
       }
     }
+
+    proof still_describes(before, self, parts[..at], scope)
   }
 }
 
-fn Form.check_declared(self, ids: [Text]) fails FormError {
+fn Index.check_declared(self, ids: [Text]) fails FormError {
   for id in ids {
     if not @steps.has(id) { fail :not_declared_earlier(id) }
   }
 }
 
-fn Form.check_list(self, id: Str, scope: [Text]) fails FormError {
+fn Index.check_list(self, id: Str, scope: [Text]) fails FormError {
   step = @steps.get(id) else fail :not_declared_earlier(id)
   if step.items is none { fail :not_a_list(id) }
   if not @scopes[id].all(outer => scope.has(outer)) { fail :list_out_of_scope(id) }
   if scope.has(id) { fail :list_inside_itself(id) }
+}
+
+// Whether one of these parts is, or holds, a step with this id.
+internal spec fn declares<A: Owned + Copy + Equal>(parts: [Part<A>], id: Text) -> Bool {
+  any part in parts { part.declares(id) }
+}
+
+internal spec fn Part.declares(self, id: Text) -> Bool {
+  match self {
+    :step(step) => step.id == id
+    :section(section) => declares(section.parts, id)
+  }
+}
+
+internal spec fn has_unique_ids<A: Owned + Copy + Equal>(parts: [Part<A>]) -> Bool {
+  every at, part in parts {
+    (every id: Text { not (part.declares(id) and declares(parts[..at], id)) })
+      and (if part is :section(section) { has_unique_ids(section.parts) })
+  }
+}
+
+// Whether the index has each of these steps just as it's declared, with the lists around it.
+internal spec fn Index.describes(self, parts: [Part<A>], scope: [Text]) -> Bool {
+  every part in parts { @describes_part(part, scope) }
+}
+
+internal spec fn Index.describes_part(self, part: Part<A>, scope: [Text]) -> Bool {
+  match part {
+    :step(step) => identical(@steps.get(step.id), some(step))
+      and @scopes.get(step.id) is some(lists)
+      and lists == scope
+    :section(section) => if section.for_each is some(list) {
+      not scope.has(list) and @describes(section.parts, scope + [list])
+    } else {
+      @describes(section.parts, scope)
+    }
+  }
+}
+
+spec fn Index.extends(self, before: Index<A>) -> Bool {
+  every id: Text {
+    if before.steps.has(id) {
+      identical(@steps.get(id), before.steps.get(id)) and @scopes.get(id) == before.scopes.get(id)
+    }
+  }
+}
+
+proof fn still_describes<A: Owned + Copy + Equal>(
+  before: Index<A>,
+  after: Index<A>,
+  parts: [Part<A>],
+  scope: [Text],
+) {
+  require after.extends(before), before.describes(parts, scope)
+  claim after.describes(parts, scope)
+
+  prove every part in parts { after.describes_part(part, scope) } by {
+    if part is :section(section) {
+      if section.for_each is some(list) {
+        still_describes(before, after, section.parts, scope + [list])
+      } else {
+        still_describes(before, after, section.parts, scope)
+      }
+    }
+  }
 }

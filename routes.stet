@@ -142,7 +142,7 @@ fn Walk.enter(edit self, section: Section<A>, place: Place) -> List<Place> {
 
   // A draft's answer may list an id twice, and no two pages may share a key.
   items: List<Text> = if answer is some(given) {
-    Set.of(@form.steps[list].item_ids(given)).keys()
+    Set.of(@form.index.steps[list].item_ids(given)).keys()
   } else {
     []
   }
@@ -224,7 +224,7 @@ fn Walk.positions_of(self, ids: [Text], place: Place) -> List<Size> {
 // Finds what a step's id means at a place: the same item of each list that the two share, and every
 // item of the step's other lists.
 fn Walk.resolve(self, id: Str, place: Place) -> List<Visit> {
-  wanted = @form.scopes[id].map(list => place.item_of(list))
+  wanted = @form.index.scopes[id].map(list => place.item_of(list))
   var prefix = StepKey(id)
   for item in wanted { prefix.items.push(item else break) }
 

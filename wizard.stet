@@ -164,7 +164,7 @@ pub fn Wizard.answer(edit self, key: StepKey, take answer: A) fails Refusal {
   claim keeps_answers(old @entries, @entries, except_for: key)
 
   at = @reach(key)
-  if @form.steps[key.step].objection(answer, @live.pages[at].dependencies) is some(reason) {
+  if @form.index.steps[key.step].objection(answer, @live.pages[at].dependencies) is some(reason) {
     fail :invalid(key, reason)
   }
 
@@ -338,7 +338,7 @@ spec fn Wizard.page(self, key: StepKey) -> Page<A>? {
 // Whether an answer is valid for a page on the route.
 spec fn Wizard.takes(self, key: StepKey, answer: A) -> Bool {
   @page(key) is some(page)
-    and @form.steps.get(key.step) is some(step)
+    and @form.index.steps.get(key.step) is some(step)
     and step.accepts(answer, page.dependencies)
 }
 
