@@ -22,6 +22,26 @@ pub data Answers<A: Owned + Copy + Equal> { by_key: Map<StepKey, A> = Map() }
 pub Answers<A: Json> is Json
 pub Answers<A: Bytes<For>> is Bytes
 
+// One page's answer.
+internal data Given<A: Owned + Copy + Equal> { key: StepKey, answer: A }
+
+internal fn Answers.of(given: [Given<A>]) -> Answers<A> {
+  Answers { by_key: Map.of(given, each => (each.key, each.answer)) }
+}
+
+// `Answers.of` for a proof, whose lists may be longer than any that a program can hold.
+internal spec fn as_answers<A: Owned + Copy + Equal>(given: [Given<A>]) -> Answers<A> {
+  if given.size <= 1 << 48 { Answers<A>.of(given) } else { Answers<A> {} }
+}
+
+// The answers to just these steps.
+internal spec fn answers_among<A: Owned + Copy + Equal>(
+  given: [Given<A>],
+  ids: [Text],
+) -> [Given<A>] {
+  given.filter(each => ids.has(each.key.step))
+}
+
 // A step's answer. If it repeats and `items` leaves more than one, this is the first.
 pub fn Answers.get(self, step: Str, items: [Text] = []) -> A? {
   if @by_key.get(StepKey(step, items)) is some(answer) { return answer }

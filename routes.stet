@@ -1,6 +1,6 @@
 // Works out the live route from a form and what has been entered. The route depends on nothing
 // else, so it can't matter in which order the answers were given.
-import ./answers { Answers, StepKey }
+import ./answers { Answers, Given, StepKey }
 import ./conditions { Condition, Verdict, all_of, certain }
 import ./forms { Form, Part, Section, Step }
 import ./progress { Outlook }
@@ -45,6 +45,8 @@ pub fn Page.answer(self) -> A? {
     :unanswered | :skipped => none
   }
 }
+
+fn Page.given(self) -> Given<A>? { Given { key: @key, answer: try @answer() } }
 
 pub fn Page.is_done(self) -> Bool { @status is :answered(_) | :skipped }
 
@@ -138,7 +140,7 @@ fn Walk.enter(edit self, section: Section<A>, place: Place) -> List<Place> {
   if presence.is_ruled_out() { return [] }
   list = section.for_each else return [Place { ..place, presence }]
 
-  answer = @answers_to([list], place).get(list)
+  answer = @answers_to([list], place).first()?.answer
 
   // A draft's answer may list an id twice, and no two pages may share a key.
   items: List<Text> = if answer is some(given) {
@@ -182,7 +184,7 @@ fn Walk.visit_step(edit self, step: Step<A>, place: Place) {
 
 fn Walk.page_for(self, step: Step<A>, place: Place) -> Page<A> {
   key = StepKey(step.id, place.items)
-  dependencies = @answers_to(step.depends_on, place)
+  dependencies = Answers<A>.of(@answers_to(step.depends_on, place))
   status = status_of(step, @entries.get(key), dependencies)
   Page { key, is_required: step.is_required, status, dependencies }
 }
@@ -199,14 +201,8 @@ fn Walk.is_open(self, id: Str, place: Place) -> Bool {
 }
 
 // This reads the pages and not the entries, so an answer that's set aside has no effect.
-fn Walk.answers_to(self, ids: [Text], place: Place) -> Answers<A> {
-  var by_key = Map<StepKey, A>()
-  for at in @positions_of(ids, place) {
-    page = @route.pages[at]
-    if page.answer() is some(answer) { by_key[page.key] = answer }
-  }
-
-  Answers { by_key }
+fn Walk.answers_to(self, ids: [Text], place: Place) -> List<Given<A>> {
+  @positions_of(ids, place).filter_map(at => @route.pages[at].given())
 }
 
 // Where the pages are that some ids mean at a place, in the order of the route.
