@@ -4,6 +4,7 @@ import ./answers { Answers, Given, StepKey }
 import ./conditions { Condition, Verdict, all_of, certain }
 import ./forms { Form, Part, Section, Step }
 import ./progress { Outlook }
+import ./visits { Visit, Visits }
 
 // What was last entered for a step, whether or not that step is on the live route now.
 pub data Entry<A: Owned + Copy + Equal> {
@@ -95,18 +96,10 @@ type Walk<A: Owned + Copy + Equal> {
   form: read Form<A>,
   entries: read Map<StepKey, Entry<A>>,
   route: Route<A> = Route {},
-  // The steps so far that aren't ruled out. pay[ann][acme] is also listed under pay[ann] and pay,
-  // so that finding one item's answers doesn't mean searching every item's.
-  found: Map<StepKey, List<Visit>> = Map(),
+  // The steps so far that aren't ruled out.
+  found: Visits = Visits.new(),
 }
   claim every page in @route.pages { page.reflects(@entries) }
-
-type Visit {
-  items: List<Text>,
-  position: Size?,  // This is none if the step is off the route.
-  // Whether its answer may change as the remaining steps are done.
-  is_open: Bool,
-}
 
 // Where the walk is among the sections.
 type Place {
@@ -177,9 +170,7 @@ fn Walk.visit_step(edit self, step: Step<A>, place: Place) {
     @route.possible += 1
   }
 
-  for depth in 0..=place.items.size {
-    @found.get_or_insert(StepKey(step.id, copy place.items[..depth]), []).push(visit)
-  }
+  @found.add(step.id, visit)
 }
 
 fn Walk.page_for(self, step: Step<A>, place: Place) -> Page<A> {
@@ -196,7 +187,7 @@ fn Walk.presence(self, condition: Condition<A>, place: Place) -> Verdict {
   all_of([place.presence, condition.judge(@answers_to(ids, place), open)])
 }
 
-fn Walk.is_open(self, id: Str, place: Place) -> Bool {
+fn Walk.is_open(self, id: Text, place: Place) -> Bool {
   @resolve(id, place).any(visit => visit.is_open)
 }
 
@@ -219,17 +210,8 @@ fn Walk.positions_of(self, ids: [Text], place: Place) -> List<Size> {
 
 // Finds what a step's id means at a place: the same item of each list that the two share, and every
 // item of the step's other lists.
-fn Walk.resolve(self, id: Str, place: Place) -> List<Visit> {
-  wanted = @form.index.scopes[id].map(list => place.item_of(list))
-  var prefix = StepKey(id)
-  for item in wanted { prefix.items.push(item else break) }
-
-  candidates = @found.get(prefix) else return []
-  candidates.filter(visit => fits(visit.items, wanted))
-}
-
-fn fits(items: [Text], wanted: [Text?]) -> Bool {
-  every depth, item in wanted { item is none or item == items[depth] }
+fn Walk.resolve(self, id: Text, place: Place) -> List<Visit> {
+  @found.find(id, @form.index.scopes[id].map(list => place.item_of(list)))
 }
 
 fn status_of<A: Owned + Copy + Equal>(
