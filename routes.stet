@@ -1,7 +1,11 @@
 // Works out the live route from a form and what has been entered. The route depends on nothing
 // else, so it can't matter in which order the answers were given.
-import ./answers { Answers, Given, StepKey }
-import ./conditions { Condition, Verdict, all_of, certain }
+
+part proofs/routes
+
+import ./answers { Answers, Given, StepKey, answers_among }
+import ./conditions { Condition, Verdict, all_of, certain, ignores_other_steps }
+import ./declared { Filled, Subject, keys_of, without_repeats }
 import ./forms { Form, Part, Section, Step }
 import ./progress { Outlook }
 import ./visits { Visit, Visits }
@@ -66,10 +70,14 @@ internal spec fn Page.reflects(self, entries: Map<StepKey, Entry<A>>) -> Bool {
   entry = entries.get(@key) else return @status is :unanswered
   is_current = @dependencies.by_key == entry.based_on.by_key
   match @status {
-    :unanswered => entry.answer is none
+    :unanswered => entry.answer is none and (@is_required or not is_current)
     :skipped => entry.answer is none and is_current and not @is_required
     :answered(answer) | :invalid(answer, _) => identical(entry.answer, some(answer)) and is_current
-    :needs_confirmation(answer, _) => identical(entry.answer, some(answer)) and not is_current
+    :needs_confirmation(answer, changed) => identical(entry.answer, some(answer))
+      and not is_current
+      and every key: StepKey {
+        changed.has(key) == (@dependencies.by_key.get(key) != entry.based_on.by_key.get(key))
+      }
   }
 }
 
@@ -84,6 +92,11 @@ pub fn live_route<A: Owned + Copy + Equal>(
   form: Form<A>,
   entries: Map<StepKey, Entry<A>>,
 ) -> Route<A> {
+  spec filled = Filled<A> { index: form.index, entries }
+
+  // It has just the pages that the form asks for, in order, and each is as its step declares.
+  claim keys_of(result.pages) == filled.route(form.parts)
+  claim filled.explains(result.pages)
   claim every page in result.pages { page.reflects(entries) }
 
   var walk = Walk<A> { form, entries }
@@ -100,65 +113,175 @@ type Walk<A: Owned + Copy + Equal> {
   found: Visits = Visits.new(),
 }
   claim every page in @route.pages { page.reflects(@entries) }
+  claim Filled<A> { index: @form.index, entries: @entries }.explains(@route.pages)
+  claim locates(@found, keys_of(@route.pages))
+
+// Whether the visits that have positions are those of the pages.
+spec fn locates(found: Visits, keys: [StepKey]) -> Bool {
+  (every id: Text {
+    every visit: Visit {
+      if found.has(id, visit) and visit.position is some(at) {
+        at < keys.size and keys[at].step == id and keys[at].items == visit.items
+      }
+    }
+  })
+    and every at, key in keys {
+      any visit: Visit { found.has(key.step, visit) and visit.position == at }
+    }
+}
+
+spec fn Walk.filled(self) -> Filled<A> { Filled<A> { index: @form.index, entries: @entries } }
+spec fn Walk.keys(self) -> [StepKey] { keys_of(@route.pages) }
+spec fn Walk.seen(self, place: Place) -> [Given<A>] { @filled().seen(@keys(), place.subject) }
+
+spec fn Walk.keys_after(self, part: Part<A>, place: Place) -> [StepKey] {
+  if place.presence.holds { @filled().lay_out_part(part, place.subject, @keys()) } else { @keys() }
+}
 
 // Where the walk is among the sections.
 type Place {
-  // The lists that the enclosing sections repeat over, and the item that each has got to.
-  lists: List<Text> = [],
-  items: List<Text> = [],
+  subject: Subject = Subject {},
   // Whether all of those sections and items are on the route.
   presence: Verdict = certain,
-} where lists.size == items.size
+} where subject.lists.size == subject.items.size
+  // No list is inside itself, so "this item" of a list has one meaning.
+  claim @subject.lists.all_distinct(list => list)
 
-fn Place.inside(self, list: Text, item: Text, presence: Verdict) -> Place {
-  Place { lists: @lists + [list], items: @items + [item], presence }
+// A place inside this one for each of a list's items.
+fn Place.inside(self, list: Text, items: [Text], presence: Verdict) -> List<Place> {
+  proved require not @subject.lists.has(list)
+  claim result.size == items.size
+  claim every at, inner in result {
+    inner.presence == presence
+      and inner.subject.lists == @subject.lists + [list]
+      and inner.subject.items == @subject.items + [items[at]]
+  }
+
+  var places = List<Place>()
+  for item in items {
+    subject = Subject { lists: @subject.lists + [list], items: @subject.items + [item] }
+    places.push(Place { subject, presence })
+  }
+
+  places
 }
 
-fn Place.item_of(self, list: Str) -> Text? { @items[try @lists.find(list)] }
+fn Place.item_of(self, list: Str) -> Text? { @subject.items[try @subject.lists.find(list)] }
 
 fn Walk.visit_parts(edit self, parts: [Part<A>], place: Place) {
-  for part in parts {
+  spec before = (old self).keys()
+
+  proved require @form.index.describes(parts, place.subject.lists)
+  claim @keys()
+    == if place.presence.holds { @filled().lay_out(parts, place.subject, before) } else { before }
+
+  for at, part in parts {
+    invariant @keys()
+      == if place.presence.holds {
+        @filled().lay_out(parts[..at], place.subject, before)
+      } else {
+        before
+      }
+
     match part {
       :step(step) => @visit_step(step, place)
-      :section(section) => for inner in @enter(section, place) {
-        @visit_parts(section.parts, inner)
-      }
+      :section(section) => @visit_section(section, place)
     }
+  }
+}
+
+fn Walk.visit_section(edit self, section: Section<A>, place: Place) {
+  proved require @form.index.describes_part(:section(section), place.subject.lists)
+  claim @keys() == (old self).keys_after(:section(section), place)
+
+  spec before = @keys()
+  spec subjects = @filled().subjects(section, place.subject, before)
+  places = @enter(section, place)
+  for at, inner in places {
+    invariant @keys()
+      == if place.presence.holds and subjects.size > 0 {
+        @filled().lay_out_each(section.parts, subjects[..at], before)
+      } else {
+        before
+      }
+
+    @visit_parts(section.parts, inner)
   }
 }
 
 // Gives a place for each time that a section's parts are to be visited.
 fn Walk.enter(edit self, section: Section<A>, place: Place) -> List<Place> {
+  spec subjects = (old self).filled().subjects(section, place.subject, (old self).keys())
+  spec is_on_route = place.presence.holds and subjects.size > 0
+
+  proved require if section.for_each is some(list) { not place.subject.lists.has(list) }
+  claim identical(@route.pages, old @route.pages)
+  claim every inner in result { inner.presence.holds == is_on_route }
+  claim every inner in result {
+    inner.subject.lists
+      == if section.for_each is some(list) {
+        place.subject.lists + [list]
+      } else {
+        place.subject.lists
+      }
+  }
+
+  claim if is_on_route {
+    result.size == subjects.size and every at, inner in result { inner.subject == subjects[at] }
+  }
+
   presence = @presence(section.when, place)
   if presence.is_ruled_out() { return [] }
   list = section.for_each else return [Place { ..place, presence }]
 
-  answer = @answers_to([list], place).first()?.answer
-
-  // A draft's answer may list an id twice, and no two pages may share a key.
-  items: List<Text> = if answer is some(given) {
-    Set.of(@form.index.steps[list].item_ids(given)).keys()
-  } else {
-    []
-  }
-
-  if not @is_open(list, place) { return items.map(item => place.inside(list, item, presence)) }
+  items = @items(list, place)
+  if not @is_open(list, place) { return place.inside(list, items, presence) }
 
   @route.outlook = :open_ended
   if items.is_empty() {
     // This item stands for those that are to come. It's counted, but never on the route.
-    return [place.inside(list, "", Verdict { holds: false, is_settled: false })]
+    return place.inside(list, [""], Verdict { holds: false, is_settled: false })
   }
 
-  items.map(item => place.inside(list, item, Verdict { ..presence, is_settled: false }))
+  place.inside(list, items, Verdict { ..presence, is_settled: false })
+}
+
+fn Walk.items(self, list: Text, place: Place) -> List<Text> {
+  claim result == @filled().items(list, @seen(place))
+
+  answers = @answers_to([list], place)
+  given = answers.first() else return []
+
+  // A draft's answer may list an id twice, and no two pages may share a key.
+  drop_repeats(@form.index.steps[list].item_ids(given.answer))
+}
+
+fn drop_repeats(ids: [Text]) -> List<Text> {
+  claim result == without_repeats(ids)
+
+  var seen = Set<Text>(), kept = List<Text>()
+  for at, id in ids {
+    invariant kept == without_repeats(ids[..at])
+    invariant every other: Text { seen.has(other) == kept.has(other) }
+
+    if not seen.has(id) {
+      seen.add(id)
+      kept.push(id)
+    }
+  }
+
+  kept
 }
 
 fn Walk.visit_step(edit self, step: Step<A>, place: Place) {
+  proved require @form.index.describes_part(:step(step), place.subject.lists)
+  claim @keys() == (old self).keys_after(:step(step), place)
+
   presence = @presence(step.when, place)
   if presence.is_ruled_out() { return }
   if not presence.is_settled and @route.outlook is :settled { @route.outlook = :bounded }
 
-  var visit = Visit { items: place.items, position: none, is_open: true }
+  var visit = Visit { items: place.subject.items, position: none, is_open: true }
   if presence.holds {
     page = @page_for(step, place)
     visit.position = @route.pages.size
@@ -174,7 +297,11 @@ fn Walk.visit_step(edit self, step: Step<A>, place: Place) {
 }
 
 fn Walk.page_for(self, step: Step<A>, place: Place) -> Page<A> {
-  key = StepKey(step.id, place.items)
+  proved require @form.index.describes_part(:step(step), place.subject.lists)
+  claim result.key == StepKey { step: step.id, items: place.subject.items }
+  claim result.reflects(@entries) and @filled().explains_page(result, @keys())
+
+  key = StepKey(step.id, place.subject.items)
   dependencies = Answers<A>.of(@answers_to(step.depends_on, place))
   status = status_of(step, @entries.get(key), dependencies)
   Page { key, is_required: step.is_required, status, dependencies }
@@ -182,8 +309,11 @@ fn Walk.page_for(self, step: Step<A>, place: Place) -> Page<A> {
 
 // Whether a part with this condition is on the route.
 fn Walk.presence(self, condition: Condition<A>, place: Place) -> Verdict {
+  claim result.holds == (place.presence.holds and condition.is_met(@seen(place)))
+
   ids = condition.reads()
   open = ids.filter(id => @is_open(id, place))
+  proof ignores_other_steps(condition, @seen(place), ids)
   all_of([place.presence, condition.judge(@answers_to(ids, place), open)])
 }
 
@@ -193,14 +323,30 @@ fn Walk.is_open(self, id: Text, place: Place) -> Bool {
 
 // This reads the pages and not the entries, so an answer that's set aside has no effect.
 fn Walk.answers_to(self, ids: [Text], place: Place) -> List<Given<A>> {
-  @positions_of(ids, place).filter_map(at => @route.pages[at].given())
+  claim identical(result, answers_among(@seen(place), ids))
+
+  positions = @positions_of(ids, place)
+  proof picks_what_is_seen(@filled(), @route.pages, positions, ids, place.subject)
+  positions.filter_map(at => @route.pages[at].given())
 }
 
 // Where the pages are that some ids mean at a place, in the order of the route.
 fn Walk.positions_of(self, ids: [Text], place: Place) -> List<Size> {
+  claim result.strictly_sorted((a, b) => a < b)
+  claim every at in result { at < @route.pages.size }
+  claim every at, page in @route.pages {
+    result.has(at) == (ids.has(page.key.step) and @filled().agrees_with(page.key, place.subject))
+  }
+
   var positions = List<Size>()
-  for id in ids {
-    for visit in @resolve(id, place) { positions.push(visit.position else continue) }
+  for done, id in ids {
+    invariant every at in positions { at < @route.pages.size }
+    invariant every at, page in @route.pages {
+      positions.has(at)
+        == (ids[..done].has(page.key.step) and @filled().agrees_with(page.key, place.subject))
+    }
+
+    positions.append(@positions_of_one(id, place))
   }
 
   positions.sort()
@@ -208,9 +354,24 @@ fn Walk.positions_of(self, ids: [Text], place: Place) -> List<Size> {
   positions
 }
 
+fn Walk.positions_of_one(self, id: Text, place: Place) -> List<Size> {
+  claim every at in result { at < @route.pages.size }
+  claim every at, page in @route.pages {
+    result.has(at) == (page.key.step == id and @filled().agrees_with(page.key, place.subject))
+  }
+
+  @resolve(id, place).filter_map(visit => visit.position)
+}
+
 // Finds what a step's id means at a place: the same item of each list that the two share, and every
 // item of the step's other lists.
 fn Walk.resolve(self, id: Text, place: Place) -> List<Visit> {
+  claim every visit: Visit {
+    result.has(visit)
+      == (@found.has(id, visit)
+        and @filled().agrees_with(StepKey { step: id, items: visit.items }, place.subject))
+  }
+
   @found.find(id, @form.index.scopes[id].map(list => place.item_of(list)))
 }
 
