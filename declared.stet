@@ -1,8 +1,11 @@
 // What a form's declaration means: which pages it asks for, and which answers each of them sees.
 // The claims hold the real route to this. It's never run, so it searches every earlier page, and it
 // knows nothing of the forecast.
+
+part proofs/declared
+
 import ./answers { Answers, Given, StepKey, answers_among, as_answers }
-import ./forms { Index, Part, Section, Step }
+import ./forms { Index, Part, Section, declares, has_unique_ids }
 import ./routes { Entry, Page, answer_in }
 
 // A form's steps, and what has been entered for them.
@@ -32,6 +35,8 @@ internal spec fn Filled.lay_out(
   subject: Subject,
   before: [StepKey],
 ) -> [StepKey] {
+  claim before.is_prefix_of(result)
+
   last = parts.last() else return before
   @lay_out_part(last, subject, @lay_out(parts[..parts.size - 1], subject, before))
 }
@@ -42,6 +47,8 @@ internal spec fn Filled.lay_out_part(
   subject: Subject,
   before: [StepKey],
 ) -> [StepKey] {
+  claim before.is_prefix_of(result)
+
   match part {
     :step(step) => if step.when.is_met(@seen(before, subject)) {
       before + [StepKey { step: step.id, items: subject.items }]
@@ -58,6 +65,8 @@ internal spec fn Filled.lay_out_each(
   subjects: [Subject],
   before: [StepKey],
 ) -> [StepKey] {
+  claim before.is_prefix_of(result)
+
   last = subjects.last() else return before
   @lay_out(parts, last, @lay_out_each(parts, subjects[..subjects.size - 1], before))
 }
@@ -112,8 +121,10 @@ internal spec fn Filled.explains_page(self, page: Page<A>, before: [StepKey]) ->
   step = @index.steps.get(page.key.step) else return false
   lists = @index.scopes.get(page.key.step) else return false
   seen = @seen(before, Subject { lists, items: page.key.items })
+  inputs = answers_among(seen, step.depends_on)
   page.is_required == step.is_required
-    and identical(page.dependencies, as_answers(answers_among(seen, step.depends_on)))
+    and page.dependencies.are_just(inputs)
+    and identical(page.dependencies, as_answers(inputs))
     and (if page.status is :answered(answer) { step.accepts(answer, page.dependencies) })
     and (if page.status is :invalid(answer, _) { not step.accepts(answer, page.dependencies) })
 }

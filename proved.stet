@@ -1,14 +1,78 @@
 // This file is only here for the proofs, and the package's users can't import it.
-//
-// A claim is proved for the functions that the package stores in a form. These look up all of their
-// input in a table, so they can return anything, and the claims can't rely on how an app's
-// validators, lists or conditions come out.
 import ./answers { Answers, StepKey }
-import ./forms { Step }
+import ./declared { Filled, Subject, keeps_earlier_parts, keys_of }
+import ./forms { Form, Part, Step }
+import ./routes { Entry, answer_in, live_route }
+import ./wizard { Wizard }
+
+// A step that has no condition is always asked, and is required if the form says so.
+pub proof fn no_plain_step_is_left_out(
+  form: Form<Int>,
+  entries: Map<StepKey, Entry<Int>>,
+  at: Size,
+  step: Step<Int>,
+) {
+  require identical(form.parts.get(at), some(Part<Int>.step(step))) and step.when is :always
+  claim if live_route(form, entries) returns route {
+    any page in route.pages {
+      page.key == StepKey { step: step.id } and page.is_required == step.is_required
+    }
+  }
+
+  filled = Filled<Int> { index: form.index, entries }
+  keeps_earlier_parts(filled, form.parts, at + 1)
+  prove filled.route(form.parts[..at + 1])
+    == filled.route(form.parts[..at]) + [StepKey { step: step.id }]
+  position = filled.route(form.parts[..at]).size
+  prove form.index.describes_part(form.parts[at], [])
+  if live_route(form, entries) returns route {
+    prove position < route.pages.size
+      and keys_of(route.pages)[position] == StepKey { step: step.id }
+    prove filled.explains_page(route.pages[position], keys_of(route.pages)[..position])
+    prove route.pages[position].key == StepKey { step: step.id }
+    prove identical(form.index.steps.get(step.id), some(step))
+    prove route.pages[position].is_required == step.is_required
+  }
+}
+
+// A page never depends on an answer that's set aside, or on one about another person.
+pub proof fn answers_are_kept_apart(
+  form: Form<Int>,
+  entries: Map<StepKey, Entry<Int>>,
+  at: Size,
+  key: StepKey,
+) {
+  spec pages = live_route(form, entries).pages
+  spec page = pages[at]
+  spec scopes = form.index.scopes
+
+  require at < pages.size and page.dependencies.by_key.has(key)
+
+  claim keys_of(pages)[..at].has(key)
+  claim page.dependencies.by_key.get(key) == answer_in(entries, key)
+  claim every own, list in scopes[page.key.step] {
+    every other, shared in scopes[key.step] {
+      if list == shared { page.key.items.get(own) == key.items.get(other) }
+    }
+  }
+
+  filled = Filled<Int> { index: form.index, entries }
+  before = keys_of(pages)[..at]
+  subject = Subject { lists: scopes[page.key.step], items: page.key.items }
+  prove filled.explains_page(page, before)
+  prove any each in filled.seen(before, subject) {
+    each.key == key and each.answer == page.dependencies.by_key.get(key)
+  }
+
+  prove before.has(key) and filled.agrees_with(key, subject)
+}
 
 // What a function can see of some answers, which includes their order.
 pub type Seen = List<MapEntry<StepKey, Int>>
 
+// A claim is proved for the functions that the package stores in a form. These look up all of their
+// input in a table, so they can return anything, and the claims can't rely on how an app's
+// validators, lists or conditions come out.
 pub fn arbitrary_step(
   objections: Map<Int, Map<Seen, Text>>,
   lists: Map<Int, List<Text>>,
@@ -37,3 +101,18 @@ fn objection_in(answer: Int, given: Answers<Int>, objections: Map<Int, Map<Seen,
 }
 
 fn items_in(answer: Int, lists: Map<Int, List<Text>>) -> List<Text> { lists.get(answer) else [] }
+
+// A generic function is proved for the types that it's called with. This has each of them proved
+// here, where the functions above are among those that a form may hold.
+pub fn make_every_call(take parts: List<Part<Int>>, key: StepKey, answer: Int) -> Int? {
+  form = Form.new(parts)
+  var session = Wizard.resume(form, Wizard.new(form).draft())
+  session.answer(key, answer)
+  session.confirm(key)
+  session.skip(key)
+  session.go_to(key)
+  session.back()
+  session.go_to_review()
+  _ = (session.reachable(), session.set_aside(), session.progress(), session.can_finish())
+  session.finish().get(key.step, key.items)
+}

@@ -5,7 +5,7 @@ part proofs/routes
 
 import ./answers { Answers, Given, StepKey, answers_among }
 import ./conditions { Condition, Verdict, all_of, certain, ignores_other_steps }
-import ./declared { Filled, Subject, keys_of, without_repeats }
+import ./declared { Filled, Subject, keys_are_unique, keys_of, without_repeats }
 import ./forms { Form, Part, Section, Step }
 import ./progress { Outlook }
 import ./visits { Visit, Visits }
@@ -98,7 +98,9 @@ pub fn live_route<A: Owned + Copy + Equal>(
   claim keys_of(result.pages) == filled.route(form.parts)
   claim filled.explains(result.pages)
   claim every page in result.pages { page.reflects(entries) }
+  claim keys_of(result.pages).all_distinct(key => key)
 
+  proof keys_are_unique(filled, form.parts)
   var walk = Walk<A> { form, entries }
   walk.visit_parts(form.parts, Place {})
   walk.route

@@ -11,6 +11,7 @@ import json { Json }
 import ./answers
 import ./conditions
 import ./cursors { Cursor, is_done_before }
+import ./declared { Filled, keys_of }
 import ./forms
 import ./progress
 import ./routes { Entry, Route, answer_in, live_route }
@@ -65,6 +66,11 @@ pub type Wizard<A: Owned + Copy + Equal> {
   claim identical(@live, live_route(@form, @entries))
   // A step on the route has its last answer, which is marked exactly if its dependencies changed.
   claim every page in @live.pages { page.reflects(@entries) }
+  // The route has just the pages that the form asks for, and each is as its step declares.
+  claim keys_of(@live.pages) == filled(@form, @entries).route(@form.parts)
+  claim filled(@form, @entries).explains(@live.pages)
+  // No two pages share a key, so no two share an answer.
+  claim keys_of(@live.pages).all_distinct(key => key)
 
 // All that a wizard knows apart from its form, for saving. It includes the answers that are set
 // aside, so it's never the thing to submit.
@@ -318,6 +324,13 @@ fn skip_unanswered<A: Owned + Copy + Equal>(
 // The furthest position that can be reached.
 fn furthest<A: Owned + Copy + Equal>(pages: [Page<A>]) -> Size {
   pages.find_where(page => page.is_blocking()) else pages.size
+}
+
+spec fn filled<A: Owned + Copy + Equal>(
+  form: Form<A>,
+  entries: Map<StepKey, Entry<A>>,
+) -> Filled<A> {
+  Filled<A> { index: form.index, entries }
 }
 
 // Whether every required page is answered, and no answer is in doubt.
