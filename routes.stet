@@ -65,6 +65,13 @@ pub fn Page.is_blocking(self) -> Bool {
   }
 }
 
+// Whether two pages are the same, apart from what has been entered on them.
+internal spec fn Page.asks_the_same_as(self, other: Page<A>) -> Bool {
+  @key == other.key
+    and @is_required == other.is_required
+    and identical(@dependencies, other.dependencies)
+}
+
 // Whether a page tells the truth about what was entered for it.
 internal spec fn Page.reflects(self, entries: Map<StepKey, Entry<A>>) -> Bool {
   entry = entries.get(@key) else return @status is :unanswered

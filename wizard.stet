@@ -11,7 +11,7 @@ import json { Json }
 import ./answers
 import ./conditions
 import ./cursors { Cursor, is_done_before }
-import ./declared { Filled, keys_of }
+import ./declared { Filled, earlier_pages_stay, keys_of }
 import ./forms
 import ./progress
 import ./routes { Entry, Route, answer_in, live_route }
@@ -166,6 +166,10 @@ pub fn Wizard.answer(edit self, key: StepKey, take answer: A) fails Refusal {
   // A valid answer to a reachable step is always accepted, and no other is.
   claim succeeds == ((old self).can_open(key) and (old self).takes(key, old answer))
   claim if succeeds { identical(answer_in(@entries, key), some(old answer)) }
+  claim if succeeds {
+    @page(key)?.status is some(:answered(_)) and @has_moved_on(old self, key)
+  }
+
   claim if fails { identical(self, old self) }
   claim keeps_answers(old @entries, @entries, except_for: key)
 
@@ -184,6 +188,10 @@ pub fn Wizard.confirm(edit self, key: StepKey) fails Refusal {
       and answer_in(old @entries, key) is some(kept)
       and (old self).takes(key, kept))
   claim identical(answer_in(@entries, key), answer_in(old @entries, key))
+  claim if succeeds {
+    @page(key)?.status is some(:answered(_)) and @has_moved_on(old self, key)
+  }
+
   claim if fails { identical(self, old self) }
   claim keeps_answers(old @entries, @entries, except_for: key)
 
@@ -195,6 +203,10 @@ pub fn Wizard.confirm(edit self, key: StepKey) fails Refusal {
 pub fn Wizard.skip(edit self, key: StepKey) fails Refusal {
   claim succeeds == ((old self).can_open(key) and (old self).page(key)?.is_required == false)
   claim if succeeds { answer_in(@entries, key) is none }
+  claim if succeeds {
+    @page(key)?.status is some(:skipped) and @has_moved_on(old self, key)
+  }
+
   claim if fails { identical(self, old self) }
   claim keeps_answers(old @entries, @entries, except_for: key)
 
@@ -218,6 +230,7 @@ pub fn Wizard.back(edit self) -> ignorable Bool {
 // before it are skipped.
 pub fn Wizard.go_to(edit self, key: StepKey) fails Refusal {
   claim succeeds == (old self).can_open(key)
+  claim if succeeds { @current()?.key == key }
   claim if fails { identical(self, old self) }
   claim keeps_answers(old @entries, @entries, except_for: none)
 
@@ -226,6 +239,7 @@ pub fn Wizard.go_to(edit self, key: StepKey) fails Refusal {
 
 pub fn Wizard.go_to_review(edit self) fails Refusal {
   claim succeeds == can_pass((old self).route())
+  claim if succeeds { @current() is none }
   claim if fails { identical(self, old self) }
   claim keeps_answers(old @entries, @entries, except_for: none)
 
@@ -280,29 +294,75 @@ fn Wizard.check_way_to(self, target: Size) fails Refusal {
 }
 
 fn Wizard.jump(edit self, target: Size) {
+  proved require target <= @live.pages.size and can_pass(@live.pages[..target])
+  claim @cursor.position == target and keys_of(@live.pages) == keys_of(old @live.pages)
+  claim keeps_answers(old @entries, @entries, except_for: none)
+
+  spec pages = @live.pages
   skip_unanswered(edit @entries, @live.pages[..target])
   @live = live_route(@form, @entries)
+  proof earlier_pages_stay(
+    filled(@form, old @entries),
+    filled(@form, @entries),
+    none,
+    @form.parts,
+    pages,
+    @live.pages,
+    pages.size,
+  )
+  proof passed_pages_are_done(
+    filled(@form, old @entries),
+    filled(@form, @entries),
+    pages,
+    @live.pages,
+    target,
+  )
   @cursor.move_toward(target, @live.pages)
 }
 
 // Records what was entered on the page at a position, and moves on from it.
 fn Wizard.enter(edit self, at: Size, take answer: A?) {
   require at < @live.pages.size
-  spec key = (old @live).pages[at].key
+  spec page = (old @live).pages[at]
 
-  claim identical(answer_in(@entries, key), old answer)
-  claim identical(@entries.get(key)?.based_on, some((old @live).pages[at].dependencies))
-  claim keeps_answers(old @entries, @entries, except_for: key)
-
-  // Once someone has seen the review, they're never led to a step that's already done.
-  claim if old @cursor.has_seen_review and @current() is some(next) {
-    next.status is not (:answered(_) | :skipped)
+  proved require can_pass(@live.pages[..at])
+  proved require if answer is some(given) {
+    @takes(@live.pages[at].key, given)
+  } else {
+    not @live.pages[at].is_required
   }
 
+  claim identical(answer_in(@entries, page.key), old answer)
+  claim identical(@entries.get(page.key)?.based_on, some(page.dependencies))
+  claim keeps_answers(old @entries, @entries, except_for: page.key)
+  claim at < @live.pages.size
+    and @live.pages[at].asks_the_same_as(page)
+    and is_done_before(@live.pages, at + 1)
+  claim @has_moved_on(old self, page.key)
+
+  spec pages = @live.pages
   skip_unanswered(edit @entries, @live.pages[..at])
-  page = @live.pages[at]
-  @entries[page.key] = Entry { answer, based_on: page.dependencies }
+  @entries[@live.pages[at].key] = Entry { answer, based_on: @live.pages[at].dependencies }
   @live = live_route(@form, @entries)
+  proof earlier_pages_stay(
+    filled(@form, old @entries),
+    filled(@form, @entries),
+    page.key,
+    @form.parts,
+    pages,
+    @live.pages,
+    at + 1,
+  )
+  proof passed_pages_are_done(
+    filled(@form, old @entries),
+    filled(@form, @entries),
+    pages,
+    @live.pages,
+    at,
+  )
+  prove filled(@form, @entries).explains_page(@live.pages[at], keys_of(@live.pages)[..at])
+  prove @live.pages[at].reflects(@entries)
+  prove @live.pages[at].status is :answered(_) | :skipped
   @cursor.advance(at, @live.pages)
 }
 
@@ -312,12 +372,62 @@ fn skip_unanswered<A: Owned + Copy + Equal>(
   passed: [Page<A>],
 ) {
   proved require every page in passed { page.reflects(entries) }
+  proved require passed.all_distinct(page => page.key)
   claim keeps_answers(old entries, entries, except_for: none)
+  claim every page in passed { is_passed(page, old entries, entries) }
+  claim every key: StepKey {
+    identical(entries.get(key), (old entries).get(key)) or any page in passed { page.key == key }
+  }
 
-  for page in passed {
+  for at, page in passed {
+    invariant keeps_answers(old entries, entries, except_for: none)
+    invariant every earlier in passed[..at] { is_passed(earlier, old entries, entries) }
+    invariant every key: StepKey {
+      identical(entries.get(key), (old entries).get(key))
+        or any earlier in passed[..at] { earlier.key == key }
+    }
+
     if page.status is :unanswered {
       entries[page.key] = Entry { answer: none, based_on: page.dependencies }
     }
+  }
+}
+
+// Whether a page has been skipped if it was unanswered, and otherwise left alone.
+spec fn is_passed<A: Owned + Copy + Equal>(
+  page: Page<A>,
+  before: Map<StepKey, Entry<A>>,
+  after: Map<StepKey, Entry<A>>,
+) -> Bool {
+  if page.status is :unanswered {
+    identical(after.get(page.key), some(Entry<A> { answer: none, based_on: page.dependencies }))
+  } else {
+    identical(after.get(page.key), before.get(page.key))
+  }
+}
+
+proof fn passed_pages_are_done<A: Owned + Copy + Equal>(
+  before: Filled<A>,
+  after: Filled<A>,
+  pages: [Page<A>],
+  new_pages: [Page<A>],
+  count: Int,
+) {
+  require 0 <= count <= min(pages.size, new_pages.size), can_pass(pages[..count])
+  require identical(before.index, after.index), before.explains(pages), after.explains(new_pages)
+  require every page in pages { page.reflects(before.entries) }
+  require every page in new_pages { page.reflects(after.entries) }
+  require every at in 0..count {
+    new_pages[at].asks_the_same_as(pages[at])
+      and is_passed(pages[at], before.entries, after.entries)
+  }
+
+  claim is_done_before(new_pages, count)
+
+  prove every at in 0..count { new_pages[at].status is :answered(_) | :skipped } by {
+    prove before.explains_page(pages[at], keys_of(pages)[..at])
+    prove after.explains_page(new_pages[at], keys_of(new_pages)[..at])
+    prove pages[at].reflects(before.entries) and new_pages[at].reflects(after.entries)
   }
 }
 
@@ -346,6 +456,17 @@ spec fn Wizard.can_open(self, key: StepKey) -> Bool {
 
 spec fn Wizard.page(self, key: StepKey) -> Page<A>? {
   @live.pages.get(try @live.pages.find_where(page => page.key == key))
+}
+
+// Whether this is where someone should be after doing a page: on the next one, or once they've seen
+// the review, on the first that isn't done. If there's none, that's the review.
+spec fn Wizard.has_moved_on(self, before: Wizard<A>, key: StepKey) -> Bool {
+  at = @live.pages.find_where(page => page.key == key) else return false
+  if before.cursor.has_seen_review {
+    @cursor.position > at and @current()?.status is not some(:answered(_) | :skipped)
+  } else {
+    @cursor.position == at + 1
+  }
 }
 
 // Whether an answer is valid for a page on the route.

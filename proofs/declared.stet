@@ -136,3 +136,173 @@ internal proof fn keeps_earlier_parts<A: Owned + Copy + Equal>(
 
   if count < parts.size { keeps_earlier_parts(filled, parts[..parts.size - 1], count) }
 }
+
+// Whether two states of one form have the same answers, apart from one page's.
+internal spec fn Filled.differs_only_at(self, other: Filled<A>, changed: StepKey?) -> Bool {
+  identical(@index, other.index) and every key: StepKey {
+    key == changed or identical(answer_in(@entries, key), answer_in(other.entries, key))
+  }
+}
+
+spec fn avoids(keys: [StepKey], changed: StepKey?) -> Bool {
+  every key in keys { key != changed }
+}
+
+// Whether two routes are the same up to and including a page, or all the way if they don't have it.
+spec fn agree_through(one: [StepKey], other: [StepKey], changed: StepKey?) -> Bool {
+  if one.find_where(key => key == changed) is some(at) {
+    one[..at + 1].is_prefix_of(other)
+  } else {
+    one == other
+  }
+}
+
+// An answer never changes the route before it, or what its own page depends on.
+internal proof fn earlier_pages_stay<A: Owned + Copy + Equal>(
+  one: Filled<A>,
+  other: Filled<A>,
+  changed: StepKey?,
+  parts: [Part<A>],
+  pages: [Page<A>],
+  other_pages: [Page<A>],
+  count: Int,
+) {
+  require one.differs_only_at(other, changed)
+  require keys_of(pages) == one.route(parts), one.explains(pages)
+  require keys_of(other_pages) == other.route(parts), other.explains(other_pages)
+  require 0 <= count <= pages.size, every at in 0..count - 1 { pages[at].key != changed }
+  claim count <= other_pages.size
+  claim every at in 0..count { other_pages[at].asks_the_same_as(pages[at]) }
+  claim if changed is none { other_pages.size == pages.size }
+
+  parts_agree(one, other, changed, parts, Subject {}, [])
+  prove count <= other_pages.size and keys_of(pages)[..count] == keys_of(other_pages)[..count]
+  prove every at in 0..count { other_pages[at].asks_the_same_as(pages[at]) } by {
+    before = keys_of(pages)[..at]
+    prove before == keys_of(other_pages)[..at] and pages[at].key == other_pages[at].key
+    prove one.explains_page(pages[at], before) and other.explains_page(other_pages[at], before)
+    if one.index.scopes.get(pages[at].key.step) is some(lists) {
+      see_the_same(one, other, changed, before, Subject { lists, items: pages[at].key.items })
+    }
+  }
+}
+
+proof fn see_the_same<A: Owned + Copy + Equal>(
+  one: Filled<A>,
+  other: Filled<A>,
+  changed: StepKey?,
+  before: [StepKey],
+  subject: Subject,
+) {
+  require one.differs_only_at(other, changed), avoids(before, changed)
+  claim identical(one.seen(before, subject), other.seen(before, subject))
+
+  if before.last() is some(last) {
+    earlier = before[..before.size - 1]
+    see_the_same(one, other, changed, earlier, subject)
+    prove identical(one.given(last), other.given(last))
+      and one.agrees_with(last, subject) == other.agrees_with(last, subject)
+  }
+}
+
+proof fn parts_agree<A: Owned + Copy + Equal>(
+  one: Filled<A>,
+  other: Filled<A>,
+  changed: StepKey?,
+  parts: [Part<A>],
+  subject: Subject,
+  before: [StepKey],
+) {
+  require one.differs_only_at(other, changed), avoids(before, changed)
+  claim agree_through(
+    one.lay_out(parts, subject, before),
+    other.lay_out(parts, subject, before),
+    changed,
+  )
+
+  if parts.last() is some(last) {
+    earlier = parts[..parts.size - 1]
+    middle = one.lay_out(earlier, subject, before)
+    parts_agree(one, other, changed, earlier, subject, before)
+    if avoids(middle, changed) {
+      part_agrees(one, other, changed, last, subject, middle)
+    } else {
+      still_agree(
+        middle,
+        other.lay_out(earlier, subject, before),
+        one.lay_out(parts, subject, before),
+        other.lay_out(parts, subject, before),
+        changed,
+      )
+    }
+  }
+}
+
+proof fn part_agrees<A: Owned + Copy + Equal>(
+  one: Filled<A>,
+  other: Filled<A>,
+  changed: StepKey?,
+  part: Part<A>,
+  subject: Subject,
+  before: [StepKey],
+) {
+  require one.differs_only_at(other, changed), avoids(before, changed)
+  claim agree_through(
+    one.lay_out_part(part, subject, before),
+    other.lay_out_part(part, subject, before),
+    changed,
+  )
+
+  see_the_same(one, other, changed, before, subject)
+  if part is :section(section) {
+    subjects = one.subjects(section, subject, before)
+    prove subjects == other.subjects(section, subject, before)
+    repeats_agree(one, other, changed, section.parts, subjects, before)
+  }
+}
+
+proof fn repeats_agree<A: Owned + Copy + Equal>(
+  one: Filled<A>,
+  other: Filled<A>,
+  changed: StepKey?,
+  parts: [Part<A>],
+  subjects: [Subject],
+  before: [StepKey],
+) {
+  require one.differs_only_at(other, changed), avoids(before, changed)
+  claim agree_through(
+    one.lay_out_each(parts, subjects, before),
+    other.lay_out_each(parts, subjects, before),
+    changed,
+  )
+
+  if subjects.last() is some(last) {
+    earlier = subjects[..subjects.size - 1]
+    middle = one.lay_out_each(parts, earlier, before)
+    repeats_agree(one, other, changed, parts, earlier, before)
+    if avoids(middle, changed) {
+      parts_agree(one, other, changed, parts, last, middle)
+    } else {
+      still_agree(
+        middle,
+        other.lay_out_each(parts, earlier, before),
+        one.lay_out_each(parts, subjects, before),
+        other.lay_out_each(parts, subjects, before),
+        changed,
+      )
+    }
+  }
+}
+
+// Once both routes have the changed page, it doesn't matter what they add.
+proof fn still_agree(
+  one: [StepKey],
+  other: [StepKey],
+  longer: [StepKey],
+  other_longer: [StepKey],
+  changed: StepKey?,
+) {
+  require agree_through(one, other, changed), not avoids(one, changed)
+  require one.is_prefix_of(longer), other.is_prefix_of(other_longer)
+  claim agree_through(longer, other_longer, changed)
+}
