@@ -6,6 +6,8 @@
 
 pub module
 
+part proofs/wizard
+
 import bytes { Bytes }
 import json { Json }
 import ./answers
@@ -71,6 +73,12 @@ pub type Wizard<A: Owned + Copy + Equal> {
   claim filled(@form, @entries).explains(@live.pages)
   // No two pages share a key, so no two share an answer.
   claim keys_of(@live.pages).all_distinct(key => key)
+  // Reaching the review is never forgotten, and the form never changes.
+  claim @cursor.has_seen_review or @cursor.position < @live.pages.size
+  claim every method {
+    @cursor.has_seen_review or not (old self).cursor.has_seen_review
+  }
+  claim every method { identical(@form, (old self).form) }
 
 // All that a wizard knows apart from its form, for saving. It includes the answers that are set
 // aside, so it's never the thing to submit.
@@ -86,12 +94,18 @@ pub Draft<A: Bytes<For>> is Bytes
 Draft is Equal
 
 pub fn Wizard.new(take form: Form<A>) -> Wizard<A> {
+  claim identical(result.form, old form)
+    and result.entries.is_empty()
+    and result.cursor.position == 0
+
   Wizard.resume(form, Draft { entries: Map(), current: none, has_seen_review: false, trail: [] })
 }
 
 // Carries on from a draft. The form may have changed since, so every answer is validated again, and
 // this stops short of the draft's page if an earlier one isn't done.
 pub fn Wizard.resume(take form: Form<A>, draft: Draft<A>) -> Wizard<A> {
+  claim identical(result.form, old form) and identical(result.entries, draft.entries)
+
   live = live_route(form, draft.entries)
   on_trail = Set.of(draft.trail)
   var cursor = Cursor { has_seen_review: draft.has_seen_review }
@@ -105,6 +119,8 @@ pub fn Wizard.resume(take form: Form<A>, draft: Draft<A>) -> Wizard<A> {
 }
 
 pub fn Wizard.draft(self) -> Draft<A> {
+  claim identical(result.entries, @entries)
+
   Draft {
     entries: @entries,
     current: @current()?.key,
@@ -130,7 +146,9 @@ pub fn Wizard.reachable(self) -> [Page<A>] {
 pub fn Wizard.progress(self) -> Progress {
   claim result.total == @route().size
   claim result.done == @route().count(page => page.status is :answered(_) | :skipped)
-  claim if result.percent() == 100 { can_pass(@route()) }
+  claim if result.percent() == 100 {
+    can_pass(@route()) and is_done_before(@route(), @route().size)
+  }
 
   Progress {
     done: @live.pages.count(page => page.is_done()),
@@ -364,6 +382,15 @@ fn Wizard.enter(edit self, at: Size, take answer: A?) {
   prove @live.pages[at].reflects(@entries)
   prove @live.pages[at].status is :answered(_) | :skipped
   @cursor.advance(at, @live.pages)
+  proof if @cursor.position > at
+      and @current() is some(next)
+      and pages.find_where(each => each.key == next.key) is some(was) {
+    prove next.key != page.key and not (any earlier in pages[..at] { earlier.key == next.key })
+    prove identical(@entries.get(next.key), (old @entries).get(next.key))
+    prove filled(@form, @entries).explains_page(next, keys_of(@live.pages)[..@cursor.position])
+    prove filled(@form, old @entries).explains_page(pages[was], keys_of(pages)[..was])
+    prove next.reflects(@entries) and pages[was].reflects(old @entries)
+  }
 }
 
 // Records that pages were passed over, so that they count as done and aren't offered again.
@@ -406,31 +433,6 @@ spec fn is_passed<A: Owned + Copy + Equal>(
   }
 }
 
-proof fn passed_pages_are_done<A: Owned + Copy + Equal>(
-  before: Filled<A>,
-  after: Filled<A>,
-  pages: [Page<A>],
-  new_pages: [Page<A>],
-  count: Int,
-) {
-  require 0 <= count <= min(pages.size, new_pages.size), can_pass(pages[..count])
-  require identical(before.index, after.index), before.explains(pages), after.explains(new_pages)
-  require every page in pages { page.reflects(before.entries) }
-  require every page in new_pages { page.reflects(after.entries) }
-  require every at in 0..count {
-    new_pages[at].asks_the_same_as(pages[at])
-      and is_passed(pages[at], before.entries, after.entries)
-  }
-
-  claim is_done_before(new_pages, count)
-
-  prove every at in 0..count { new_pages[at].status is :answered(_) | :skipped } by {
-    prove before.explains_page(pages[at], keys_of(pages)[..at])
-    prove after.explains_page(new_pages[at], keys_of(new_pages)[..at])
-    prove pages[at].reflects(before.entries) and new_pages[at].reflects(after.entries)
-  }
-}
-
 // The furthest position that can be reached.
 fn furthest<A: Owned + Copy + Equal>(pages: [Page<A>]) -> Size {
   pages.find_where(page => page.is_blocking()) else pages.size
@@ -463,10 +465,20 @@ spec fn Wizard.page(self, key: StepKey) -> Page<A>? {
 spec fn Wizard.has_moved_on(self, before: Wizard<A>, key: StepKey) -> Bool {
   at = @live.pages.find_where(page => page.key == key) else return false
   if before.cursor.has_seen_review {
-    @cursor.position > at and @current()?.status is not some(:answered(_) | :skipped)
+    @cursor.position > at
+      and @current()?.status is not some(:answered(_) | :skipped)
+      and @is_here_for_a_reason(before)
   } else {
     @cursor.position == at + 1
   }
+}
+
+// Whether the current page, if any, is new to the route, wasn't done before, or depends on
+// something that has changed.
+spec fn Wizard.is_here_for_a_reason(self, before: Wizard<A>) -> Bool {
+  page = @current() else return true
+  was = before.page(page.key) else return true
+  was.status is not (:answered(_) | :skipped) or not identical(was.dependencies, page.dependencies)
 }
 
 // Whether an answer is valid for a page on the route.
