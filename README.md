@@ -58,7 +58,7 @@ A part may only refer to steps before it. `Form.new` fails with a `FormError` if
 
 A `Section` gives several parts one `when`, or repeats them `for_each` item of a list. Sections can nest, and several can repeat over one list. Inside those, a repeated step's id means the same item's answer. Elsewhere it means every item's, so `:equals("works", :yes)` there asks whether anyone works.
 
-**Give each item an id that stays with it,** and not its position. Answers are kept under the id, so an id that's used again gets its old answers back.
+**Give each item an id that stays with it,** and not its position. Answers are kept under the id, so an id that's used again gets its old answers back. For the same reason, give a step a new id if a later version of the form repeats it over a different list.
 
 ## Using a wizard
 | Call | What it does |

@@ -82,3 +82,15 @@ test "a draft that lists an id twice doesn't put a page on the route twice" {
   session = reloaded(session, [list("people"), repeat("people", [plain("age")])])
   expect place(session) == "people" and route(session) == "people age[ann]"
 }
+
+// A draft doesn't say which list an item was in. NOTES.md has this as an open question.
+test "a step that moves to another list needs a new id, if the two lists share their items' ids" {
+  var session = start([list("adults"), list("children"), repeat("adults", [plain("age")])])
+  fill(edit session, ["1", "1", "40"])
+  moved = reloaded(session, [list("adults"), list("children"), repeat("children", [plain("age")])])
+  expect status(moved, "age[1]") == :answered("40")
+
+  renamed =
+    reloaded(session, [list("adults"), list("children"), repeat("children", [plain("years")])])
+  expect place(renamed) == "years[1]" and set_aside(renamed) == "age[1]"
+}

@@ -84,6 +84,34 @@ test "an id means the same person's answer however the sections are nested" {
     .ends_with("cars=van mini miles[van][bob]=10 miles[mini][bob]=20 fuel[bob]=30")
 }
 
+test "two lists can use the same ids without their items being confused" {
+  var session = start([
+    list("adults"),
+    list("children"),
+    repeat("adults", [plain("pay")]),
+    repeat("children", [:step(Step { id: "allowance", depends_on: ["pay"] })]),
+  ])
+  fill(edit session, ["1 2", "1", "900", "800", "5"])
+  session.answer(StepKey("pay", ["2"]), "700")
+  expect status(session, "allowance[1]") == :needs_confirmation("5", [StepKey("pay", ["2"])])
+}
+
+test "keys that print alike don't share an answer" {
+  var session = start([list("people"), plain("age[ann]"), repeat("people", [plain("age")])])
+  fill(edit session, ["ann", "30"])
+  expect session.current()?.key == StepKey("age", ["ann"]) and session.current()?.answer() is none
+}
+
+fn comma_separated(answer: Text) -> List<Text> { answer.split(',').map(id => "{id}") }
+
+// The forecast counts an item with an empty id, in place of those that are to come.
+test "an item's id may be empty" {
+  var session =
+    start([:step(Step { id: "people", items: comma_separated }), repeat("people", [plain("age")])])
+  fill(edit session, [",bob", "30", "9"])
+  expect finished(session) == "people=,bob age[]=30 age[bob]=9"
+}
+
 test "a section needs one earlier list to repeat over" {
   expect start([repeat("people", []), list("people")]) fails :not_declared_earlier("people")
   expect start([plain("name"), repeat("name", [])]) fails :not_a_list("name")

@@ -1,0 +1,21 @@
+import wizard { FormError, Refusal, StepKey }
+
+fn refusal_text(refusal: Refusal) -> Text { "{refusal}" }
+
+test refusal_text {
+  :not_on_route(StepKey("pay", ["ann", "acme"])) => "pay[ann][acme] isn't on the route"
+  :unfinished(StepKey("pay"))                    => "pay has to be finished first"
+  :nothing_to_confirm(StepKey("pay"))            => "pay has no answer to confirm"
+  :not_optional(StepKey("pay"))                  => "pay can't be skipped"
+  :invalid(StepKey("pay"), "it's too low")       => "the answer to pay isn't valid: it's too low"
+}
+
+fn mistake_text(mistake: FormError) -> Text { "{mistake}" }
+
+test mistake_text {
+  :duplicate_step("a")       => `the step "a" is declared twice`
+  :not_declared_earlier("a") => `the step "a" isn't declared before the part that refers to it`
+  :not_a_list("a")           => `a section repeats over "a", which has no items`
+  :list_out_of_scope("a")    => `a section repeats over "a" outside the sections that repeat "a"`
+  :list_inside_itself("a")   => `a section repeats over "a" inside another that does`
+}
