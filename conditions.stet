@@ -107,10 +107,6 @@ internal proof fn ignores_other_steps<A: Owned + Copy + Equal>(
       prove every part in parts {
         part.is_met(answers_among(given, ids)) == part.is_met(given)
       } by {
-        prove every id: Text {
-          if part.mentions(id) { condition.mentions(id) }
-        }
-
         ignores_other_steps(part, given, ids)
       }
     }

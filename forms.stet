@@ -44,7 +44,6 @@ internal fn Step.objection(self, answer: A, dependencies: Answers<A>) -> Text? {
   ids = @item_ids(answer)
   for at, id in ids {
     invariant every other: Text { seen.has(other) == ids[..at].has(other) }
-    invariant ids[..at].all_distinct(each => each)
 
     if seen.has(id) { return "it lists \"{id}\" twice" }
     seen.add(id)

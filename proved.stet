@@ -23,16 +23,6 @@ pub proof fn no_plain_step_is_left_out(
   keeps_earlier_parts(filled, form.parts, at + 1)
   prove filled.route(form.parts[..at + 1])
     == filled.route(form.parts[..at]) + [StepKey { step: step.id }]
-  position = filled.route(form.parts[..at]).size
-  prove form.index.describes_part(form.parts[at], [])
-  if live_route(form, entries) returns route {
-    prove position < route.pages.size
-      and keys_of(route.pages)[position] == StepKey { step: step.id }
-    prove filled.explains_page(route.pages[position], keys_of(route.pages)[..position])
-    prove route.pages[position].key == StepKey { step: step.id }
-    prove identical(form.index.steps.get(step.id), some(step))
-    prove route.pages[position].is_required == step.is_required
-  }
 }
 
 // A page never depends on an answer that's set aside, or on one about another person.
@@ -63,8 +53,6 @@ pub proof fn answers_are_kept_apart(
   prove any each in filled.seen(before, subject) {
     each.key == key and each.answer == page.dependencies.by_key.get(key)
   }
-
-  prove before.has(key) and filled.agrees_with(key, subject)
 }
 
 // What a function can see of some answers, which includes their order.

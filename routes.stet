@@ -269,8 +269,7 @@ fn drop_repeats(ids: [Text]) -> List<Text> {
   claim result == without_repeats(ids)
 
   var seen = Set<Text>(), kept = List<Text>()
-  for at, id in ids {
-    invariant kept == without_repeats(ids[..at])
+  for id in ids {
     invariant every other: Text { seen.has(other) == kept.has(other) }
 
     if not seen.has(id) {

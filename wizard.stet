@@ -328,13 +328,6 @@ fn Wizard.jump(edit self, target: Size) {
     @live.pages,
     pages.size,
   )
-  proof passed_pages_are_done(
-    filled(@form, old @entries),
-    filled(@form, @entries),
-    pages,
-    @live.pages,
-    target,
-  )
   @cursor.move_toward(target, @live.pages)
 }
 
@@ -378,9 +371,6 @@ fn Wizard.enter(edit self, at: Size, take answer: A?) {
     @live.pages,
     at,
   )
-  prove filled(@form, @entries).explains_page(@live.pages[at], keys_of(@live.pages)[..at])
-  prove @live.pages[at].reflects(@entries)
-  prove @live.pages[at].status is :answered(_) | :skipped
   @cursor.advance(at, @live.pages)
   proof if @cursor.position > at
       and @current() is some(next)
@@ -407,7 +397,6 @@ fn skip_unanswered<A: Owned + Copy + Equal>(
   }
 
   for at, page in passed {
-    invariant keeps_answers(old entries, entries, except_for: none)
     invariant every earlier in passed[..at] { is_passed(earlier, old entries, entries) }
     invariant every key: StepKey {
       identical(entries.get(key), (old entries).get(key))

@@ -35,9 +35,6 @@ proof fn parts_add_unique_keys<A: Owned + Copy + Equal>(
     middle = filled.lay_out(earlier, subject, before)
     parts_add_unique_keys(filled, earlier, subject, before)
     part_adds_unique_keys(filled, last, subject, middle)
-    prove after == filled.lay_out_part(last, subject, middle)
-    prove every at in before.size..middle.size { declares(earlier, after[at].step) }
-    prove every at in middle.size..after.size { not declares(earlier, after[at].step) }
   }
 }
 
@@ -58,7 +55,6 @@ proof fn part_adds_unique_keys<A: Owned + Copy + Equal>(
 
   if part is :section(section) {
     subjects = filled.subjects(section, subject, before)
-    subjects_differ(filled, section, subject, before)
     repeats_add_unique_keys(filled, section.parts, subjects, before)
   }
 }
@@ -69,31 +65,6 @@ spec fn are_apart(subjects: [Subject]) -> Bool {
       subjects[at].items.size == subjects[later].items.size
         and subjects[at].items != subjects[later].items
     }
-  }
-}
-
-proof fn subjects_differ<A: Owned + Copy + Equal>(
-  filled: Filled<A>,
-  section: Section<A>,
-  subject: Subject,
-  before: [StepKey],
-) {
-  spec subjects = filled.subjects(section, subject, before)
-
-  claim are_apart(subjects)
-  claim every inner in subjects { subject.items.is_prefix_of(inner.items) }
-
-  if section.for_each is some(list) {
-    items = filled.items(list, filled.seen(before, subject))
-    prove every at, inner in subjects {
-      at < items.size and inner.items == subject.items + [items[at]]
-    }
-
-    prove every at, inner in subjects { inner.items[subject.items.size] == items[at] }
-  } else {
-    unfold filled.subjects(section, subject, before)
-    prove subjects.size <= 1
-    prove every inner in subjects { inner == subject }
   }
 }
 
@@ -119,8 +90,6 @@ proof fn repeats_add_unique_keys<A: Owned + Copy + Equal>(
     middle = filled.lay_out_each(parts, earlier, before)
     repeats_add_unique_keys(filled, parts, earlier, before)
     parts_add_unique_keys(filled, parts, last, middle)
-    prove after == filled.lay_out(parts, last, middle)
-    prove every at in before.size..middle.size { not last.items.is_prefix_of(after[at].items) }
   }
 }
 
@@ -176,11 +145,8 @@ internal proof fn earlier_pages_stay<A: Owned + Copy + Equal>(
   claim if changed is none { other_pages.size == pages.size }
 
   parts_agree(one, other, changed, parts, Subject {}, [])
-  prove count <= other_pages.size and keys_of(pages)[..count] == keys_of(other_pages)[..count]
   prove every at in 0..count { other_pages[at].asks_the_same_as(pages[at]) } by {
     before = keys_of(pages)[..at]
-    prove before == keys_of(other_pages)[..at] and pages[at].key == other_pages[at].key
-    prove one.explains_page(pages[at], before) and other.explains_page(other_pages[at], before)
     if one.index.scopes.get(pages[at].key.step) is some(lists) {
       see_the_same(one, other, changed, before, Subject { lists, items: pages[at].key.items })
     }
@@ -200,8 +166,6 @@ proof fn see_the_same<A: Owned + Copy + Equal>(
   if before.last() is some(last) {
     earlier = before[..before.size - 1]
     see_the_same(one, other, changed, earlier, subject)
-    prove identical(one.given(last), other.given(last))
-      and one.agrees_with(last, subject) == other.agrees_with(last, subject)
   }
 }
 
@@ -224,17 +188,7 @@ proof fn parts_agree<A: Owned + Copy + Equal>(
     earlier = parts[..parts.size - 1]
     middle = one.lay_out(earlier, subject, before)
     parts_agree(one, other, changed, earlier, subject, before)
-    if avoids(middle, changed) {
-      part_agrees(one, other, changed, last, subject, middle)
-    } else {
-      still_agree(
-        middle,
-        other.lay_out(earlier, subject, before),
-        one.lay_out(parts, subject, before),
-        other.lay_out(parts, subject, before),
-        changed,
-      )
-    }
+    if avoids(middle, changed) { part_agrees(one, other, changed, last, subject, middle) }
   }
 }
 
@@ -256,7 +210,6 @@ proof fn part_agrees<A: Owned + Copy + Equal>(
   see_the_same(one, other, changed, before, subject)
   if part is :section(section) {
     subjects = one.subjects(section, subject, before)
-    prove subjects == other.subjects(section, subject, before)
     repeats_agree(one, other, changed, section.parts, subjects, before)
   }
 }
@@ -280,29 +233,6 @@ proof fn repeats_agree<A: Owned + Copy + Equal>(
     earlier = subjects[..subjects.size - 1]
     middle = one.lay_out_each(parts, earlier, before)
     repeats_agree(one, other, changed, parts, earlier, before)
-    if avoids(middle, changed) {
-      parts_agree(one, other, changed, parts, last, middle)
-    } else {
-      still_agree(
-        middle,
-        other.lay_out_each(parts, earlier, before),
-        one.lay_out_each(parts, subjects, before),
-        other.lay_out_each(parts, subjects, before),
-        changed,
-      )
-    }
+    if avoids(middle, changed) { parts_agree(one, other, changed, parts, last, middle) }
   }
-}
-
-// Once both routes have the changed page, it doesn't matter what they add.
-proof fn still_agree(
-  one: [StepKey],
-  other: [StepKey],
-  longer: [StepKey],
-  other_longer: [StepKey],
-  changed: StepKey?,
-) {
-  require agree_through(one, other, changed), not avoids(one, changed)
-  require one.is_prefix_of(longer), other.is_prefix_of(other_longer)
-  claim agree_through(longer, other_longer, changed)
 }

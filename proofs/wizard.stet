@@ -18,10 +18,4 @@ proof fn passed_pages_are_done<A: Owned + Copy + Equal>(
   }
 
   claim is_done_before(new_pages, count)
-
-  prove every at in 0..count { new_pages[at].status is :answered(_) | :skipped } by {
-    prove before.explains_page(pages[at], keys_of(pages)[..at])
-    prove after.explains_page(new_pages[at], keys_of(new_pages)[..at])
-    prove pages[at].reflects(before.entries) and new_pages[at].reflects(after.entries)
-  }
 }
