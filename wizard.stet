@@ -73,10 +73,10 @@ pub type Wizard<A: Owned + Copy + Equal> {
   claim filled(@form, @entries).explains(@live.pages)
   // No two pages share a key, so no two share an answer.
   claim keys_of(@live.pages).all_distinct(key => key)
-  // Reaching the review is never forgotten, and the form never changes.
+  // The review has been seen exactly if someone has been on it.
   claim @cursor.has_seen_review or @cursor.position < @live.pages.size
   claim every method {
-    @cursor.has_seen_review or not (old self).cursor.has_seen_review
+    @cursor.has_seen_review == ((old self).cursor.has_seen_review or @current() is none)
   }
   claim every method { identical(@form, (old self).form) }
 
@@ -97,6 +97,7 @@ pub fn Wizard.new(take form: Form<A>) -> Wizard<A> {
   claim identical(result.form, old form)
     and result.entries.is_empty()
     and result.cursor.position == 0
+  claim result.cursor.has_seen_review == (result.current() is none)
 
   Wizard.resume(form, Draft { entries: Map(), current: none, has_seen_review: false, trail: [] })
 }
@@ -105,6 +106,7 @@ pub fn Wizard.new(take form: Form<A>) -> Wizard<A> {
 // this stops short of the draft's page if an earlier one isn't done.
 pub fn Wizard.resume(take form: Form<A>, draft: Draft<A>) -> Wizard<A> {
   claim identical(result.form, old form) and identical(result.entries, draft.entries)
+  claim result.cursor.has_seen_review == (draft.has_seen_review or result.current() is none)
 
   live = live_route(form, draft.entries)
   on_trail = Set.of(draft.trail)
@@ -119,7 +121,7 @@ pub fn Wizard.resume(take form: Form<A>, draft: Draft<A>) -> Wizard<A> {
 }
 
 pub fn Wizard.draft(self) -> Draft<A> {
-  claim identical(result.entries, @entries)
+  claim identical(result.entries, @entries) and result.has_seen_review == @cursor.has_seen_review
 
   Draft {
     entries: @entries,
@@ -372,6 +374,8 @@ fn Wizard.enter(edit self, at: Size, take answer: A?) {
     at,
   )
   @cursor.advance(at, @live.pages)
+
+  // The next page's entry wasn't touched, so only its dependencies can have changed its status.
   proof if @cursor.position > at
       and @current() is some(next)
       and pages.find_where(each => each.key == next.key) is some(was) {
