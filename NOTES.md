@@ -21,7 +21,7 @@
 - An answer that holds a NaN is refused, since it never equals itself.
 - Jumping past an unanswered optional step skips it. A skipped step is offered again if its dependencies change.
 - During a change from the review, Back retraces the steps that the change led through. From the first of them, or from the review itself, it goes to the previous step on the route.
-- Reordering a list marks nothing, apart from the steps that depend on the list itself.
+- Reordering a list marks nothing, apart from the steps that depend on the list itself. But an answer becomes invalid if its validator refuses it in the new order.
 - A section can't repeat over a list inside another section that repeats over the same list.
 - Progress may go down, when a list turns out to have several items or a change reopens steps.
 - A draft's answers to steps that the form no longer has are set aside. A step that was skipped, and is now required, is asked again.

@@ -31,7 +31,8 @@ pub type Status<A: Owned + Copy + Equal> =
   | skipped
   // It was answered before these dependencies changed.
   | needs_confirmation(answer: A, changed: List<StepKey>)
-  // The answer came from a draft, and the form no longer takes it.
+  // The form no longer takes the answer. It came from a draft, or its validator goes by the order
+  // of a list that has been reordered.
   | invalid(answer: A, reason: Text)
 
 // A step on the live route.

@@ -81,6 +81,7 @@ fn Maker.step(edit self, scope: [Text]) -> Step<Text> {
 
   if @rng.below(2) == 0 { step.when = @condition() }
   if @rng.below(4) == 0 { step.validate = is_no_repeat }
+  if @rng.below(8) == 0 { step.validate = differs_from_first }
   if @rng.below(3) == 0 {
     step.items = words
     @lists[step.id] = scope
@@ -124,4 +125,9 @@ fn is_no_repeat(answer: Text, dependencies: Answers<Text>) -> Text? {
 
 fn is_one_word(answer: Text, _: Answers<Text>) -> Text? {
   if answer.has(' ') { "it has two words" } else { none }
+}
+
+// Reordering a list can change what this says, though no dependency has changed.
+fn differs_from_first(answer: Text, dependencies: Answers<Text>) -> Text? {
+  if dependencies.by_key.values().first() == answer { "it's the same as the first" } else { none }
 }

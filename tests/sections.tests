@@ -1,4 +1,4 @@
-import wizard { Step, StepKey, Wizard }
+import wizard { Answers, Step, StepKey, Wizard }
 import ./helpers { fill, finished, list, place, plain, repeat, route, set_aside, start, status }
 
 fn household() -> Wizard<Text> {
@@ -44,6 +44,22 @@ test "a change to one person only affects that person's steps" {
   expect place(session) == "income[ann]"
   session.confirm(StepKey("income", ["ann"]))
   expect place(session) == "review"
+}
+
+fn is_first_name(name: Text, given: Answers<Text>) -> Text? {
+  if given.get("name") == name { none } else { "the first person has to sign" }
+}
+
+test "reordering a list can make an answer invalid, if its validator goes by the order" {
+  var session = start([
+    list("people"),
+    repeat("people", [plain("name")]),
+    :step(Step { id: "signature", depends_on: ["name"], validate: is_first_name }),
+  ])
+  fill(edit session, ["1 2", "Ann", "Bob", "Ann"])
+  session.answer(StepKey("people"), "2 1")
+  expect place(session) == "signature"
+  expect status(session, "signature") == :invalid("Ann", "the first person has to sign")
 }
 
 test "a list may be empty, but can't have an id twice" {
