@@ -72,20 +72,39 @@ A `Section` gives several parts one `when`, or repeats them `for_each` item of a
 | `can_finish()`, `finish()` | Say whether the form is complete, and return the `Answers` on the live route. |
 | `draft()`, `Wizard.resume(form, draft)` | Save and carry on, even if the form has changed since. |
 
-A page's `status` is `:unanswered`, `:answered(answer)`, `:skipped` or `:needs_confirmation(answer, changed)`. It's `:invalid(answer, reason)` if a draft has an answer that the form no longer takes. A call that isn't allowed fails with a `Refusal`.
+A page's `status` is `:unanswered`, `:answered(answer)`, `:skipped` or `:needs_confirmation(answer, changed)`. It's `:invalid(answer, reason)` if the form no longer takes the answer, as may happen to one from a draft. A call that isn't allowed fails with a `Refusal`.
 
 A `Draft` can be written as JSON or bytes if your answer type can. It holds answers that were set aside, and earlier values of dependencies, so keep it private and submit only what `finish` returns.
 
 Each answer or jump works out the whole route again, which takes about a millisecond for 1,000 pages. Each page keeps a copy of its dependencies' answers, so a repeated step that depends on a whole list costs time and space in proportion to the square of its length.
 
 ## What's proved
-- Nobody can open, answer or be on a page that's past an unfinished required one, or past an answer that's marked as invalid or for confirmation. `finish` succeeds exactly when the route has neither.
-- The result has each answer on the route, and no other.
-- An answer is only changed or erased by a call that names its step. Whenever that step is on the route, its page has the answer, marked for confirmation exactly if its dependencies differ from when it was last given or confirmed.
-- Once the review has been seen, moving on never leads to a step that's already done.
-- Progress counts just the route's answered and skipped steps, and 100% means that the form can be finished.
+**The route**
+- The route has just the pages that the form asks for, in order: one for each step whose conditions hold, for each item of the lists around it. Conditions only see the answers on earlier pages of the route.
+- A page is required exactly if its step is. Its dependencies are the earlier pages' answers to the steps in `depends_on`, and it only counts as answered if its answer is valid.
+- No two pages share a key. Inside a section that repeats over a list, conditions and dependencies never see the answers about another item of that list.
+
+**Answers**
+- An answer is only added, changed or erased by a call that names its page. Whenever that page is on the route, it has the answer, marked for confirmation exactly if its dependencies differ from when it was last given or confirmed. `changed` lists just those that differ.
+- `set_aside()` lists just the answers that are off the route. Making a draft and resuming it keeps every answer and what it was based on, even under another form.
+- The result has each answer on the route, and no other. Its `get` and `all` give only the answers to the step and items that you ask for.
+
+**Calls**
+- Nobody can open, answer or be on a page that's past an unfinished required one, or past an answer that's marked as invalid or for confirmation. `reachable()` is every other page of the route, and `finish` succeeds exactly when the route has no such page in the way.
+- On a reachable page, `answer` is accepted exactly if the answer is valid, `confirm` if the page has an answer that's still valid, and `skip` if it's optional. Each leaves that page done.
+- They then move to the next page. Once the review has been seen, they move to the first page that isn't done, or else to the review. That page is always new to the route, wasn't done before, or depends on something that has changed.
+- `go_to` and `go_to_review` land where they're asked to. `back` moves to an earlier page, unless it's on the first.
 - A call that's refused changes nothing.
+- Progress counts just the route's answered and skipped steps, and 100% means that all of the route is done.
 
-The proofs are checked with `Int` as the answer type, and are about calls that return. Some lookups and indexes are guarded at run time.
+**Where the proofs stop.** declared.stet says what a form asks for, with `Condition.is_met` and `Step.accepts`, and the proofs take those as right. They're checked with `Int` answers and arbitrary validators, lists and conditions, and with the demo's form. They're about calls that return. Some lookups, indexes and recursion depths are guarded at run time. Answers are kept apart by ids, so nothing stops an app from using one id for two people.
 
-**The rest is only tested.** That includes working out which steps are on the route, which are required and what their dependencies are, and keeping each person's answers apart. It also includes validation, that a valid answer is accepted, exactly where each move lands, `reachable()`, the forecast of steps to come, and drafts. Besides examples, the tests compare the package with a plain model, on random forms and random use.
+**The rest is only tested:**
+- which forms `Form.new` accepts, apart from its refusing an id that's used twice or a list inside itself
+- which `Refusal` a call gives, and the wording of messages
+- which page `back` and `resume` land on, and that only the optional steps that were passed count as skipped
+- the forecast of steps to come, and that progress reaches 100%
+- writing a draft as JSON or bytes, and reading it back
+- other types of answer, such as floats, where a NaN is refused
+
+Besides examples, the tests compare the package with a plain model, on random forms and random use, including drafts that are resumed under a changed form.
