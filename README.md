@@ -90,7 +90,7 @@ Each answer or jump works out the whole route again, which takes about a millise
 - The result has each answer on the route, and no other. Its `get` and `all` give only the answers to the step and items that you ask for.
 
 **Calls**
-- Nobody can open, answer or be on a page that's past an unfinished required one, or past an answer that's marked as invalid or for confirmation. `reachable()` is every other page of the route, and `finish` succeeds exactly when the route has no such page in the way.
+- Nobody can open, answer or be on a page that's past an unfinished required one, or past an answer that's marked as invalid or for confirmation. `reachable()` lists all the pages that aren't past one of those, and `finish` succeeds exactly when the route has none.
 - On a reachable page, `answer` is accepted exactly if the answer is valid, `confirm` if the page has an answer that's still valid, and `skip` if it's optional. Each leaves that page done.
 - They then move to the next page. Once the review has been seen, they move to the first page that isn't done, or else to the review. That page is always new to the route, wasn't done before, or depends on something that has changed.
 - `go_to` and `go_to_review` land where they're asked to. `back` moves to an earlier page, unless it's on the first.
