@@ -290,7 +290,7 @@ fn Walk.visit_step(edit self, step: Step<A>, place: Place) {
   if presence.is_ruled_out() { return }
   if not presence.is_settled and @route.outlook is :settled { @route.outlook = :bounded }
 
-  var visit = Visit { items: place.subject.items, position: none, is_open: true }
+  var visit = Visit { items: Frozen.of(place.subject.items), position: none, is_open: true }
   if presence.holds {
     page = @page_for(step, place)
     visit.position = @route.pages.size
@@ -320,6 +320,7 @@ fn Walk.page_for(self, step: Step<A>, place: Place) -> Page<A> {
 fn Walk.presence(self, condition: Condition<A>, place: Place) -> Verdict {
   claim result.holds == (place.presence.holds and condition.is_met(@seen(place)))
 
+  if condition is :always { return place.presence }
   ids = condition.reads()
   open = ids.filter(id => @is_open(id, place))
   proof ignores_other_steps(condition, @seen(place), ids)

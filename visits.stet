@@ -2,8 +2,8 @@
 import ./answers { StepKey }
 
 pub data Visit {
-  items: List<Text>,
-  position: Size?,  // This is none if the step is off the route.
+  items: Frozen<List<Text>>,  // This is shared, since every lookup copies the visits that it finds.
+  position: Size?,            // This is none if the step is off the route.
   // Whether its answer may change as the remaining steps are done.
   is_open: Bool,
 }
