@@ -83,14 +83,30 @@ test "a draft that lists an id twice doesn't put a page on the route twice" {
   expect place(session) == "people" and route(session) == "people age[ann]"
 }
 
-// A draft doesn't say which list an item was in. NOTES.md has this as an open question.
-test "a step that moves to another list needs a new id, if the two lists share their items' ids" {
-  var session = start([list("adults"), list("children"), repeat("adults", [plain("age")])])
-  fill(edit session, ["1", "1", "40"])
-  moved = reloaded(session, [list("adults"), list("children"), repeat("children", [plain("age")])])
-  expect status(moved, "age[1]") == :answered("40")
+fn ages_of(list_id: Str) -> List<Part<Text>> {
+  [list("adults"), list("children"), repeat(list_id, [plain("age")])]
+}
 
-  renamed =
-    reloaded(session, [list("adults"), list("children"), repeat("children", [plain("years")])])
-  expect place(renamed) == "years[1]" and set_aside(renamed) == "age[1]"
+test "a step that moves to another list doesn't give an adult's answer to a child" {
+  var session = start(ages_of("adults"))
+  fill(edit session, ["1", "1", "40"])
+  session = reloaded(session, ages_of("children"))
+  expect place(session) == "age[1]" and status(session, "age[1]") == :unanswered
+
+  // Both answers are kept.
+  fill(edit session, ["9"])
+  session = reloaded(session, ages_of("adults"))
+  expect status(session, "age[1]") == :answered("40")
+  expect status(reloaded(session, ages_of("children")), "age[1]") == :answered("9")
+}
+
+fn mileage(outer: Str, inner: Str) -> List<Part<Text>> {
+  [list("cars"), list("people"), repeat(outer, [repeat(inner, [plain("miles")])])]
+}
+
+test "nesting two sections the other way round doesn't swap people's answers" {
+  var session = start(mileage("cars", "people"))
+  fill(edit session, ["1 2", "1 2", "0", "9000", "50", "0"])
+  session = reloaded(session, mileage("people", "cars"))
+  expect status(session, "miles[1][2]") == :unanswered and not session.can_finish()
 }
