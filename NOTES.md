@@ -3,7 +3,6 @@
 ## Open questions
 - Is a step that a condition reads also a dependency? The spec lists them separately, so it isn't: changing an age from 30 to 31 doesn't reopen the steps for adults, unless they declare that they depend on it.
 - May someone pass an *optional* answer that is marked for confirmation? No. They have to confirm, change or skip it, or the result would either hold a doubtful answer or lose one silently.
-- Should a draft remember which list each item was in? It doesn't: an answer is kept under its step's id and its items' ids. So if a later form repeats a step over a different list that uses the same ids, adult 1's answer becomes child 1's, against the spirit of rule 6. Mending that would change the saved format, so for now such a step needs a new id, as README.md says.
 
 ## Rules that must always hold
 1. Nobody gets past a required step that they haven't finished.
@@ -25,5 +24,7 @@
 - A section can't repeat over a list inside another section that repeats over the same list.
 - Progress may go down, when a list turns out to have several items or a change reopens steps.
 - A draft's answers to steps that the form no longer has are set aside. A step that was skipped, and is now required, is asked again.
+- If a later form repeats a step over other lists, or nests them in another order, its pages are asked afresh. The earlier answers come back under a form that has the earlier lists. `set_aside()` gives each key once, and never one that's on the route.
+- A draft that doesn't record its items' lists takes those of the first form that repeats the step as deeply.
 - A page's dependencies, and the answers that a condition or a validator is given, are in the order of the route.
 - A draft resumes on its page, or on the first one before it that isn't done. If its page has left the route, it resumes on the first that isn't done, or else on the review.

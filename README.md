@@ -58,7 +58,7 @@ A part may only refer to steps before it. `Form.new` fails with a `FormError` if
 
 A `Section` gives several parts one `when`, or repeats them `for_each` item of a list. Sections can nest, and several can repeat over one list. Inside those, a repeated step's id means the same item's answer. Elsewhere it means every item's, so `:equals("works", :yes)` there asks whether anyone works.
 
-**Give each item an id that stays with it,** and not its position. Answers are kept under the id, so an id that's used again gets its old answers back. For the same reason, give a step a new id if a later version of the form repeats it over a different list.
+**Give each item an id that stays with it,** and not its position. Answers are kept under the id, so an id that's used again gets its old answers back.
 
 ## Using a wizard
 | Call | What it does |
@@ -83,10 +83,11 @@ Each answer or jump works out the whole route again, which takes about a millise
 - The route has just the pages that the form asks for, in order: one for each step whose conditions hold, for each item of the lists around it. Conditions only see the answers on earlier pages of the route.
 - A page is required exactly if its step is. Its dependencies are the earlier pages' answers to the steps in `depends_on`, and it only counts as answered if its answer is valid.
 - No two pages share a key. Inside a section that repeats over a list, conditions and dependencies never see the answers about another item of that list.
+- A page only has an answer that was given about the same items of the same lists, even if the form has changed since.
 
 **Answers**
 - An answer is only added, changed or erased by a call that names its page. Whenever that page is on the route, it has the answer, marked for confirmation exactly if its dependencies differ from when it was last given or confirmed. `changed` lists just those that differ.
-- `set_aside()` lists just the answers that are off the route. Making a draft and resuming it keeps every answer and what it was based on, even under another form.
+- `set_aside()` lists just the keys that have an answer and are off the route. Making a draft and resuming it keeps every answer and what it was based on, even under another form.
 - The result has each answer on the route, and no other. Its `get` and `all` give only the answers to the step and items that you ask for.
 
 **Calls**
@@ -97,14 +98,14 @@ Each answer or jump works out the whole route again, which takes about a millise
 - A call that's refused changes nothing.
 - Progress counts just the route's answered and skipped steps, and 100% means that all of the route is done.
 
-**Where the proofs stop.** declared.stet says what a form asks for, with `Condition.is_met` and `Step.accepts`, and the proofs take those as right. They're checked with `Int` answers and arbitrary validators, lists and conditions, and with the demo's form. They're about calls that return. Some lookups, indexes and recursion depths are guarded at run time. Answers are kept apart by ids, so nothing stops an app from using one id for two people.
+**Where the proofs stop.** declared.stet says what a form asks for, with `Condition.is_met` and `Step.accepts`, and the proofs take those as right. They're checked with `Int` answers and arbitrary validators, lists and conditions, and with the demo's form. They're about calls that return. Some lookups, indexes and recursion depths are guarded at run time. Answers are kept apart by ids, so nothing stops an app from using one id for two people in a list. If a draft is from a version of this package that didn't record lists, its items are taken to be in the form's present lists.
 
 **The rest is only tested:**
 - which forms `Form.new` accepts, apart from its refusing an id that's used twice or a list inside itself
 - which `Refusal` a call gives, and the wording of messages
 - which page `back` and `resume` land on, and that only the optional steps that were passed count as skipped
 - the forecast of steps to come, and that progress reaches 100%
-- writing a draft as JSON or bytes, and reading it back
+- writing a draft as JSON or bytes, and reading it back, including one that doesn't record lists
 - other types of answer, such as floats, where a NaN is refused
 
 Besides examples, the tests compare the package with a plain model, on random forms and random use, including drafts that are resumed under a changed form.

@@ -6,13 +6,14 @@ part proofs/declared
 
 import ./answers { Answers, Given, StepKey, answers_among, as_answers }
 import ./forms { Index, Part, Section, declares, has_unique_ids }
-import ./routes { Entry, Page, answer_in }
+import ./routes { Entry, Page }
+import ./slots { Slot }
 
 // A form's steps, and what has been entered for them.
-internal spec data Filled<A: Owned + Copy + Equal> {
-  index: Index<A>,
-  entries: Map<StepKey, Entry<A>>,
-}
+internal spec data Filled<A: Owned + Copy + Equal> { index: Index<A>, entries: Map<Slot, Entry<A>> }
+
+internal spec fn Filled.entry(self, key: StepKey) -> Entry<A>? { @entries.get(@index.slot(key)) }
+internal spec fn Filled.answer(self, key: StepKey) -> A? { @entry(key)?.answer }
 
 // Whom a part is about: the lists that the sections around it repeat over, and an item of each.
 internal data Subject { lists: List<Text> = [], items: List<Text> = [] }
@@ -135,7 +136,7 @@ internal spec fn Filled.seen(self, before: [StepKey], subject: Subject) -> [Give
 }
 
 internal spec fn Filled.given(self, key: StepKey) -> Given<A>? {
-  Given { key, answer: try answer_in(@entries, key) }
+  Given { key, answer: try @answer(key) }
 }
 
 // Whether a page has the same item as a subject, of each list that both of them are in.

@@ -1,6 +1,7 @@
 // What a developer declares, and the checks that make it a Form.
-import ./answers { Answers }
+import ./answers { Answers, StepKey }
 import ./conditions { Condition }
+import ./slots { Slot }
 
 // One page of the form. `A` is the app's own type for an answer.
 pub data Step<A: Owned + Copy + Equal> {
@@ -112,6 +113,11 @@ internal data Index<A: Owned + Copy + Equal> {
   steps: Map<Text, Step<A>> = Map(),
   // For each step, the lists that the sections around it repeat over, outermost first.
   scopes: Map<Text, List<Text>> = Map(),
+}
+
+// Where this form keeps a page's entry. A step that it doesn't have is in no lists.
+internal fn Index.slot(self, key: StepKey) -> Slot {
+  Slot { step: key.step, items: key.items, lists: @scopes.get(key.step) else [] }
 }
 
 fn Index.declare(edit self, parts: [Part<A>], scope: [Text]) fails FormError {

@@ -2,13 +2,14 @@
 import ./answers { Answers, StepKey }
 import ./declared { Filled, Subject, keeps_earlier_parts, keys_of }
 import ./forms { Form, Part, Step }
-import ./routes { Entry, answer_in, live_route }
+import ./routes { Entry, live_route }
+import ./slots { Slot }
 import ./wizard { Wizard }
 
 // A step that has no condition is always asked, and is required if the form says so.
 pub proof fn no_plain_step_is_left_out(
   form: Form<Int>,
-  entries: Map<StepKey, Entry<Int>>,
+  entries: Map<Slot, Entry<Int>>,
   at: Size,
   step: Step<Int>,
 ) {
@@ -28,7 +29,7 @@ pub proof fn no_plain_step_is_left_out(
 // A page never depends on an answer that's set aside, or on one about another person.
 pub proof fn answers_are_kept_apart(
   form: Form<Int>,
-  entries: Map<StepKey, Entry<Int>>,
+  entries: Map<Slot, Entry<Int>>,
   at: Size,
   key: StepKey,
 ) {
@@ -39,7 +40,7 @@ pub proof fn answers_are_kept_apart(
   require at < pages.size and page.dependencies.by_key.has(key)
 
   claim keys_of(pages)[..at].has(key)
-  claim page.dependencies.by_key.get(key) == answer_in(entries, key)
+  claim page.dependencies.by_key.get(key) == entries.get(form.index.slot(key))?.answer
   claim every own, list in scopes[page.key.step] {
     every other, shared in scopes[key.step] {
       if list == shared { page.key.items.get(own) == key.items.get(other) }
@@ -53,6 +54,26 @@ pub proof fn answers_are_kept_apart(
   prove any each in filled.seen(before, subject) {
     each.key == key and each.answer == page.dependencies.by_key.get(key)
   }
+}
+
+// Whichever forms the entries were made under, a page only has an answer that was given about the
+// same items of the same lists.
+pub proof fn answers_stay_with_their_lists(
+  form: Form<Int>,
+  entries: Map<Slot, Entry<Int>>,
+  at: Size,
+) {
+  spec pages = live_route(form, entries).pages
+  spec key = pages[at].key
+
+  require at < pages.size
+
+  claim pages[at].answer()
+    == entries.get(Slot {
+      step: key.step,
+      items: key.items,
+      lists: form.index.scopes[key.step],
+    })?.answer
 }
 
 // What a function can see of some answers, which includes their order.

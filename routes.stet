@@ -8,6 +8,7 @@ import ./conditions { Condition, Verdict, all_of, certain, ignores_other_steps }
 import ./declared { Filled, Subject, keys_are_unique, keys_of, without_repeats }
 import ./forms { Form, Part, Section, Step }
 import ./progress { Outlook }
+import ./slots { Slot }
 import ./visits { Visit, Visits }
 
 // What was last entered for a step, whether or not that step is on the live route now.
@@ -16,13 +17,6 @@ pub data Entry<A: Owned + Copy + Equal> {
   // Its dependencies' answers at the time. Keeping these, and not a flag, catches a change that's
   // made while the entry is set aside, and forgives one that's undone.
   based_on: Answers<A>,
-}
-
-pub spec fn answer_in<A: Owned + Copy + Equal>(
-  entries: Map<StepKey, Entry<A>>,
-  key: StepKey,
-) -> A? {
-  entries.get(key)?.answer
 }
 
 pub type Status<A: Owned + Copy + Equal> =
@@ -74,8 +68,8 @@ internal spec fn Page.asks_the_same_as(self, other: Page<A>) -> Bool {
 }
 
 // Whether a page tells the truth about what was entered for it.
-internal spec fn Page.reflects(self, entries: Map<StepKey, Entry<A>>) -> Bool {
-  entry = entries.get(@key) else return @status is :unanswered
+internal spec fn Page.reflects(self, filled: Filled<A>) -> Bool {
+  entry = filled.entry(@key) else return @status is :unanswered
   is_current = @dependencies.by_key == entry.based_on.by_key
   match @status {
     :unanswered => entry.answer is none and (@is_required or not is_current)
@@ -98,14 +92,14 @@ pub data Route<A: Owned + Copy + Equal> {
 
 pub fn live_route<A: Owned + Copy + Equal>(
   form: Form<A>,
-  entries: Map<StepKey, Entry<A>>,
+  entries: Map<Slot, Entry<A>>,
 ) -> Route<A> {
   spec filled = Filled<A> { index: form.index, entries }
 
   // It has just the pages that the form asks for, in order, and each is as its step declares.
   claim keys_of(result.pages) == filled.route(form.parts)
   claim filled.explains(result.pages)
-  claim every page in result.pages { page.reflects(entries) }
+  claim every page in result.pages { page.reflects(filled) }
   claim keys_of(result.pages).all_distinct(key => key)
 
   proof keys_are_unique(filled, form.parts)
@@ -117,12 +111,14 @@ pub fn live_route<A: Owned + Copy + Equal>(
 // One pass through a form, from its first part to its last.
 type Walk<A: Owned + Copy + Equal> {
   form: read Form<A>,
-  entries: read Map<StepKey, Entry<A>>,
+  entries: read Map<Slot, Entry<A>>,
   route: Route<A> = Route {},
   // The steps so far that aren't ruled out.
   found: Visits = Visits.new(),
 }
-  claim every page in @route.pages { page.reflects(@entries) }
+  claim every page in @route.pages {
+    page.reflects(Filled<A> { index: @form.index, entries: @entries })
+  }
   claim Filled<A> { index: @form.index, entries: @entries }.explains(@route.pages)
   claim locates(@found, keys_of(@route.pages))
 
@@ -308,11 +304,11 @@ fn Walk.visit_step(edit self, step: Step<A>, place: Place) {
 fn Walk.page_for(self, step: Step<A>, place: Place) -> Page<A> {
   proved require @form.index.describes_part(:step(step), place.subject.lists)
   claim result.key == StepKey { step: step.id, items: place.subject.items }
-  claim result.reflects(@entries) and @filled().explains_page(result, @keys())
+  claim result.reflects(@filled()) and @filled().explains_page(result, @keys())
 
   key = StepKey(step.id, place.subject.items)
   dependencies = Answers<A>.of(@answers_to(step.depends_on, place))
-  status = status_of(step, @entries.get(key), dependencies)
+  status = status_of(step, @entries.get(@form.index.slot(key)), dependencies)
   Page { key, is_required: step.is_required, status, dependencies }
 }
 

@@ -16,7 +16,8 @@ import ./cursors { Cursor, is_done_before }
 import ./declared { Filled, earlier_pages_stay, keys_of }
 import ./forms
 import ./progress
-import ./routes { Entry, Route, answer_in, live_route }
+import ./routes { Entry, Route, live_route }
+import ./slots { Slot, carries_over, with_lists }
 
 pub type StepKey = answers.StepKey
 pub type Answers<A> = answers.Answers<A>
@@ -57,7 +58,7 @@ pub Refusal is Shown {
 // One person's way through a form.
 pub type Wizard<A: Owned + Copy + Equal> {
   form: Form<A>,
-  entries: Map<StepKey, Entry<A>>,
+  entries: Map<Slot, Entry<A>>,
   live: Route<A>,
   cursor: Cursor,
 }
@@ -67,7 +68,7 @@ pub type Wizard<A: Owned + Copy + Equal> {
   // The route is never out of date.
   claim identical(@live, live_route(@form, @entries))
   // A step on the route has its last answer, which is marked exactly if its dependencies changed.
-  claim every page in @live.pages { page.reflects(@entries) }
+  claim every page in @live.pages { page.reflects(filled(@form, @entries)) }
   // The route has just the pages that the form asks for, and each is as its step declares.
   claim keys_of(@live.pages) == filled(@form, @entries).route(@form.parts)
   claim filled(@form, @entries).explains(@live.pages)
@@ -83,7 +84,7 @@ pub type Wizard<A: Owned + Copy + Equal> {
 // All that a wizard knows apart from its form, for saving. It includes the answers that are set
 // aside, so it's never the thing to submit.
 pub type Draft<A: Owned + Copy + Equal> {
-  entries: Map<StepKey, Entry<A>>,
+  entries: Map<Slot, Entry<A>>,
   current: StepKey?,
   has_seen_review: Bool,
   trail: List<StepKey>,
@@ -105,10 +106,12 @@ pub fn Wizard.new(take form: Form<A>) -> Wizard<A> {
 // Carries on from a draft. The form may have changed since, so every answer is validated again, and
 // this stops short of the draft's page if an earlier one isn't done.
 pub fn Wizard.resume(take form: Form<A>, draft: Draft<A>) -> Wizard<A> {
-  claim identical(result.form, old form) and identical(result.entries, draft.entries)
+  claim identical(result.form, old form)
+  claim carries_over(draft.entries, result.entries, result.form.index)
   claim result.cursor.has_seen_review == (draft.has_seen_review or result.current() is none)
 
-  live = live_route(form, draft.entries)
+  entries = with_lists(draft.entries, form.index)
+  live = live_route(form, entries)
   on_trail = Set.of(draft.trail)
   var cursor = Cursor { has_seen_review: draft.has_seen_review }
   for at, page in live.pages {
@@ -117,7 +120,7 @@ pub fn Wizard.resume(take form: Form<A>, draft: Draft<A>) -> Wizard<A> {
 
   target = live.pages.find_where(page => page.key == draft.current) else live.pages.size
   cursor.move_toward(target, live.pages)
-  Wizard { form, entries: draft.entries, live, cursor }
+  Wizard { form, entries, live, cursor }
 }
 
 pub fn Wizard.draft(self) -> Draft<A> {
@@ -163,11 +166,17 @@ pub fn Wizard.progress(self) -> Progress {
 // The steps that are off the route, and whose answers are kept in case they come back.
 pub fn Wizard.set_aside(self) -> List<StepKey> {
   claim every key: StepKey {
-    result.has(key) == (answer_in(@entries, key) is not none and @page(key) is none)
+    result.has(key)
+      == (@page(key) is none
+        and any slot, entry in @entries { slot.key() == key and entry.answer is not none })
   }
 
   on_route = Set.of(@live.pages.map(page => page.key))
-  @entries.keys().filter(key => not on_route.has(key) and @entries[key].answer is not none)
+  answered = @entries.keys().filter(slot => @entries[slot].answer is not none)
+  keys = answered.map(slot => slot.key())
+  prove every slot, entry in @entries { entry.answer is none or answered.has(slot) }
+  prove every slot in answered { keys.has(slot.key()) }
+  Set.of(keys).keys().filter(key => not on_route.has(key))
 }
 
 // Whether the review page can be opened, and the form finished.
@@ -185,13 +194,13 @@ pub fn Wizard.can_finish(self) -> Bool {
 pub fn Wizard.answer(edit self, key: StepKey, take answer: A) fails Refusal {
   // A valid answer to a reachable step is always accepted, and no other is.
   claim succeeds == ((old self).can_open(key) and (old self).takes(key, old answer))
-  claim if succeeds { identical(answer_in(@entries, key), some(old answer)) }
+  claim if succeeds { identical(@answer_to(key), some(old answer)) }
   claim if succeeds {
     @page(key)?.status is some(:answered(_)) and @has_moved_on(old self, key)
   }
 
   claim if fails { identical(self, old self) }
-  claim keeps_answers(old @entries, @entries, except_for: key)
+  claim keeps_answers(old @entries, @entries, except_for: @form.index.slot(key))
 
   at = @reach(key)
   if @form.index.steps[key.step].objection(answer, @live.pages[at].dependencies) is some(reason) {
@@ -205,15 +214,15 @@ pub fn Wizard.answer(edit self, key: StepKey, take answer: A) fails Refusal {
 pub fn Wizard.confirm(edit self, key: StepKey) fails Refusal {
   claim succeeds
     == ((old self).can_open(key)
-      and answer_in(old @entries, key) is some(kept)
+      and (old self).answer_to(key) is some(kept)
       and (old self).takes(key, kept))
-  claim identical(answer_in(@entries, key), answer_in(old @entries, key))
+  claim identical(@answer_to(key), (old self).answer_to(key))
   claim if succeeds {
     @page(key)?.status is some(:answered(_)) and @has_moved_on(old self, key)
   }
 
   claim if fails { identical(self, old self) }
-  claim keeps_answers(old @entries, @entries, except_for: key)
+  claim keeps_answers(old @entries, @entries, except_for: @form.index.slot(key))
 
   answer = @live.pages[@reach(key)].answer() else fail :nothing_to_confirm(key)
   @answer(key, answer)
@@ -222,13 +231,13 @@ pub fn Wizard.confirm(edit self, key: StepKey) fails Refusal {
 // Leaves a reachable optional step blank, and moves on from it. Any answer that it had is erased.
 pub fn Wizard.skip(edit self, key: StepKey) fails Refusal {
   claim succeeds == ((old self).can_open(key) and (old self).page(key)?.is_required == false)
-  claim if succeeds { answer_in(@entries, key) is none }
+  claim if succeeds { @answer_to(key) is none }
   claim if succeeds {
     @page(key)?.status is some(:skipped) and @has_moved_on(old self, key)
   }
 
   claim if fails { identical(self, old self) }
-  claim keeps_answers(old @entries, @entries, except_for: key)
+  claim keeps_answers(old @entries, @entries, except_for: @form.index.slot(key))
 
   at = @reach(key)
   if @live.pages[at].is_required { fail :not_optional(key) }
@@ -289,7 +298,7 @@ pub fn Wizard.finish(self) -> Answers<A> fails Refusal {
 
   var by_key = Map<StepKey, A>()
   for at, page in @live.pages {
-    invariant every key, answer in by_key { identical(@entries.get(key)?.answer, some(answer)) }
+    invariant every key, answer in by_key { identical(@answer_to(key), some(answer)) }
     invariant every earlier in @live.pages[..at] {
       by_key.has(earlier.key) or earlier.answer() is none
     }
@@ -319,7 +328,7 @@ fn Wizard.jump(edit self, target: Size) {
   claim keeps_answers(old @entries, @entries, except_for: none)
 
   spec pages = @live.pages
-  skip_unanswered(edit @entries, @live.pages[..target])
+  skip_unanswered(edit @entries, @form, @live.pages[..target])
   @live = live_route(@form, @entries)
   proof earlier_pages_stay(
     filled(@form, old @entries),
@@ -345,17 +354,18 @@ fn Wizard.enter(edit self, at: Size, take answer: A?) {
     not @live.pages[at].is_required
   }
 
-  claim identical(answer_in(@entries, page.key), old answer)
-  claim identical(@entries.get(page.key)?.based_on, some(page.dependencies))
-  claim keeps_answers(old @entries, @entries, except_for: page.key)
+  claim identical(@answer_to(page.key), old answer)
+  claim identical(filled(@form, @entries).entry(page.key)?.based_on, some(page.dependencies))
+  claim keeps_answers(old @entries, @entries, except_for: @form.index.slot(page.key))
   claim at < @live.pages.size
     and @live.pages[at].asks_the_same_as(page)
     and is_done_before(@live.pages, at + 1)
   claim @has_moved_on(old self, page.key)
 
   spec pages = @live.pages
-  skip_unanswered(edit @entries, @live.pages[..at])
-  @entries[@live.pages[at].key] = Entry { answer, based_on: @live.pages[at].dependencies }
+  skip_unanswered(edit @entries, @form, @live.pages[..at])
+  slot = @form.index.slot(@live.pages[at].key)
+  @entries[slot] = Entry { answer, based_on: @live.pages[at].dependencies }
   @live = live_route(@form, @entries)
   proof earlier_pages_stay(
     filled(@form, old @entries),
@@ -380,35 +390,43 @@ fn Wizard.enter(edit self, at: Size, take answer: A?) {
       and @current() is some(next)
       and pages.find_where(each => each.key == next.key) is some(was) {
     prove next.key != page.key and not (any earlier in pages[..at] { earlier.key == next.key })
-    prove identical(@entries.get(next.key), (old @entries).get(next.key))
+    prove identical(
+      filled(@form, @entries).entry(next.key),
+      filled(@form, old @entries).entry(next.key),
+    )
     prove filled(@form, @entries).explains_page(next, keys_of(@live.pages)[..@cursor.position])
     prove filled(@form, old @entries).explains_page(pages[was], keys_of(pages)[..was])
-    prove next.reflects(@entries) and pages[was].reflects(old @entries)
+    prove next.reflects(filled(@form, @entries))
+      and pages[was].reflects(filled(@form, old @entries))
   }
 }
 
 // Records that pages were passed over, so that they count as done and aren't offered again.
 fn skip_unanswered<A: Owned + Copy + Equal>(
-  edit entries: Map<StepKey, Entry<A>>,
+  edit entries: Map<Slot, Entry<A>>,
+  form: Form<A>,
   passed: [Page<A>],
 ) {
-  proved require every page in passed { page.reflects(entries) }
+  spec before = filled(form, old entries)
+
+  proved require every page in passed { page.reflects(filled(form, entries)) }
   proved require passed.all_distinct(page => page.key)
   claim keeps_answers(old entries, entries, except_for: none)
-  claim every page in passed { is_passed(page, old entries, entries) }
+  claim every page in passed { is_passed(page, before, filled(form, entries)) }
   claim every key: StepKey {
-    identical(entries.get(key), (old entries).get(key)) or any page in passed { page.key == key }
+    identical(filled(form, entries).entry(key), before.entry(key))
+      or any page in passed { page.key == key }
   }
 
   for at, page in passed {
-    invariant every earlier in passed[..at] { is_passed(earlier, old entries, entries) }
-    invariant every key: StepKey {
-      identical(entries.get(key), (old entries).get(key))
-        or any earlier in passed[..at] { earlier.key == key }
+    invariant every earlier in passed[..at] { is_passed(earlier, before, filled(form, entries)) }
+    invariant every slot: Slot {
+      identical(entries.get(slot), (old entries).get(slot))
+        or any earlier in passed[..at] { form.index.slot(earlier.key) == slot }
     }
 
     if page.status is :unanswered {
-      entries[page.key] = Entry { answer: none, based_on: page.dependencies }
+      entries[form.index.slot(page.key)] = Entry { answer: none, based_on: page.dependencies }
     }
   }
 }
@@ -416,13 +434,13 @@ fn skip_unanswered<A: Owned + Copy + Equal>(
 // Whether a page has been skipped if it was unanswered, and otherwise left alone.
 spec fn is_passed<A: Owned + Copy + Equal>(
   page: Page<A>,
-  before: Map<StepKey, Entry<A>>,
-  after: Map<StepKey, Entry<A>>,
+  before: Filled<A>,
+  after: Filled<A>,
 ) -> Bool {
   if page.status is :unanswered {
-    identical(after.get(page.key), some(Entry<A> { answer: none, based_on: page.dependencies }))
+    identical(after.entry(page.key), some(Entry<A> { answer: none, based_on: page.dependencies }))
   } else {
-    identical(after.get(page.key), before.get(page.key))
+    identical(after.entry(page.key), before.entry(page.key))
   }
 }
 
@@ -431,10 +449,7 @@ fn furthest<A: Owned + Copy + Equal>(pages: [Page<A>]) -> Size {
   pages.find_where(page => page.is_blocking()) else pages.size
 }
 
-spec fn filled<A: Owned + Copy + Equal>(
-  form: Form<A>,
-  entries: Map<StepKey, Entry<A>>,
-) -> Filled<A> {
+spec fn filled<A: Owned + Copy + Equal>(form: Form<A>, entries: Map<Slot, Entry<A>>) -> Filled<A> {
   Filled<A> { index: form.index, entries }
 }
 
@@ -444,6 +459,8 @@ spec fn can_pass<A: Owned + Copy + Equal>(pages: [Page<A>]) -> Bool {
     page.status is :answered(_) or (not page.is_required and page.status is :unanswered | :skipped)
   }
 }
+
+spec fn Wizard.answer_to(self, key: StepKey) -> A? { filled(@form, @entries).answer(key) }
 
 spec fn Wizard.can_open(self, key: StepKey) -> Bool {
   @live.pages.find_where(page => page.key == key) is some(at) and can_pass(@live.pages[..at])
@@ -484,13 +501,13 @@ spec fn Wizard.takes(self, key: StepKey, answer: A) -> Bool {
 // Whether every answer, on the route or set aside, is still there with what it was based on, and no
 // step has gained one.
 spec fn keeps_answers<A: Owned + Copy + Equal>(
-  before: Map<StepKey, Entry<A>>,
-  after: Map<StepKey, Entry<A>>,
-  except_for: StepKey?,
+  before: Map<Slot, Entry<A>>,
+  after: Map<Slot, Entry<A>>,
+  except_for: Slot?,
 ) -> Bool {
-  every key: StepKey {
-    key == except_for
-      or identical(after.get(key), before.get(key))
-      or (answer_in(before, key) is none and answer_in(after, key) is none)
+  every slot: Slot {
+    slot == except_for
+      or identical(after.get(slot), before.get(slot))
+      or (before.get(slot)?.answer is none and after.get(slot)?.answer is none)
   }
 }

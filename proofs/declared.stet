@@ -108,9 +108,8 @@ internal proof fn keeps_earlier_parts<A: Owned + Copy + Equal>(
 
 // Whether two states of one form have the same answers, apart from one page's.
 internal spec fn Filled.differs_only_at(self, other: Filled<A>, changed: StepKey?) -> Bool {
-  identical(@index, other.index) and every key: StepKey {
-    key == changed or identical(answer_in(@entries, key), answer_in(other.entries, key))
-  }
+  identical(@index, other.index)
+    and every key: StepKey { key == changed or identical(@answer(key), other.answer(key)) }
 }
 
 spec fn avoids(keys: [StepKey], changed: StepKey?) -> Bool {

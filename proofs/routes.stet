@@ -8,7 +8,7 @@ proof fn picks_what_is_seen<A: Owned + Copy + Equal>(
   ids: [Text],
   subject: Subject,
 ) {
-  require every page in pages { page.reflects(filled.entries) }
+  require every page in pages { page.reflects(filled) }
   require positions.strictly_sorted((a, b) => a < b)
   require every at in positions { at < pages.size }
   require every at, page in pages {

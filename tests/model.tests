@@ -4,6 +4,9 @@ import wizard { Answers, Condition, Part, Refusal, Step, StepKey }
 
 pub type State = blank | given | skipped | marked(Set<StepKey>) | invalid(Text)
 
+// What a sheet asks about: its key, and the list that each of the key's items is in.
+pub data Topic { key: StepKey, lists: List<Text> }
+
 pub data Sheet {
   key: StepKey,
   step: Step<Text>,
@@ -13,6 +16,8 @@ pub data Sheet {
   answer: Text?,
   state: State,
 }
+
+pub fn Sheet.topic(self) -> Topic { Topic { key: @key, lists: @subject.keys() } }
 
 pub type Action =
   | answer(StepKey, Text)
@@ -24,9 +29,9 @@ pub type Action =
 
 pub data Model {
   parts: List<Part<Text>>,
-  answers: Map<StepKey, Text> = Map(),
+  answers: Map<Topic, Text> = Map(),
   // A step's inputs when it was last answered or skipped.
-  seen: Map<StepKey, Map<StepKey, Text>> = Map(),
+  seen: Map<Topic, Map<StepKey, Text>> = Map(),
   position: Int = 0,
   is_revising: Bool = false,
   history: List<Int> = [],
@@ -70,12 +75,14 @@ fn subjects(for_each: Text?, subject: Map<Text, Text>, sheets: [Sheet]) -> List<
 fn Model.sheet(self, step: Step<Text>, subject: Map<Text, Text>, sheets: [Sheet]) -> Sheet {
   key = StepKey { step: step.id, items: subject.values() }
   inputs = visible(step.depends_on, subject, sheets)
-  Sheet { key, step, subject, inputs, answer: @answers.get(key), state: @state(key, step, inputs) }
+  topic = Topic { key, lists: subject.keys() }
+  state = @state(topic, step, inputs)
+  Sheet { key, step, subject, inputs, answer: @answers.get(topic), state }
 }
 
-fn Model.state(self, key: StepKey, step: Step<Text>, inputs: Map<StepKey, Text>) -> State {
-  seen = @seen.get(key) else return :blank
-  answer = @answers.get(key) else {
+fn Model.state(self, topic: Topic, step: Step<Text>, inputs: Map<StepKey, Text>) -> State {
+  seen = @seen.get(topic) else return :blank
+  answer = @answers.get(topic) else {
     return if seen == inputs and not step.is_required { :skipped } else { :blank }
   }
 
@@ -140,23 +147,23 @@ pub fn Model.act(edit self, action: Action) -> Bool fails Refusal {
 
   if obstacle(sheets, at) is some(key) { fail :unfinished(key) }
   match action {
-    :answer(key, answer) => {
+    :answer(_, answer) => {
       check_answer(sheets[at], answer)
-      @answers[key] = answer
+      @answers[sheets[at].topic()] = answer
     }
     :confirm(key) => check_answer(sheets[at], sheets[at].answer else fail :nothing_to_confirm(key))
     :skip(key) => {
       if sheets[at].step.is_required { fail :not_optional(key) }
-      @answers.swap_remove(key)
+      @answers.swap_remove(sheets[at].topic())
     }
     :go_to(_) | :review | :back => {}
   }
 
-  for sheet in sheets[..at] { @seen[sheet.key] = sheet.inputs }
+  for sheet in sheets[..at] { @seen[sheet.topic()] = sheet.inputs }
   @open(at)
   if action is :go_to(_) | :review { return true }
 
-  @seen[sheets[at].key] = sheets[at].inputs
+  @seen[sheets[at].topic()] = sheets[at].inputs
   var next = at + 1
   if @is_revising {
     @history.push(at)

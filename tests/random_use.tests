@@ -110,9 +110,11 @@ fn expect_same(session: Wizard<Text>, plain: Model) {
   expect session.current()?.key == sheets.get(plain.position)?.key
   expect session.progress().done == sheets.count(sheet => sheet.state is :given | :skipped)
 
-  live = plain.answers.filter((key, _) => sheets.any(sheet => sheet.key == key))
-  expect Set.of(session.set_aside())
-    == Set.of(plain.answers.keys().filter(key => not live.has(key)))
+  kept = Set.of(plain.answers.keys().map(topic => topic.key))
+  aside = kept.difference(Set.of(sheets.map(sheet => sheet.key)))
+  expect Set.of(session.set_aside()) == aside and session.set_aside().size == aside.size
+
+  live = Map.of_pairs(sheets.filter_map(sheet => (sheet.key, try sheet.answer)))
   if obstacle(sheets, sheets.size) is some(key) {
     expect not session.can_finish()
     expect session.finish() fails :unfinished(key)
