@@ -3,15 +3,7 @@ import system { FakeLog, FakeStdin, FakeStdout }
 test "the rent is set aside, and comes back to be confirmed in the new currency" {
   first_pass = "GBP\nyes\n800\n/skip\nAnn Bob\n34\n1500\n9\n"
   changes = "/go 2\nno\n/go 1\nEUR\n1700\n/go 2\nyes\n/finish\n\n/finish\n"
-  var stdout = FakeStdout.new()
-  code = with Stdin = FakeStdin.new(first_pass + changes),
-      Console = edit stdout,
-      Log = FakeLog.new() {
-    main()
-  }
-
-  printed = stdout.out.utf8_lossy()
-  expect code == 0
+  printed = printed_for(first_pass + changes)
   expect printed.contains(
     "[7 of 8 done] What's the monthly rent? Is it still 800? You changed currency."
   )
@@ -26,4 +18,16 @@ test "the rent is set aside, and comes back to be confirmed in the new currency"
     age[Bob] = 9
 
     """)
+}
+
+test "a landlord's phone number keeps its leading zero" {
+  printed = printed_for("GBP\nyes\n800\n01134960000\nAnn\n9\n/finish\n")
+  expect printed.contains("\nlandlord = 01134960000\n")
+}
+
+fn printed_for(typed: Str) -> Text {
+  var stdout = FakeStdout.new()
+  code = with Stdin = FakeStdin.new(typed), Console = edit stdout, Log = FakeLog.new() { main() }
+  expect code == 0
+  stdout.out.utf8_lossy()
 }
