@@ -25,6 +25,20 @@ test "a landlord's phone number keeps its leading zero" {
   expect printed.contains("\nlandlord = 01134960000\n")
 }
 
+test "each question that takes text keeps just what was typed" (number: u32) {
+  typed = each("", "0", "+", "-", "-0", "x") + "{number}" + each("", ".50", "e3", "B")
+  printed = printed_for("{typed}\nyes\n800\n{typed}\n{typed}\n9\n/finish\n")
+  expect printed.ends_with("""
+    currency = {typed}
+    rents = yes
+    rent = 800
+    landlord = {typed}
+    people = {typed}
+    age[{typed}] = 9
+
+    """)
+}
+
 fn printed_for(typed: Str) -> Text {
   var stdout = FakeStdout.new()
   code = with Stdin = FakeStdin.new(typed), Console = edit stdout, Log = FakeLog.new() { main() }
