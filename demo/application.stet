@@ -44,9 +44,13 @@ pub fn question(key: StepKey) -> Text {
   }
 }
 
+// The step decides what kind of reply this is, since text such as a phone number may be all digits.
 pub fn parse(key: StepKey, line: Str) -> Reply {
-  if key.step == "people" { return :names(line.words().map(name => "{name}")) }
-  if line.to_int() is some(number) { :amount(number) } else { :word(line) }
+  match key.step {
+    "people" => :names(line.words().map(name => "{name}"))
+    "rent" | "age" | "income" if line.to_int() is some(number) => :amount(number)
+    else => :word(line)
+  }
 }
 
 pub Reply is Shown {
