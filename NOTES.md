@@ -3,6 +3,9 @@
 ## Open questions
 - Is a step that a condition reads also a dependency? The spec lists them separately, so it isn't: changing an age from 30 to 31 doesn't reopen the steps for adults, unless they declare that they depend on it.
 - May someone pass an *optional* answer that is marked for confirmation? No. They have to confirm, change or skip it, or the result would either hold a doubtful answer or lose one silently.
+- Should an invalid answer decide the route after it? It does, so the later pages don't vanish while it's corrected. But `items`, conditions and later validators are then given an answer that its own validator refuses, and if one of them panics on it, the draft can't be resumed. The alternative is to hide such an answer from them.
+- Should an answer from an old tab be refused if its dependencies have changed since that page was drawn? It isn't, since `answer` and `confirm` aren't told what was shown. So 900 that was typed under GBP is taken as EUR, unmarked. The alternative is to pass them the dependencies that were shown.
+- Should an app be able to erase answers for good? It can't. A removed person's answers stay in the draft, and go to whoever is next given that id. An answer that's changed or skipped may also stay there, as what another was based on. The alternative is a call that forgets what's set aside, as an exception to rule 3.
 
 ## Rules that must always hold
 1. Nobody gets past a required step that they haven't finished.
@@ -16,7 +19,7 @@
 ## Other rules
 - A dependency has changed if its answer is different, or if it has gained or lost one, as by leaving the route. Changing it back removes the mark.
 - A change only spreads as far as answers really change. If C depends on B and B on A, then changing A marks B, and C is only marked if B's answer then changes.
-- An answer that's waiting to be confirmed still decides the route after it.
+- An answer that's invalid or waiting to be confirmed still decides the route after it.
 - An answer that holds a NaN is refused, since it never equals itself.
 - Jumping past an unanswered optional step skips it. A skipped step is offered again if its dependencies change.
 - During a change from the review, Back retraces the steps that the change led through. From the first of them, or from the review itself, it goes to the previous step on the route.

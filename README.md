@@ -60,6 +60,8 @@ A `Section` gives several parts one `when`, or repeats them `for_each` item of a
 
 **Give each item an id that stays with it,** and not its position. Answers are kept under the id, so an id that's used again gets its old answers back.
 
+**Write `items`, conditions and validators to cope with any answer.** One from a draft reaches them even if its own step's validator now refuses it.
+
 ## Using a wizard
 | Call | What it does |
 |-|-|
@@ -74,9 +76,11 @@ A `Section` gives several parts one `when`, or repeats them `for_each` item of a
 
 A page's `status` is `:unanswered`, `:answered(answer)`, `:skipped` or `:needs_confirmation(answer, changed)`. It's `:invalid(answer, reason)` if the form no longer takes the answer, as may happen to one from a draft. A call that isn't allowed fails with a `Refusal`.
 
+`answer` and `confirm` take an answer to be based on the page's present dependencies. If an old tab may submit a page, first check that its `dependencies` are still those that were shown.
+
 A `Draft` can be written as JSON or bytes if your answer type can. It holds answers that were set aside, and earlier values of dependencies, so keep it private and submit only what `finish` returns.
 
-Each answer or jump works out the whole route again, which takes about a millisecond for 1,000 pages. Each page keeps a copy of its dependencies' answers, so a repeated step that depends on a whole list costs time and space in proportion to the square of its length.
+Each answer or jump works out the whole route again, which takes about a millisecond for 1,000 pages. Each page keeps a copy of its dependencies' answers, so a repeated step that depends on a whole list costs time and space in proportion to the square of its length. With 250 items that each depend on 250 answers about another list, an answer takes about 40 ms and the draft is 2 MB.
 
 ## What's proved
 **The route**
