@@ -76,6 +76,28 @@ pub proof fn answers_stay_with_their_lists(
     })?.answer
 }
 
+// A page that has just been drawn is never out of date, whichever call replies to it.
+pub fn takes_a_fresh_page(session: Wizard<Int>, at: Size, answer: Int) -> Bool {
+  require at < session.route().size
+  claim result
+
+  page = session.route()[at]
+  var answered = copy session, confirmed = copy session, skipped = copy session
+  answered.answer(page.key, answer, page.dependencies) catch refusal {
+    if refusal is :out_of_date(_, _) { return false }
+  }
+
+  confirmed.confirm(page.key, page.dependencies) catch refusal {
+    if refusal is :out_of_date(_, _) { return false }
+  }
+
+  skipped.skip(page.key, page.dependencies) catch refusal {
+    if refusal is :out_of_date(_, _) { return false }
+  }
+
+  true
+}
+
 // What a function can see of some answers, which includes their order.
 pub type Seen = List<MapEntry<StepKey, Int>>
 
@@ -113,12 +135,17 @@ fn items_in(answer: Int, lists: Map<Int, List<Text>>) -> List<Text> { lists.get(
 
 // A generic function is proved for the types that it's called with. This has each of them proved
 // here, where the functions above are among those that a form may hold.
-pub fn make_every_call(take parts: List<Part<Int>>, key: StepKey, answer: Int) -> Int? {
+pub fn make_every_call(
+  take parts: List<Part<Int>>,
+  key: StepKey,
+  answer: Int,
+  shown: Answers<Int>?,
+) -> Int? {
   form = Form.new(parts)
   var session = Wizard.resume(form, Wizard.new(form).draft())
-  session.answer(key, answer)
-  session.confirm(key)
-  session.skip(key)
+  session.answer(key, answer, shown)
+  session.confirm(key, shown)
+  session.skip(key, shown)
   session.go_to(key)
   session.back()
   session.go_to_review()

@@ -39,6 +39,8 @@ pub type Refusal =
   | not_on_route(StepKey)
   // This step is in the way, and has to be dealt with first.
   | unfinished(StepKey)
+  // These dependencies aren't as the page showed them, so it has to be drawn again.
+  | out_of_date(key: StepKey, changed: List<StepKey>)
   | nothing_to_confirm(StepKey)
   | not_optional(StepKey)
   | invalid(key: StepKey, reason: Text)
@@ -48,6 +50,10 @@ pub Refusal is Shown {
     match self {
       :not_on_route(key) => "{key} isn't on the route"
       :unfinished(key) => "{key} has to be finished first"
+      :out_of_date(key, changed) => {
+        names = changed.map(dependency => "{dependency}").join(", ")
+        "the page for {key} is out of date: {names} changed after it was shown"
+      }
       :nothing_to_confirm(key) => "{key} has no answer to confirm"
       :not_optional(key) => "{key} can't be skipped"
       :invalid(key, reason) => "the answer to {key} isn't valid: {reason}"
@@ -191,9 +197,16 @@ pub fn Wizard.can_finish(self) -> Bool {
 //
 // The step is named, so that a page that's submitted twice, or from an old tab, can't answer some
 // other step.
-pub fn Wizard.answer(edit self, key: StepKey, take answer: A) fails Refusal {
-  // A valid answer to a reachable step is always accepted, and no other is.
-  claim succeeds == ((old self).can_open(key) and (old self).takes(key, old answer))
+pub fn Wizard.answer(edit self, key: StepKey, take answer: A, shown: Answers<A>? = none)
+    fails Refusal {
+  // A valid answer from a reachable page that's up to date is always accepted, and no other is.
+  claim succeeds == ((old self).can_reply(key, shown) and (old self).takes(key, old answer))
+  claim (fails :out_of_date(_, _)) == (old self).is_out_of_date(key, shown)
+  claim if fails :out_of_date(named, changed) {
+    named == key and (old self).differs_in(key, shown, changed)
+  }
+
+  claim if succeeds { @is_based_on(key, shown) }
   claim if succeeds { identical(@answer_to(key), some(old answer)) }
   claim if succeeds {
     @page(key)?.status is some(:answered(_)) and @has_moved_on(old self, key)
@@ -211,11 +224,17 @@ pub fn Wizard.answer(edit self, key: StepKey, take answer: A) fails Refusal {
 }
 
 // Keeps a reachable step's answer as it is, and moves on from it. It has to still be valid.
-pub fn Wizard.confirm(edit self, key: StepKey) fails Refusal {
+pub fn Wizard.confirm(edit self, key: StepKey, shown: Answers<A>? = none) fails Refusal {
   claim succeeds
-    == ((old self).can_open(key)
+    == ((old self).can_reply(key, shown)
       and (old self).answer_to(key) is some(kept)
       and (old self).takes(key, kept))
+  claim (fails :out_of_date(_, _)) == (old self).is_out_of_date(key, shown)
+  claim if fails :out_of_date(named, changed) {
+    named == key and (old self).differs_in(key, shown, changed)
+  }
+
+  claim if succeeds { @is_based_on(key, shown) }
   claim identical(@answer_to(key), (old self).answer_to(key))
   claim if succeeds {
     @page(key)?.status is some(:answered(_)) and @has_moved_on(old self, key)
@@ -229,8 +248,15 @@ pub fn Wizard.confirm(edit self, key: StepKey) fails Refusal {
 }
 
 // Leaves a reachable optional step blank, and moves on from it. Any answer that it had is erased.
-pub fn Wizard.skip(edit self, key: StepKey) fails Refusal {
-  claim succeeds == ((old self).can_open(key) and (old self).page(key)?.is_required == false)
+pub fn Wizard.skip(edit self, key: StepKey, shown: Answers<A>? = none) fails Refusal {
+  claim succeeds
+    == ((old self).can_reply(key, shown) and (old self).page(key)?.is_required == false)
+  claim (fails :out_of_date(_, _)) == (old self).is_out_of_date(key, shown)
+  claim if fails :out_of_date(named, changed) {
+    named == key and (old self).differs_in(key, shown, changed)
+  }
+
+  claim if succeeds { @is_based_on(key, shown) }
   claim if succeeds { @answer_to(key) is none }
   claim if succeeds {
     @page(key)?.status is some(:skipped) and @has_moved_on(old self, key)
@@ -464,6 +490,31 @@ spec fn Wizard.answer_to(self, key: StepKey) -> A? { filled(@form, @entries).ans
 
 spec fn Wizard.can_open(self, key: StepKey) -> Bool {
   @live.pages.find_where(page => page.key == key) is some(at) and can_pass(@live.pages[..at])
+}
+
+spec fn Wizard.can_reply(self, key: StepKey, shown: Answers<A>?) -> Bool {
+  @can_open(key) and not @is_out_of_date(key, shown)
+}
+
+// Whether a page can be opened, but its dependencies aren't those that were shown.
+spec fn Wizard.is_out_of_date(self, key: StepKey, shown: Answers<A>?) -> Bool {
+  @can_open(key)
+    and @page(key) is some(page)
+    and shown is some(record)
+    and page.dependencies.by_key != record.by_key
+}
+
+// Whether these are just the dependencies of a page that aren't as they were shown.
+spec fn Wizard.differs_in(self, key: StepKey, shown: Answers<A>?, changed: [StepKey]) -> Bool {
+  @page(key) is some(page) and shown is some(record) and every other: StepKey {
+    changed.has(other) == (page.dependencies.by_key.get(other) != record.by_key.get(other))
+  }
+}
+
+// Whether what's kept for a page is based on just what it showed, if that's known.
+spec fn Wizard.is_based_on(self, key: StepKey, shown: Answers<A>?) -> Bool {
+  record = shown else return true
+  filled(@form, @entries).entry(key) is some(entry) and entry.based_on.by_key == record.by_key
 }
 
 spec fn Wizard.page(self, key: StepKey) -> Page<A>? {

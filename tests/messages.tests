@@ -10,6 +10,13 @@ test refusal_text {
   :invalid(StepKey("pay"), "it's too low")       => "the answer to pay isn't valid: it's too low"
 }
 
+test "a page that's out of date names each dependency that differs" {
+  expect refusal_text(:out_of_date(StepKey("pay", ["p1"]), [StepKey("currency")]))
+    == "the page for pay[p1] is out of date: currency changed after it was shown"
+  expect refusal_text(:out_of_date(StepKey("total"), [StepKey("pay", ["p1"]), StepKey("rent")]))
+    == "the page for total is out of date: pay[p1], rent changed after it was shown"
+}
+
 fn mistake_text(mistake: FormError) -> Text { "{mistake}" }
 
 test mistake_text {

@@ -86,11 +86,7 @@ fn Model.state(self, topic: Topic, step: Step<Text>, inputs: Map<StepKey, Text>)
     return if seen == inputs and not step.is_required { :skipped } else { :blank }
   }
 
-  if seen != inputs {
-    either = seen.keys() + inputs.keys()
-    return :marked(Set.of(either.filter(input => seen.get(input) != inputs.get(input))))
-  }
-
+  if seen != inputs { return :marked(differences(seen, inputs)) }
   if fault(step, answer, inputs) is some(reason) { :invalid(reason) } else { :given }
 }
 
@@ -130,8 +126,8 @@ pub fn obstacle(sheets: [Sheet], position: Int) -> StepKey? {
   none
 }
 
-// Returns false if there's no page to go back to.
-pub fn Model.act(edit self, action: Action) -> Bool fails Refusal {
+// Returns false if there's no page to go back to. A reply may say which inputs its page showed.
+pub fn Model.act(edit self, action: Action, shown: Answers<Text>?) -> Bool fails Refusal {
   sheets = @sheets()
   if action is :back {
     if @position == 0 { return false }
@@ -146,6 +142,10 @@ pub fn Model.act(edit self, action: Action) -> Bool fails Refusal {
   }
 
   if obstacle(sheets, at) is some(key) { fail :unfinished(key) }
+  if action is :answer(_, _) | :confirm(_) | :skip(_) and shown is some(record) {
+    check_shown(sheets[at], record.by_key)
+  }
+
   match action {
     :answer(_, answer) => {
       check_answer(sheets[at], answer)
@@ -191,6 +191,17 @@ pub fn Model.change_form(edit self, take parts: List<Part<Text>>) {
   }
 
   @open(position)
+}
+
+// The inputs that differ are named in alphabetical order.
+fn check_shown(sheet: Sheet, shown: Map<StepKey, Text>) fails Refusal {
+  if shown == sheet.inputs { return }
+  fail :out_of_date(sheet.key, differences(shown, sheet.inputs).keys().sorted_by(key => "{key}"))
+}
+
+fn differences(seen: Map<StepKey, Text>, inputs: Map<StepKey, Text>) -> Set<StepKey> {
+  either = seen.keys() + inputs.keys()
+  Set.of(either.filter(input => seen.get(input) != inputs.get(input)))
 }
 
 fn check_answer(sheet: Sheet, answer: Text) fails Refusal {

@@ -1,6 +1,6 @@
 import json
 import random { Rng }
-import wizard { Draft, Form, Page, Progress, Refusal, StepKey, Wizard }
+import wizard { Answers, Draft, Form, Page, Progress, Refusal, StepKey, Wizard }
 import ./helpers { route, start }
 import ./model { Action, Model, State, obstacle }
 import ./random_forms { random_answer, random_parts, revised }
@@ -29,6 +29,30 @@ test "a wizard agrees with the model when it's resumed under a changed form" (se
     session = Wizard.resume(Form.new(parts), session.draft())
     plain.change_form(parts)
     expect_same(session, plain)
+  }
+}
+
+test "a wizard agrees with the model when replies come from pages drawn earlier" (seed: u64) {
+  var parts = random_parts(seed), tabs = List<Page<Text>>()
+  var rng = random.new(~seed), session = start(parts), plain = Model { parts }
+  for _ in 0..3 {
+    for _ in 0..25 {
+      act_on_both(edit rng, edit session, edit plain)
+      if rng.choice(session.route()) is some(page) { tabs.push(page) }
+      if rng.choice(tabs) is some(tab) {
+        expect_same_outcome(
+          edit session,
+          edit plain,
+          random_entry(edit rng, tab.key),
+          tab.dependencies,
+        )
+      }
+    }
+
+    // The tabs stay open while the form changes.
+    parts = revised(edit rng, parts)
+    session = Wizard.resume(Form.new(parts), session.draft())
+    plain.change_form(parts)
   }
 }
 
@@ -89,9 +113,18 @@ fn complete(edit rng: Rng, edit session: Wizard<Text>) {
 
 fn act_on_both(edit rng: Rng, edit session: Wizard<Text>, edit plain: Model) {
   action = random_action(edit rng, session)
+  expect_same_outcome(edit session, edit plain, action, none)
+}
+
+fn expect_same_outcome(
+  edit session: Wizard<Text>,
+  edit plain: Model,
+  action: Action,
+  shown: Answers<Text>?,
+) {
   before = session.draft()
-  outcome = act(edit session, action)
-  expect outcome == act_on_model(edit plain, action)
+  outcome = act(edit session, action, shown)
+  expect outcome == act_on_model(edit plain, action, shown)
   expect outcome == :taken or session.draft() == before
   expect_same(session, plain)
 }
@@ -138,25 +171,30 @@ fn state_of(page: Page<Text>) -> State {
   }
 }
 
-fn act(edit session: Wizard<Text>, action: Action) -> Outcome {
+fn act(edit session: Wizard<Text>, action: Action, shown: Answers<Text>? = none) -> Outcome {
   {
     match action {
-      :answer(key, answer) => session.answer(key, answer)
-      :confirm(key) => session.confirm(key)
-      :skip(key) => session.skip(key)
+      :answer(key, answer) => session.answer(key, answer, shown)
+      :confirm(key) => session.confirm(key, shown)
+      :skip(key) => session.skip(key, shown)
       :go_to(key) => session.go_to(key)
       :review => session.go_to_review()
       :back => if not session.back() { return :at_first_page }
     }
   } catch refusal {
+    // No order is promised for the dependencies that differ, so they're put in the model's.
+    if refusal is :out_of_date(key, changed) {
+      return :refused(:out_of_date(key, changed.sorted_by(other => "{other}")))
+    }
+
     return :refused(refusal)
   }
 
   :taken
 }
 
-fn act_on_model(edit plain: Model, action: Action) -> Outcome {
-  is_taken = plain.act(action) catch refusal { return :refused(refusal) }
+fn act_on_model(edit plain: Model, action: Action, shown: Answers<Text>?) -> Outcome {
+  is_taken = plain.act(action, shown) catch refusal { return :refused(refusal) }
   if is_taken { :taken } else { :at_first_page }
 }
 
