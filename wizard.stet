@@ -196,7 +196,8 @@ pub fn Wizard.can_finish(self) -> Bool {
 // the next one that isn't done instead, or back to the review.
 //
 // The step is named, so that a page that's submitted twice, or from an old tab, can't answer some
-// other step.
+// other step. `shown` is the page's `dependencies` from when it was drawn. If it's given, and they
+// now differ from it, the answer is refused as out of date.
 pub fn Wizard.answer(edit self, key: StepKey, take answer: A, shown: Answers<A>? = none)
     fails Refusal {
   // A valid answer from a reachable page that's up to date is always accepted, and no other is.
@@ -215,7 +216,7 @@ pub fn Wizard.answer(edit self, key: StepKey, take answer: A, shown: Answers<A>?
   claim if fails { identical(self, old self) }
   claim keeps_answers(old @entries, @entries, except_for: @form.index.slot(key))
 
-  at = @reach(key)
+  at = @reach_as_shown(key, shown)
   if @form.index.steps[key.step].objection(answer, @live.pages[at].dependencies) is some(reason) {
     fail :invalid(key, reason)
   }
@@ -224,6 +225,7 @@ pub fn Wizard.answer(edit self, key: StepKey, take answer: A, shown: Answers<A>?
 }
 
 // Keeps a reachable step's answer as it is, and moves on from it. It has to still be valid.
+// `shown` is as for `answer`.
 pub fn Wizard.confirm(edit self, key: StepKey, shown: Answers<A>? = none) fails Refusal {
   claim succeeds
     == ((old self).can_reply(key, shown)
@@ -243,11 +245,12 @@ pub fn Wizard.confirm(edit self, key: StepKey, shown: Answers<A>? = none) fails 
   claim if fails { identical(self, old self) }
   claim keeps_answers(old @entries, @entries, except_for: @form.index.slot(key))
 
-  answer = @live.pages[@reach(key)].answer() else fail :nothing_to_confirm(key)
+  answer = @live.pages[@reach_as_shown(key, shown)].answer() else fail :nothing_to_confirm(key)
   @answer(key, answer)
 }
 
 // Leaves a reachable optional step blank, and moves on from it. Any answer that it had is erased.
+// `shown` is as for `answer`.
 pub fn Wizard.skip(edit self, key: StepKey, shown: Answers<A>? = none) fails Refusal {
   claim succeeds
     == ((old self).can_reply(key, shown) and (old self).page(key)?.is_required == false)
@@ -265,7 +268,7 @@ pub fn Wizard.skip(edit self, key: StepKey, shown: Answers<A>? = none) fails Ref
   claim if fails { identical(self, old self) }
   claim keeps_answers(old @entries, @entries, except_for: @form.index.slot(key))
 
-  at = @reach(key)
+  at = @reach_as_shown(key, shown)
   if @live.pages[at].is_required { fail :not_optional(key) }
   @enter(at, none)
 }
@@ -339,6 +342,15 @@ pub fn Wizard.finish(self) -> Answers<A> fails Refusal {
 fn Wizard.reach(self, key: StepKey) -> Size fails Refusal {
   at = @live.pages.find_where(page => page.key == key) else fail :not_on_route(key)
   @check_way_to(at)
+  at
+}
+
+// The position of a step that may be opened, and whose dependencies are still any that were shown.
+fn Wizard.reach_as_shown(self, key: StepKey, shown: Answers<A>?) -> Size fails Refusal {
+  at = @reach(key)
+  record = shown else return at
+  changed = @live.pages[at].dependencies.changes_since(record)
+  if not changed.is_empty() { fail :out_of_date(key, changed) }
   at
 }
 

@@ -7,6 +7,6 @@ test "an amount that was typed in pounds isn't sent in as euros" {
   fill(edit session, ["GBP"])
   in_pounds = session.route()[1]
   session.answer(StepKey("currency"), "EUR")
-  session.answer(in_pounds.key, "900", in_pounds.dependencies) catch _ {}
+  expect session.answer(in_pounds.key, "900", in_pounds.dependencies) fails :out_of_date(_, _)
   expect not session.can_finish()
 }
