@@ -1,6 +1,8 @@
 // Replies that come from a page that was drawn earlier, as in an old tab.
-import wizard { Step, StepKey }
-import ./helpers { fill, plain, start }
+import bytes
+import json
+import wizard { Answers, Draft, Form, Refusal, Step, StepKey, Wizard }
+import ./helpers { fill, list, plain, repeat, start, status }
 
 test "an amount that was typed in pounds isn't sent in as euros" {
   var session = start([plain("currency"), :step(Step { id: "pay", depends_on: ["currency"] })])
@@ -9,4 +11,201 @@ test "an amount that was typed in pounds isn't sent in as euros" {
   session.answer(StepKey("currency"), "EUR")
   expect session.answer(in_pounds.key, "900", in_pounds.dependencies) fails :out_of_date(_, _)
   expect not session.can_finish()
+}
+
+const currency = StepKey("currency")
+const people = StepKey("people")
+const total = StepKey("total")
+const note = StepKey("note")
+
+fn pay(person: Str) -> StepKey { StepKey("pay", [person]) }
+
+fn not_negative(amount: Text, _: Answers<Text>) -> Text? {
+  if amount.starts_with("-") { "it's negative" } else { none }
+}
+
+fn payroll() -> Form<Text> {
+  Form.new([
+    plain("currency"),
+    list("people"),
+    repeat("people", [:step(Step { id: "pay", depends_on: ["currency"], validate: not_negative })]),
+    :step(Step { id: "total", depends_on: ["pay"] }),
+    :step(Step { id: "note", depends_on: ["currency"], is_required: false }),
+  ])
+}
+
+// How an app keeps the draft and a page's record from one request to the next.
+type Storage = in_memory | as_json | as_bytes
+
+type App { storage: Storage, session: Wizard<Text> }
+type Tab { key: StepKey, shown: Answers<Text>? }
+type Reply = answer(Text) | confirm | skip
+
+// Answers GBP, p1 and p2, and then the pages that follow.
+fn App.new(storage: Storage, amounts: [Str]) -> App {
+  var session = Wizard.new(payroll())
+  fill(edit session, ["GBP", "p1 p2"])
+  fill(edit session, amounts)
+  App { storage, session }
+}
+
+fn App.draw(self, key: StepKey) -> Tab {
+  page = @session.route().first_where(each => each.key == key) else panic("{key} is off the route")
+  Tab { key, shown: page.dependencies }
+}
+
+// Gives an answer from a page that has just been drawn.
+fn App.set(edit self, key: StepKey, answer: Str) {
+  expect @send(@draw(key), :answer(answer)) is none
+}
+
+// Returns the refusal, if there is one, and checks that it has changed nothing.
+fn App.send(edit self, tab: Tab, reply: Reply) -> Refusal? {
+  draft = @session.draft()
+  var shown = tab.shown
+  match @storage {
+    :in_memory => {}
+    :as_json => {
+      @session = Wizard.resume(payroll(), json.decode<Draft<Text>>(json.encode(draft)))
+      if tab.shown is some(record) { shown = json.decode<Answers<Text>>(json.encode(record)) }
+    }
+    :as_bytes => {
+      saved = bytes.try_decode<Draft<Text>>(bytes.encode(draft)) else panic("a draft reads back")
+      @session = Wizard.resume(payroll(), saved)
+      if tab.shown is some(record) {
+        shown = bytes.try_decode<Answers<Text>>(bytes.encode(record))
+      }
+    }
+  }
+
+  expect shown == tab.shown
+  {
+    match reply {
+      :answer(answer) => @session.answer(tab.key, answer, shown)
+      :confirm => @session.confirm(tab.key, shown)
+      :skip => @session.skip(tab.key, shown)
+    }
+  } catch refusal {
+    expect @session.draft() == draft
+    return refusal
+  }
+
+  none
+}
+
+test "any reply from a page that's out of date is refused as that, until it's drawn again" {
+  var app = App(each(Storage.all), [])
+  tab = app.draw(pay("p1"))
+  app.set(currency, "EUR")
+  for reply in [Reply.answer("900"), :answer("-5"), :confirm, :skip] {
+    expect app.send(tab, reply) == :out_of_date(pay("p1"), [currency])
+  }
+
+  expect app.send(app.draw(pay("p1")), :answer("-5")) == :invalid(pay("p1"), "it's negative")
+  expect app.send(app.draw(pay("p1")), :answer("900")) is none
+  expect status(app.session, "pay[p1]") == :answered("900")
+}
+
+test "a change that was undone doesn't count, and nor does the page's own answer" {
+  var app = App(each(Storage.all), [])
+  tab = app.draw(pay("p1"))
+  app.set(currency, "EUR")
+  app.set(currency, "GBP")
+  expect app.send(tab, :answer("900")) is none
+  expect app.send(tab, :answer("950")) is none
+  expect status(app.session, "pay[p1]") == :answered("950")
+}
+
+test "a marked answer can't be confirmed under a currency that wasn't shown" {
+  var app = App(each(Storage.all), ["900"])
+  app.set(currency, "EUR")
+  tab = app.draw(pay("p1"))
+  app.set(currency, "USD")
+  expect app.send(tab, :confirm) == :out_of_date(pay("p1"), [currency])
+  expect status(app.session, "pay[p1]") == :needs_confirmation("900", [currency])
+}
+
+test "the order of a repeated step's answers doesn't count" {
+  var app = App(each(Storage.all), ["900", "800"])
+  tab = app.draw(total)
+  app.set(people, "p2 p1")
+  expect app.send(tab, :answer("1700")) is none
+}
+
+test "a dependency that's lost counts, and is the only one that's named" {
+  var app = App(each(Storage.all), ["900", "800"])
+  tab = app.draw(total)
+  app.set(people, "p1")
+  expect app.send(tab, :answer("1700")) == :out_of_date(total, [pay("p2")])
+}
+
+test "a dependency that's gained counts, once it's no longer in the way" {
+  var app = App(each(Storage.all), ["900", "800"])
+  tab = app.draw(total)
+  app.set(people, "p1 p2 p3")
+  expect app.send(tab, :answer("1700")) == :unfinished(pay("p3"))
+  app.set(pay("p3"), "700")
+  expect app.send(tab, :answer("1700")) == :out_of_date(total, [pay("p3")])
+  app.set(people, "p1 p2")
+  expect app.send(tab, :answer("1700")) is none
+}
+
+test "a skip from a page that's out of date is refused, unless it has no record" {
+  var app = App(each(Storage.all), ["900", "800", "1700"])
+  tab = app.draw(note)
+  app.set(currency, "EUR")
+  for person in ["p1", "p2"] { expect app.send(app.draw(pay(person)), :confirm) is none }
+  expect app.send(tab, :skip) == :out_of_date(note, [currency])
+  expect app.send(Tab { key: note, shown: none }, :skip) is none
+  expect status(app.session, "note") == :skipped
+}
+
+test "a page that's off the route or can't be reached is refused as that first" {
+  var app = App(each(Storage.all), ["900"])
+  tab = app.draw(pay("p2"))
+  app.set(currency, "EUR")
+  reply = each(Reply.answer("800"), :confirm, :skip)
+  expect app.send(tab, reply) == :unfinished(pay("p1"))
+  app.set(people, "p1")
+  expect app.send(tab, reply) == :not_on_route(pay("p2"))
+}
+
+test "a page that depends on nothing is never out of date" {
+  var app = App(each(Storage.all), [])
+  tab = app.draw(people)
+  app.set(currency, "EUR")
+  app.set(people, "p3")
+  expect app.send(tab, :answer("p1")) is none
+}
+
+test "a page is out of date if a later form adds or drops one of its dependencies" {
+  with_currency =
+    Form.new([plain("currency"), :step(Step { id: "total", depends_on: ["currency"] })])
+  without = Form.new([plain("currency"), plain("total")])
+  (earlier, later) = each((with_currency, without), (without, with_currency))
+  var session = Wizard.new(earlier)
+  fill(edit session, ["GBP"])
+  shown = session.route()[1].dependencies
+  session = Wizard.resume(later, session.draft())
+  expect session.answer(total, "900", shown) fails :out_of_date(_, changed)
+    and changed == [currency]
+}
+
+test "a record of floats or blanks reads back as what was shown" {
+  var session = Wizard.new(Form<F64?>.new([
+    :step(Step { id: "rate" }),
+    :step(Step { id: "total", depends_on: ["rate"] }),
+  ]))
+  rates: List<F64?> = [none, 0.1 + 0.2, -0.0, 5e-324, F64.max_value(), F64.infinity()]
+  session.answer(StepKey("rate"), rates[each(0..rates.size)])
+  record = session.route()[1].dependencies
+  shown = if each(true, false) {
+    json.decode<Answers<F64?>>(json.encode(record))
+  } else {
+    bytes.try_decode<Answers<F64?>>(bytes.encode(record)) else panic("a record reads back")
+  }
+
+  session.answer(total, 900.0, shown)
+  session.answer(StepKey("rate"), 2.0)
+  expect session.confirm(total, shown) fails :out_of_date(_, _)
 }
