@@ -1,11 +1,7 @@
 # Notes
 
 ## Open questions
-- Is a step that a condition reads also a dependency? The spec lists them separately, so it isn't: changing an age from 30 to 31 doesn't reopen the steps for adults, unless they declare that they depend on it.
-- May someone pass an *optional* answer that is marked for confirmation? No. They have to confirm, change or skip it, or the result would either hold a doubtful answer or lose one silently.
-- Should an invalid answer decide the route after it? It does, so the later pages don't vanish while it's corrected. But `items`, conditions and later validators are then given an answer that its own validator refuses, and if one of them panics on it, the draft can't be resumed. The alternative is to hide such an answer from them.
-- Should an answer from an old tab be refused if its dependencies have changed since that page was drawn? It isn't, since `answer` and `confirm` aren't told what was shown. So 900 that was typed under GBP is taken as EUR, unmarked. The alternative is to pass them the dependencies that were shown.
-- Should an app be able to erase answers for good? It can't. A removed person's answers stay in the draft, and go to whoever is next given that id. An answer that's changed or skipped may also stay there, as what another was based on. The alternative is a call that forgets what's set aside, as an exception to rule 3.
+- Should a page be out of date if a new form has moved its step to another list since it was drawn? It isn't, since only dependencies count, and a key doesn't name its lists. So if `age` moves from adults to children while adult 1's page is open, the reply is taken as child 1's, with or without a record, despite rule 6. The alternative is for the record to hold the page's lists too.
 
 ## Rules that must always hold
 1. Nobody gets past a required step that they haven't finished.
@@ -15,11 +11,17 @@
 5. After a change from the review page, I'm only taken to the steps that the change affected.
 6. One person's answers never end up under another person.
 7. Progress counts only what's really done, and never says 100% while there's something left to do.
+8. When an app hands in what my page showed, my answer, confirmation or skip is never taken as based on anything else.
+9. A call that's refused as out of date changes nothing, and the same page, drawn afresh, isn't out of date.
 
 ## Other rules
 - A dependency has changed if its answer is different, or if it has gained or lost one, as by leaving the route. Changing it back removes the mark.
 - A change only spreads as far as answers really change. If C depends on B and B on A, then changing A marks B, and C is only marked if B's answer then changes.
-- An answer that's invalid or waiting to be confirmed still decides the route after it.
+- A step that a condition reads isn't a dependency. Changing an age from 30 to 31 doesn't reopen the steps for adults, unless they declare that they depend on it.
+- An optional answer that's marked blocks the way, until it's confirmed, changed or skipped.
+- An answer that's invalid or waiting to be confirmed still decides the route after it, so later pages don't vanish while it's corrected. An app's `items`, conditions and validators have to cope with any answer.
+- No call erases answers for good, and rule 3 has no exception. A removed person's answers stay in the draft, and go to whoever is next given that id. An answer that's changed or skipped may also stay there, as what another was based on.
+- A page is out of date if a later form has added or dropped a dependency that has an answer, even if the page now depends on nothing.
 - An answer that holds a NaN is refused, since it never equals itself.
 - Jumping past an unanswered optional step skips it. A skipped step is offered again if its dependencies change.
 - During a change from the review, Back retraces the steps that the change led through. From the first of them, or from the review itself, it goes to the previous step on the route.

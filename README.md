@@ -69,18 +69,54 @@ A `Section` gives several parts one `when`, or repeats them `for_each` item of a
 | `route()`, `reachable()` | Return the live route's pages, and those that can be opened now. |
 | `progress()` | Returns how many steps are done, on the route and still possible. It prints as "2 of 6", "2 of up to 6" or "2 of about 6", and has a `percent()`. |
 | `set_aside()` | Lists the steps whose answers are kept off the route. |
-| `answer(key, answer)`, `confirm(key)`, `skip(key)` | Give, keep or erase a reachable step's answer, and move on. |
+| `answer(key, answer)`, `confirm(key)`, `skip(key)` | Give, keep or erase a reachable step's answer, and move on. Each can also take `shown`, to refuse a page that's out of date. |
 | `back()`, `go_to(key)`, `go_to_review()` | Move without changing an answer. |
 | `can_finish()`, `finish()` | Say whether the form is complete, and return the `Answers` on the live route. |
 | `draft()`, `Wizard.resume(form, draft)` | Save and carry on, even if the form has changed since. |
 
 A page's `status` is `:unanswered`, `:answered(answer)`, `:skipped` or `:needs_confirmation(answer, changed)`. It's `:invalid(answer, reason)` if the form no longer takes the answer, as may happen to one from a draft. A call that isn't allowed fails with a `Refusal`.
 
-`answer` and `confirm` take an answer to be based on the page's present dependencies. If an old tab may submit a page, first check that its `dependencies` are still those that were shown.
-
 A `Draft` can be written as JSON or bytes if your answer type can. It holds answers that were set aside, and earlier values of dependencies, so keep it private and submit only what `finish` returns.
 
 Each answer or jump works out the whole route again, which takes about a millisecond for 1,000 pages. Each page keeps a copy of its dependencies' answers, so a repeated step that depends on a whole list costs time and space in proportion to the square of its length. With 250 items that each depend on 250 answers about another list, an answer takes about 40 ms and the draft is 2 MB.
+
+## Pages that go out of date
+**If answers can change while a page is open, hand in what the page showed.** Every web app needs to, since a second tab or the Back button can submit an old page, and so does one with several windows or devices. An app that shows one page at a time and draws it after each call, as the demo does, needn't.
+
+A page's `dependencies` are the record of what it showed. Keep them when you draw it, and pass them to `answer`, `confirm` or `skip` as `shown`. They can be written as JSON or bytes whenever a draft can.
+
+```stet
+import forms/wizard { Answers, Form, Step, StepKey, Wizard }
+import json
+
+fn main() {
+  var session = Wizard.new(Form<Text>.new([
+    :step(Step { id: "currency" }),
+    :step(Step { id: "pay", depends_on: ["currency"] }),
+  ]))
+  session.answer(StepKey("currency"), "GBP")
+
+  // One request draws the pay page, and sends the record with it, as in a hidden field.
+  page = session.current() else return
+  hidden_field = json.encode(page.dependencies)
+
+  // Another tab changes the currency.
+  session.answer(StepKey("currency"), "EUR")
+
+  // A later request takes the reply from the page that still says pounds.
+  shown = json.decode<Answers<Text>>(hidden_field)
+  session.answer(StepKey("pay"), "900", shown) catch refusal {
+    // the page for pay is out of date: currency changed after it was shown
+    Console.print("{refusal}")
+  }
+}
+```
+
+If a dependency's answer is now different, gained or lost, the call fails with `:out_of_date(key, changed)`, and you should draw the page again. A change that was undone doesn't count, nor does the order of a repeated step's answers, or the page's own answer. A page that's off the route or past an unfinished one is refused as that first. Any objection to the reply itself comes last.
+
+- **With no record, nothing is checked,** and a reply is taken as based on the present dependencies. So refuse a request whose record is missing or can't be read, and don't pass on the none from `try_decode`.
+- **Keep a record for each page that you draw.** One for the whole session would be replaced by the next tab. It holds answers, so keep it as private as the page.
+- A record doesn't say which lists its page was in. If a new form moves a step to another list, give the step a new id, or a reply from an old page goes to that list's item with the same id.
 
 ## What's proved
 **The route**
@@ -96,7 +132,8 @@ Each answer or jump works out the whole route again, which takes about a millise
 
 **Calls**
 - Nobody can open, answer or be on a page that's past an unfinished required one, or past an answer that's marked as invalid or for confirmation. `reachable()` lists all the pages that aren't past one of those, and `finish` succeeds exactly when the route has none.
-- On a reachable page, `answer` is accepted exactly if the answer is valid, `confirm` if the page has an answer that's still valid, and `skip` if it's optional. Each leaves that page done.
+- Given a record, `answer`, `confirm` and `skip` are refused as out of date exactly if the page is reachable and its dependencies differ from the record. The refusal names the page and just those that differ. If the call is accepted, what's kept is based on just that record. A page that has just been drawn is never out of date.
+- On a reachable page that isn't out of date, `answer` is accepted exactly if the answer is valid, `confirm` if the page has an answer that's still valid, and `skip` if it's optional. Each leaves that page done.
 - They then move to the next page. Once the review has been seen, they move to the first page that isn't done, or else to the review. That page is always new to the route, wasn't done before, or depends on something that has changed.
 - `go_to` and `go_to_review` land where they're asked to. `back` moves to an earlier page, unless it's on the first.
 - A call that's refused changes nothing.
@@ -106,10 +143,10 @@ Each answer or jump works out the whole route again, which takes about a millise
 
 **The rest is only tested:**
 - which forms `Form.new` accepts, apart from its refusing an id that's used twice or a list inside itself
-- which `Refusal` a call gives, and the wording of messages
+- which `Refusal` a call gives, apart from `:out_of_date`, and the wording of messages
 - which page `back` and `resume` land on, and that only the optional steps that were passed count as skipped
 - the forecast of steps to come, and that progress reaches 100%
-- writing a draft as JSON or bytes, and reading it back, including one that doesn't record lists
+- writing a draft or a page's record as JSON or bytes, and reading it back, including a draft that doesn't record lists
 - other types of answer, such as floats, where a NaN is refused
 
-Besides examples, the tests compare the package with a plain model, on random forms and random use, including drafts that are resumed under a changed form.
+Besides examples, the tests compare the package with a plain model, on random forms and random use, including replies from old pages, and drafts that are resumed under a changed form.
