@@ -1,18 +1,24 @@
 # Notes
 
 ## Open questions
-- Should a page be out of date if a new form has moved its step to another list since it was drawn? It isn't, since only dependencies count, and a key doesn't name its lists. So if `age` moves from adults to children while adult 1's page is open, the reply is taken as child 1's, with or without a record, despite rule 6. The alternative is for the record to hold the page's lists too.
+None.
+
+## Known fault
+- Rule 6 is broken by a reply from a page whose step has since moved to another list, even when a record is handed in. If `age` moves from adults to children while adult 1's page is open, the reply is taken as child 1's, since only dependencies count, and a key doesn't name its lists. The owner has ruled that rule 6 covers this, and has left mending it for later. README.md warns of it.
 
 ## Rules that must always hold
 1. Nobody gets past a required step that they haven't finished.
 2. The finished result has every answer on my live route, and nothing else.
-3. An answer that was set aside isn't lost: it comes back when its branch does.
+3. An answer that was set aside isn't lost: it comes back when its branch does. The one exception is that cancelling a change drops what was entered during it.
 4. If something that my answer depended on has changed, I have to confirm it before I can finish.
 5. After a change from the review page, I'm only taken to the steps that the change affected.
 6. One person's answers never end up under another person.
 7. Progress counts only what's really done, and never says 100% while there's something left to do.
 8. When an app hands in what my page showed, my answer, confirmation or skip is never taken as based on anything else.
 9. A call that's refused as out of date changes nothing, and the same page, drawn afresh, isn't out of date.
+10. Cancelling puts back exactly what I had when the change began, and keeps nothing that I entered since.
+11. The list names every page that cancelling would add, remove or give another answer, and a preview tells the truth about the call.
+12. Cancelling never gets me past a step that I haven't finished.
 
 ## Other rules
 - A dependency has changed if its answer is different, or if it has gained or lost one, as by leaving the route. Changing it back removes the mark.
@@ -20,7 +26,7 @@
 - A step that a condition reads isn't a dependency. Changing an age from 30 to 31 doesn't reopen the steps for adults, unless they declare that they depend on it.
 - An optional answer that's marked blocks the way, until it's confirmed, changed or skipped.
 - An answer that's invalid or waiting to be confirmed still decides the route after it, so later pages don't vanish while it's corrected. An app's `items`, conditions and validators have to cope with any answer.
-- No call erases answers for good, and rule 3 has no exception. A removed person's answers stay in the draft, and go to whoever is next given that id. An answer that's changed or skipped may also stay there, as what another was based on.
+- Only cancelling erases an answer that's set aside. A removed person's answers stay in the draft, and go to whoever is next given that id. An answer that's changed or skipped may also stay there, as what another was based on.
 - A page is out of date if a later form has added or dropped a dependency that has an answer, even if the page now depends on nothing.
 - An answer that holds a NaN is refused, since it never equals itself.
 - Jumping past an unanswered optional step skips it. A skipped step is offered again if its dependencies change.
@@ -33,3 +39,9 @@
 - A draft that doesn't record its items' lists takes those of the first form that repeats the step as deeply.
 - A page's dependencies, and the answers that a condition or a validator is given, are in the order of the route.
 - A draft resumes on its page, or on the first one before it that isn't done. If its page has left the route, it resumes on the first that isn't done, or else on the review.
+- A skip begins a change if its page had never been answered or skipped, as when a later form adds an optional step. Passing over such a page begins nothing, but cancelling takes that skip back too.
+- An answer is the same if it's `==`, as a Map in another order is. Giving it when no change is under way is no part of the last one, so cancelling leaves it as it was last given.
+- A change that's undone by hand is still there to cancel, though its list is empty.
+- A change ends if its draft resumes on the review. One that has ended doesn't start again if its draft resumes on a page, as when a later form adds a step.
+- In the list, a page that's unanswered is as blank as one that's skipped, so skipping it isn't listed.
+- After cancelling, Back goes to the previous step on the route.
