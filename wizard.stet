@@ -14,6 +14,7 @@ import ./answers
 import ./conditions
 import ./cursors { Cursor, is_done_before }
 import ./declared { Filled, earlier_pages_stay, keys_of }
+import ./differences { differences_between }
 import ./forms
 import ./progress
 import ./routes { Entry, Route, live_route }
@@ -33,6 +34,8 @@ pub type Page<A> = routes.Page<A>
 pub type Status<A> = routes.Status<A>
 pub type Progress = progress.Progress
 pub type Outlook = progress.Outlook
+pub type Difference<A> = differences.Difference<A>
+pub type DifferenceKind = differences.DifferenceKind
 
 // Why a wizard didn't do what it was asked to.
 pub type Refusal =
@@ -271,6 +274,26 @@ pub fn Wizard.skip(edit self, key: StepKey, shown: Answers<A>? = none) fails Ref
   at = @reach_as_shown(key, shown)
   if @live.pages[at].is_required { fail :not_optional(key) }
   @enter(at, none)
+}
+
+// Lists what `answer` would do to the route, or is refused as it would be.
+pub fn Wizard.preview_answer(
+  self,
+  key: StepKey,
+  take answer: A,
+  shown: Answers<A>? = none,
+) -> List<Difference<A>> fails Refusal {
+  var trial = copy self
+  trial.answer(key, answer, shown)
+  differences_between(@live.pages, trial.live.pages)
+}
+
+// Lists what `skip` would do to the route, or is refused as it would be.
+pub fn Wizard.preview_skip(self, key: StepKey, shown: Answers<A>? = none) -> List<Difference<A>>
+    fails Refusal {
+  var trial = copy self
+  trial.skip(key, shown)
+  differences_between(@live.pages, trial.live.pages)
 }
 
 // Returns to the previous page, passing over any that a change from the review did. Returns false

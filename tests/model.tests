@@ -1,6 +1,6 @@
 // A slow, plain wizard, written from SPEC.md and NOTES.md. It uses the package's data types, and
 // none of its functions.
-import wizard { Answers, Condition, Part, Refusal, Step, StepKey }
+import wizard { Answers, Condition, Difference, Part, Refusal, Step, StepKey }
 
 pub type State = blank | given | skipped | marked(Set<StepKey>) | invalid(Text)
 
@@ -114,6 +114,31 @@ fn is_met(condition: Condition<Text>, subject: Map<Text, Text>, sheets: [Sheet])
     :any_of(parts) => parts.any(part => is_met(part, subject, sheets))
     :none_of(parts) => not parts.any(part => is_met(part, subject, sheets))
   }
+}
+
+// What an app is told about the step from one set of sheets to another.
+pub fn compare(earlier: [Sheet], later: [Sheet]) -> List<Difference<Text>> {
+  var listed = List<Difference<Text>>()
+  for sheet in later {
+    key = sheet.key
+    if earlier.first_where(other => other.key == key) is some(was) {
+      if was.answer != sheet.answer {
+        listed.push(Difference { key, kind: :changed, before: was.answer, after: sheet.answer })
+      } else if was.state is :given | :skipped and sheet.state is not (:given | :skipped) {
+        listed.push(Difference { key, kind: :reopened })
+      }
+    } else {
+      listed.push(Difference { key, kind: :added })
+    }
+  }
+
+  for was in earlier {
+    if later.all(sheet => sheet.key != was.key) {
+      listed.push(Difference { key: was.key, kind: :removed, before: was.answer })
+    }
+  }
+
+  listed
 }
 
 // The first sheet that's in the way of a position.

@@ -1,11 +1,12 @@
 import json
 import random { Rng }
-import wizard { Answers, Draft, Form, Page, Progress, Refusal, StepKey, Wizard }
+import wizard { Answers, Difference, Draft, Form, Page, Progress, Refusal, StepKey, Wizard }
 import ./helpers { route, start }
-import ./model { Action, Model, State, obstacle }
+import ./model { Action, Model, State, compare, obstacle }
 import ./random_forms { random_answer, random_parts, revised }
 
 type Outcome = taken | at_first_page | refused(Refusal)
+type Preview = listed(List<Difference<Text>>) | refused(Refusal)
 
 test "a wizard agrees with the model, whatever is done to it" (seed: u64) {
   parts = random_parts(seed)
@@ -123,10 +124,17 @@ fn expect_same_outcome(
   shown: Answers<Text>?,
 ) {
   before = session.draft()
+  sheets = plain.sheets()
+  foreseen = preview(session, action, shown)
   outcome = act(edit session, action, shown)
   expect outcome == act_on_model(edit plain, action, shown)
   expect outcome == :taken or session.draft() == before
   expect_same(session, plain)
+  match foreseen {
+    some(:listed(list)) => expect outcome == :taken and list == compare(sheets, plain.sheets())
+    some(:refused(refusal)) => expect outcome == :refused(refusal)
+    none => {}
+  }
 }
 
 fn expect_same(session: Wizard<Text>, plain: Model) {
@@ -182,15 +190,31 @@ fn act(edit session: Wizard<Text>, action: Action, shown: Answers<Text>? = none)
       :back => if not session.back() { return :at_first_page }
     }
   } catch refusal {
-    // No order is promised for the dependencies that differ, so they're put in the model's.
-    if refusal is :out_of_date(key, changed) {
-      return :refused(:out_of_date(key, changed.sorted_by(other => "{other}")))
-    }
-
-    return :refused(refusal)
+    return :refused(in_model_order(refusal))
   }
 
   :taken
+}
+
+// Only an answer or a skip has a preview.
+fn preview(session: Wizard<Text>, action: Action, shown: Answers<Text>?) -> Preview? {
+  list = {
+    match action {
+      :answer(key, answer) => session.preview_answer(key, answer, shown)
+      :skip(key) => session.preview_skip(key, shown)
+      else => return none
+    }
+  } catch refusal {
+    return :refused(in_model_order(refusal))
+  }
+
+  :listed(list)
+}
+
+// No order is promised for the dependencies that differ, so they're put in the model's.
+fn in_model_order(refusal: Refusal) -> Refusal {
+  :out_of_date(key, changed) = refusal else return refusal
+  :out_of_date(key, changed.sorted_by(other => "{other}"))
 }
 
 fn act_on_model(edit plain: Model, action: Action, shown: Answers<Text>?) -> Outcome {
