@@ -11,6 +11,7 @@ part proofs/wizard
 import bytes { Bytes }
 import json { Json }
 import ./answers
+import ./changes { Change }
 import ./conditions
 import ./cursors { Cursor, is_done_before }
 import ./declared { Filled, earlier_pages_stay, keys_of }
@@ -47,6 +48,7 @@ pub type Refusal =
   | nothing_to_confirm(StepKey)
   | not_optional(StepKey)
   | invalid(key: StepKey, reason: Text)
+  | nothing_to_cancel
 
 pub Refusal is Shown {
   fn text(self) -> Text {
@@ -60,6 +62,7 @@ pub Refusal is Shown {
       :nothing_to_confirm(key) => "{key} has no answer to confirm"
       :not_optional(key) => "{key} can't be skipped"
       :invalid(key, reason) => "the answer to {key} isn't valid: {reason}"
+      :nothing_to_cancel => "there's no change to cancel"
     }
   }
 }
@@ -70,6 +73,8 @@ pub type Wizard<A: Owned + Copy + Equal> {
   entries: Map<Slot, Entry<A>>,
   live: Route<A>,
   cursor: Cursor,
+  // The change that's under way, or else the last one, unless that was cancelled.
+  change: Change<A>?,
 }
   // Nobody is ever past a step that isn't done.
   claim is_done_before(@live.pages, @cursor.position)
@@ -91,12 +96,13 @@ pub type Wizard<A: Owned + Copy + Equal> {
   claim every method { identical(@form, (old self).form) }
 
 // All that a wizard knows apart from its form, for saving. It includes the answers that are set
-// aside, so it's never the thing to submit.
+// aside, and those that the last change overwrote, so it's never the thing to submit.
 pub type Draft<A: Owned + Copy + Equal> {
   entries: Map<Slot, Entry<A>>,
   current: StepKey?,
   has_seen_review: Bool,
   trail: List<StepKey>,
+  change: Change<A>? = none,
 }
 
 pub Draft<A: Json> is Json
@@ -129,7 +135,9 @@ pub fn Wizard.resume(take form: Form<A>, draft: Draft<A>) -> Wizard<A> {
 
   target = live.pages.find_where(page => page.key == draft.current) else live.pages.size
   cursor.move_toward(target, live.pages)
-  Wizard { form, entries, live, cursor }
+  var change = draft.change
+  end_on_review(edit change, cursor, live.pages)
+  Wizard { form, entries, live, cursor, change }
 }
 
 pub fn Wizard.draft(self) -> Draft<A> {
@@ -140,6 +148,7 @@ pub fn Wizard.draft(self) -> Draft<A> {
     current: @current()?.key,
     has_seen_review: @cursor.has_seen_review,
     trail: @cursor.trail.map(at => @live.pages[at].key),
+    change: @change,
   }
 }
 
@@ -296,6 +305,21 @@ pub fn Wizard.preview_skip(self, key: StepKey, shown: Answers<A>? = none) -> Lis
   differences_between(@live.pages, trial.live.pages)
 }
 
+// Whether a change is under way, or this is the review and there's a last one.
+pub fn Wizard.can_cancel(self) -> Bool {
+  @change is some(change) and (change.is_under_way or @current() is none)
+}
+
+// Puts every answer, skip and mark back as it was when the change began, and forgets the change.
+// Then it moves to the first page that isn't done, or else to the review.
+pub fn Wizard.cancel(edit self) fails Refusal {
+  if not @can_cancel() { fail :nothing_to_cancel }
+  if @change.take() is some(change) { change.undo(edit @entries) }
+  @live = live_route(@form, @entries)
+  @cursor.trail.clear()
+  @cursor.move_toward(@live.pages.size, @live.pages)
+}
+
 // Returns to the previous page, passing over any that a change from the review did. Returns false
 // on the first one.
 pub fn Wizard.back(edit self) -> ignorable Bool {
@@ -389,7 +413,7 @@ fn Wizard.jump(edit self, target: Size) {
   claim keeps_answers(old @entries, @entries, except_for: none)
 
   spec pages = @live.pages
-  skip_unanswered(edit @entries, @form, @live.pages[..target])
+  skip_unanswered(edit @entries, edit @change, @form, @live.pages[..target])
   @live = live_route(@form, @entries)
   proof earlier_pages_stay(
     filled(@form, old @entries),
@@ -401,6 +425,7 @@ fn Wizard.jump(edit self, target: Size) {
     pages.size,
   )
   @cursor.move_toward(target, @live.pages)
+  end_on_review(edit @change, @cursor, @live.pages)
 }
 
 // Records what was entered on the page at a position, and moves on from it.
@@ -424,9 +449,17 @@ fn Wizard.enter(edit self, at: Size, take answer: A?) {
   claim @has_moved_on(old self, page.key)
 
   spec pages = @live.pages
-  skip_unanswered(edit @entries, @form, @live.pages[..at])
   slot = @form.index.slot(@live.pages[at].key)
-  @entries[slot] = Entry { answer, based_on: @live.pages[at].dependencies }
+  entry = Entry { answer, based_on: @live.pages[at].dependencies }
+  if @cursor.has_seen_review and @change?.is_under_way != true and @entries.get(slot) != entry {
+    @change = Change {}
+  }
+
+  skip_unanswered(edit @entries, edit @change, @form, @live.pages[..at])
+
+  // If the last change is still over, this is the same entry again, and no part of it.
+  if edit @change is some(change) and change.is_under_way { change.remember(slot, @entries) }
+  @entries[slot] = entry
   @live = live_route(@form, @entries)
   proof earlier_pages_stay(
     filled(@form, old @entries),
@@ -445,6 +478,7 @@ fn Wizard.enter(edit self, at: Size, take answer: A?) {
     at,
   )
   @cursor.advance(at, @live.pages)
+  end_on_review(edit @change, @cursor, @live.pages)
 
   // The next page's entry wasn't touched, so only its dependencies can have changed its status.
   proof if @cursor.position > at
@@ -462,9 +496,15 @@ fn Wizard.enter(edit self, at: Size, take answer: A?) {
   }
 }
 
+// A change is only under way until the review is next reached.
+fn end_on_review<A: Owned + Copy + Equal>(edit last: Change<A>?, cursor: Cursor, pages: [Page<A>]) {
+  if cursor.position == pages.size and edit last is some(change) { change.is_under_way = false }
+}
+
 // Records that pages were passed over, so that they count as done and aren't offered again.
 fn skip_unanswered<A: Owned + Copy + Equal>(
   edit entries: Map<Slot, Entry<A>>,
+  edit last: Change<A>?,
   form: Form<A>,
   passed: [Page<A>],
 ) {
@@ -487,7 +527,9 @@ fn skip_unanswered<A: Owned + Copy + Equal>(
     }
 
     if page.status is :unanswered {
-      entries[form.index.slot(page.key)] = Entry { answer: none, based_on: page.dependencies }
+      slot = form.index.slot(page.key)
+      if edit last is some(change) { change.remember(slot, entries) }
+      entries[slot] = Entry { answer: none, based_on: page.dependencies }
     }
   }
 }

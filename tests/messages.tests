@@ -8,6 +8,7 @@ test refusal_text {
   :nothing_to_confirm(StepKey("pay"))            => "pay has no answer to confirm"
   :not_optional(StepKey("pay"))                  => "pay can't be skipped"
   :invalid(StepKey("pay"), "it's too low")       => "the answer to pay isn't valid: it's too low"
+  :nothing_to_cancel                             => "there's no change to cancel"
 }
 
 test "a page that's out of date names each dependency that differs" {

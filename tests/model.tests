@@ -26,6 +26,10 @@ pub type Action =
   | go_to(StepKey)
   | review
   | back
+  | cancel
+
+// A whole copy of what had been entered when a change began.
+pub data Snapshot { answers: Map<Topic, Text>, seen: Map<Topic, Map<StepKey, Text>> }
 
 pub data Model {
   parts: List<Part<Text>>,
@@ -35,6 +39,8 @@ pub data Model {
   position: Int = 0,
   is_revising: Bool = false,
   history: List<Int> = [],
+  snapshot: Snapshot? = none,
+  is_changing: Bool = false,
 }
 
 pub fn Model.sheets(self) -> List<Sheet> {
@@ -160,10 +166,15 @@ pub fn Model.act(edit self, action: Action, shown: Answers<Text>?) -> Bool fails
     return true
   }
 
+  if action is :cancel {
+    self = @cancelled() else fail :nothing_to_cancel
+    return true
+  }
+
   at = match action {
     :answer(key, _) | :confirm(key) | :skip(key) | :go_to(key) =>
       sheets.find_where(sheet => sheet.key == key) else fail :not_on_route(key)
-    :review | :back => sheets.size
+    :review | :back | :cancel => sheets.size
   }
 
   if obstacle(sheets, at) is some(key) { fail :unfinished(key) }
@@ -171,6 +182,7 @@ pub fn Model.act(edit self, action: Action, shown: Answers<Text>?) -> Bool fails
     check_shown(sheets[at], record.by_key)
   }
 
+  before = Snapshot { answers: @answers, seen: @seen }
   match action {
     :answer(_, answer) => {
       check_answer(sheets[at], answer)
@@ -181,14 +193,22 @@ pub fn Model.act(edit self, action: Action, shown: Answers<Text>?) -> Bool fails
       if sheets[at].step.is_required { fail :not_optional(key) }
       @answers.swap_remove(sheets[at].topic())
     }
-    :go_to(_) | :review | :back => {}
+    :go_to(_) | :review | :back | :cancel => {}
   }
 
   for sheet in sheets[..at] { @seen[sheet.topic()] = sheet.inputs }
   @open(at)
   if action is :go_to(_) | :review { return true }
 
-  @seen[sheets[at].topic()] = sheets[at].inputs
+  topic = sheets[at].topic()
+  @seen[topic] = sheets[at].inputs
+  is_altered =
+    @answers.get(topic) != before.answers.get(topic) or @seen.get(topic) != before.seen.get(topic)
+  if @is_revising and is_altered and not @is_changing {
+    @snapshot = before
+    @is_changing = true
+  }
+
   var next = at + 1
   if @is_revising {
     @history.push(at)
@@ -198,6 +218,23 @@ pub fn Model.act(edit self, action: Action, shown: Answers<Text>?) -> Bool fails
 
   @open(next)
   true
+}
+
+// The model as cancelling would leave it, or none if there's nothing to cancel.
+pub fn Model.cancelled(self) -> Model? {
+  snapshot = try @snapshot
+  if not @is_changing and @position < @sheets().size { return none }
+
+  var restored = Model {
+    parts: @parts,
+    answers: snapshot.answers,
+    seen: snapshot.seen,
+    is_revising: true,
+  }
+
+  sheets = restored.sheets()
+  restored.open(sheets.find_where(sheet => sheet.state is not (:given | :skipped)) else sheets.size)
+  restored
 }
 
 // Carries on under another form: from the same page, or from an earlier one that isn't done.
@@ -247,6 +284,7 @@ fn Model.open(edit self, position: Int) {
   while @history.last() is some(last) and last >= position { _ = @history.pop() }
   if position == @sheets().size {
     @is_revising = true
+    @is_changing = false
     @history = []
   }
 }

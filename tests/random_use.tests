@@ -149,6 +149,7 @@ fn expect_same(session: Wizard<Text>, plain: Model) {
   }
 
   expect session.current()?.key == sheets.get(plain.position)?.key
+  expect session.can_cancel() == (plain.cancelled() is not none)
   expect session.progress().done == sheets.count(sheet => sheet.state is :given | :skipped)
 
   kept = Set.of(plain.answers.keys().map(topic => topic.key))
@@ -187,6 +188,7 @@ fn act(edit session: Wizard<Text>, action: Action, shown: Answers<Text>? = none)
       :skip(key) => session.skip(key, shown)
       :go_to(key) => session.go_to(key)
       :review => session.go_to_review()
+      :cancel => session.cancel()
       :back => if not session.back() { return :at_first_page }
     }
   } catch refusal {
@@ -226,11 +228,12 @@ fn act_on_model(edit plain: Model, action: Action, shown: Answers<Text>?) -> Out
 fn random_action(edit rng: Rng, session: Wizard<Text>) -> Action {
   keys = session.route().map(page => page.key) + session.set_aside() + [StepKey("unknown")]
   any_key = keys[rng.below(keys.size)]
-  match rng.below(12) {
+  match rng.below(13) {
     0 => :back
     1 => :review
     2 => :go_to(any_key)
     3 => random_entry(edit rng, any_key)
+    4 => :cancel
     else => random_entry(edit rng, session.current()?.key else any_key)
   }
 }
