@@ -49,6 +49,8 @@ pub type Refusal =
   | not_optional(StepKey)
   | invalid(key: StepKey, reason: Text)
   | nothing_to_cancel
+  // The list of what the change did isn't the one that was shown, so it has to be shown again.
+  | list_out_of_date
 
 pub Refusal is Shown {
   fn text(self) -> Text {
@@ -63,6 +65,7 @@ pub Refusal is Shown {
       :not_optional(key) => "{key} can't be skipped"
       :invalid(key, reason) => "the answer to {key} isn't valid: {reason}"
       :nothing_to_cancel => "there's no change to cancel"
+      :list_out_of_date => "the list of changes is out of date"
     }
   }
 }
@@ -310,10 +313,23 @@ pub fn Wizard.can_cancel(self) -> Bool {
   @change is some(change) and (change.is_under_way or @current() is none)
 }
 
+// Lists what the change did, by comparing the route that cancelling would leave with this one. It's
+// empty if there's nothing to cancel.
+pub fn Wizard.changes(self) -> List<Difference<A>> {
+  if not @can_cancel() { return [] }
+  var entries = copy @entries
+  if @change is some(change) { change.undo(edit entries) }
+  differences_between(live_route(@form, entries).pages, @live.pages)
+}
+
 // Puts every answer, skip and mark back as it was when the change began, and forgets the change.
 // Then it moves to the first page that isn't done, or else to the review.
-pub fn Wizard.cancel(edit self) fails Refusal {
+//
+// `shown` is the list from `changes` that they saw. If it's given, and the list now differs from
+// it, the call is refused as out of date.
+pub fn Wizard.cancel(edit self, shown: List<Difference<A>>? = none) fails Refusal {
   if not @can_cancel() { fail :nothing_to_cancel }
+  if shown is some(list) and list != @changes() { fail :list_out_of_date }
   if @change.take() is some(change) { change.undo(edit @entries) }
   @live = live_route(@form, @entries)
   @cursor.trail.clear()

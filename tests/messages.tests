@@ -9,6 +9,7 @@ test refusal_text {
   :not_optional(StepKey("pay"))                  => "pay can't be skipped"
   :invalid(StepKey("pay"), "it's too low")       => "the answer to pay isn't valid: it's too low"
   :nothing_to_cancel                             => "there's no change to cancel"
+  :list_out_of_date                              => "the list of changes is out of date"
 }
 
 test "a page that's out of date names each dependency that differs" {

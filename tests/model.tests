@@ -26,7 +26,7 @@ pub type Action =
   | go_to(StepKey)
   | review
   | back
-  | cancel
+  | cancel(shown: List<Difference<Text>>?)
 
 // A whole copy of what had been entered when a change began.
 pub data Snapshot { answers: Map<Topic, Text>, seen: Map<Topic, Map<StepKey, Text>> }
@@ -166,15 +166,17 @@ pub fn Model.act(edit self, action: Action, shown: Answers<Text>?) -> Bool fails
     return true
   }
 
-  if action is :cancel {
-    self = @cancelled() else fail :nothing_to_cancel
+  if action is :cancel(list) {
+    restored = @cancelled() else fail :nothing_to_cancel
+    if list is not none and list != @changes() { fail :list_out_of_date }
+    self = restored
     return true
   }
 
   at = match action {
     :answer(key, _) | :confirm(key) | :skip(key) | :go_to(key) =>
       sheets.find_where(sheet => sheet.key == key) else fail :not_on_route(key)
-    :review | :back | :cancel => sheets.size
+    :review | :back | :cancel(_) => sheets.size
   }
 
   if obstacle(sheets, at) is some(key) { fail :unfinished(key) }
@@ -193,7 +195,7 @@ pub fn Model.act(edit self, action: Action, shown: Answers<Text>?) -> Bool fails
       if sheets[at].step.is_required { fail :not_optional(key) }
       @answers.swap_remove(sheets[at].topic())
     }
-    :go_to(_) | :review | :back | :cancel => {}
+    :go_to(_) | :review | :back | :cancel(_) => {}
   }
 
   for sheet in sheets[..at] { @seen[sheet.topic()] = sheet.inputs }
@@ -235,6 +237,10 @@ pub fn Model.cancelled(self) -> Model? {
   sheets = restored.sheets()
   restored.open(sheets.find_where(sheet => sheet.state is not (:given | :skipped)) else sheets.size)
   restored
+}
+
+pub fn Model.changes(self) -> List<Difference<Text>> {
+  if @cancelled() is some(restored) { compare(restored.sheets(), @sheets()) } else { [] }
 }
 
 // Carries on under another form: from the same page, or from an earlier one that isn't done.

@@ -14,6 +14,7 @@ test "a preview lists the route's pages in order, and then those that would leav
 test "a call can be previewed before the review has been seen" {
   var session = start(household())
   fill(edit session, ["GBP", "yes", "800"])
+  expect session.changes().is_empty()
   expect told(session.preview_answer(rents, "no"))
     == "rents changed from yes to no, rent removed with 800"
   expect told(session.preview_answer(note, "hi")) == "note changed from blank to hi"

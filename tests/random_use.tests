@@ -57,6 +57,23 @@ test "a wizard agrees with the model when replies come from pages drawn earlier"
   }
 }
 
+test "a wizard agrees with the model when it's cancelled from a list shown earlier" (seed: u64) {
+  var parts = random_parts(seed)
+  var rng = random.new(~seed), session = start(parts), plain = Model { parts }
+  for _ in 0..3 {
+    for _ in 0..8 {
+      shown = session.changes()
+      for _ in 0..rng.below(3) { act_on_both(edit rng, edit session, edit plain) }
+      expect_same_outcome(edit session, edit plain, :cancel(shown), none)
+      for _ in 0..3 { act_on_both(edit rng, edit session, edit plain) }
+    }
+
+    parts = revised(edit rng, parts)
+    session = Wizard.resume(Form.new(parts), session.draft())
+    plain.change_form(parts)
+  }
+}
+
 test "saving and resuming between calls makes no difference" (seed: u64) {
   form = Form.new(random_parts(seed))
   var rng = random.new(~seed), kept = Wizard.new(form), saved = json.encode(kept.draft())
@@ -150,6 +167,7 @@ fn expect_same(session: Wizard<Text>, plain: Model) {
 
   expect session.current()?.key == sheets.get(plain.position)?.key
   expect session.can_cancel() == (plain.cancelled() is not none)
+  expect session.changes() == plain.changes()
   expect session.progress().done == sheets.count(sheet => sheet.state is :given | :skipped)
 
   kept = Set.of(plain.answers.keys().map(topic => topic.key))
@@ -188,7 +206,7 @@ fn act(edit session: Wizard<Text>, action: Action, shown: Answers<Text>? = none)
       :skip(key) => session.skip(key, shown)
       :go_to(key) => session.go_to(key)
       :review => session.go_to_review()
-      :cancel => session.cancel()
+      :cancel(list) => session.cancel(list)
       :back => if not session.back() { return :at_first_page }
     }
   } catch refusal {
@@ -233,7 +251,7 @@ fn random_action(edit rng: Rng, session: Wizard<Text>) -> Action {
     1 => :review
     2 => :go_to(any_key)
     3 => random_entry(edit rng, any_key)
-    4 => :cancel
+    4 => :cancel(none)
     else => random_entry(edit rng, session.current()?.key else any_key)
   }
 }
