@@ -1,9 +1,10 @@
 // Fills in a form at the terminal.
 import io
-import wizard { Page, Wizard }
+import wizard { Difference, Page, Wizard }
 import ./application { Reply, form, parse, question }
 
-const help = "Type an answer, or Enter to keep one. Commands: /back /skip /steps /go NUMBER /finish"
+const help = "Type an answer, or Enter to keep one.\n"
+  + "Commands: /back /skip /steps /go NUMBER /changes /cancel /finish"
 
 fn main() -> u8 {
   var session = Wizard.new(form())
@@ -29,6 +30,8 @@ fn obey(edit session: Wizard<Reply>, line: Str) -> Bool {
     }
     (["/back"], _) => _ = session.back()
     (["/steps"], _) => list_steps(session)
+    (["/changes"], _) => list_changes(session)
+    (["/cancel"], _) => session.cancel()
     (["/go", number], _) => if number.to_int() is some(chosen)
         and 1 <= chosen <= session.route().size {
       session.go_to(session.route()[chosen - 1].key)
@@ -55,6 +58,31 @@ fn show(session: Wizard<Reply>) {
 
 fn list_steps(session: Wizard<Reply>) {
   for at, page in session.reachable() { Console.print("  {at + 1}. {describe(page)}") }
+}
+
+fn list_changes(session: Wizard<Reply>) {
+  differences = session.changes()
+  if differences.is_empty() { Console.print("There are no changes to list.") }
+  for difference in differences {
+    Console.print("  {difference.key} {what_happened(difference)}")
+  }
+}
+
+fn what_happened(difference: Difference<Reply>) -> Text {
+  match difference.kind {
+    :added => "was added"
+    :removed => if difference.before is some(reply) {
+      "was removed, with {reply}"
+    } else {
+      "was removed"
+    }
+    :changed => "changed from {or_blank(difference.before)} to {or_blank(difference.after)}"
+    :reopened => "was reopened"
+  }
+}
+
+fn or_blank(answer: Reply?) -> Text {
+  if answer is some(reply) { "{reply}" } else { "blank" }
 }
 
 fn describe(page: Page<Reply>) -> Text {

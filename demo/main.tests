@@ -20,6 +20,34 @@ test "the rent is set aside, and comes back to be confirmed in the new currency"
     """)
 }
 
+test "a change is listed, and then cancelled" {
+  first_pass = "GBP\nyes\n800\n/skip\nAnn\n34\n1500\n"
+  change = "/go 1\nEUR\n\n/go 4\nLee\n/changes\n/go 2\nno\n/go 3\nAnn Bob\n/changes\n"
+  printed = printed_for(first_pass + change + "/cancel\n/changes\n/cancel\n/finish\n")
+  expect printed.contains("  landlord changed from blank to Lee\n  income[Ann] was reopened\n")
+  expect printed.contains("""
+      currency changed from GBP to EUR
+      rents changed from yes to no
+      people changed from Ann to Ann, Bob
+      income[Ann] was reopened
+      age[Bob] was added
+      rent was removed, with 800
+      landlord was removed
+
+    """)
+  expect printed.contains("There are no changes to list.")
+  expect printed.contains("Sorry, there's no change to cancel.")
+  expect printed.ends_with("""
+    currency = GBP
+    rents = yes
+    rent = 800
+    people = Ann
+    age[Ann] = 34
+    income[Ann] = 1500
+
+    """)
+}
+
 test "a landlord's phone number keeps its leading zero" {
   printed = printed_for("GBP\nyes\n800\n01134960000\nAnn\n9\n/finish\n")
   expect printed.contains("\nlandlord = 01134960000\n")
