@@ -15,9 +15,18 @@ pub fn Change.remember(edit self, slot: Slot, entries: Map<Slot, Entry<A>>) {
   if not @earlier.has(slot) { @earlier[slot] = entries.get(slot) }
 }
 
-// Puts the entries back as they were when the change began.
-pub fn Change.undo(self, edit entries: Map<Slot, Entry<A>>) {
+// The entries as they were when the change began.
+pub fn Change.undone(self, take entries: Map<Slot, Entry<A>>) -> Map<Slot, Entry<A>> {
+  claim every slot: Slot { identical(result.get(slot), @began_with(old entries, slot)) }
+
   for slot, earlier in @earlier {
     if earlier is some(entry) { entries[slot] = entry } else { entries.swap_remove(slot) }
   }
+
+  entries
+}
+
+// What a slot held when the change began, given what the slots hold now.
+pub spec fn Change.began_with(self, entries: Map<Slot, Entry<A>>, slot: Slot) -> Entry<A>? {
+  if @earlier.get(slot) is some(earlier) { earlier } else { entries.get(slot) }
 }

@@ -31,6 +31,9 @@ pub fn differences_between<A: Owned + Copy + Equal>(
   earlier: [Page<A>],
   later: [Page<A>],
 ) -> List<Difference<A>> {
+  proved require earlier.all_distinct(page => page.key) and later.all_distinct(page => page.key)
+  claim are_just_the_differences(result, earlier, later)
+
   earlier_positions = positions_by_key(earlier)
   later_positions = positions_by_key(later)
   on_route = later.filter_map(page => {
@@ -53,7 +56,61 @@ fn difference_between<A: Owned + Copy + Equal>(was: Page<A>, page: Page<A>) -> D
 }
 
 fn positions_by_key<A: Owned + Copy + Equal>(pages: [Page<A>]) -> Map<StepKey, Size> {
+  claim every key, at in result { at < pages.size and pages[at].key == key }
+  claim every page in pages { result.has(page.key) }
+
   var positions = Map<StepKey, Size>()
   for at, page in pages { positions[page.key] = at }
   positions
+}
+
+// Whether a list says all that's true of two routes, and nothing else, and names no page twice.
+pub spec fn are_just_the_differences<A: Owned + Copy + Equal>(
+  list: [Difference<A>],
+  earlier: [Page<A>],
+  later: [Page<A>],
+) -> Bool {
+  opaque
+
+  (every each in list { each.is_true_of(earlier, later) })
+    and list.all_distinct(each => each.key)
+    and (every page in later { is_on(earlier, page.key) or names(list, page.key) })
+    and (every was in earlier { is_on(later, was.key) or names(list, was.key) })
+    and every was in earlier {
+      every page in later {
+        if was.key == page.key
+            and (was.answer() != page.answer() or (was.is_done() and not page.is_done())) {
+          names(list, page.key)
+        }
+      }
+    }
+}
+
+spec fn Difference.is_true_of(self, earlier: [Page<A>], later: [Page<A>]) -> Bool {
+  match @kind {
+    :added => is_on(later, @key) and not is_on(earlier, @key) and @before is none and @after is none
+    :removed => not is_on(later, @key)
+      and @after is none
+      and any was in earlier { was.key == @key and identical(was.answer(), @before) }
+    :changed => @before != @after
+      and (any was in earlier { was.key == @key and identical(was.answer(), @before) })
+      and any page in later { page.key == @key and identical(page.answer(), @after) }
+    :reopened => @before is none and @after is none and any was in earlier {
+      any page in later {
+        was.key == @key
+          and page.key == @key
+          and was.answer() == page.answer()
+          and was.is_done()
+          and not page.is_done()
+      }
+    }
+  }
+}
+
+spec fn is_on<A: Owned + Copy + Equal>(pages: [Page<A>], key: StepKey) -> Bool {
+  any page in pages { page.key == key }
+}
+
+spec fn names<A: Owned + Copy + Equal>(list: [Difference<A>], key: StepKey) -> Bool {
+  any each in list { each.key == key }
 }

@@ -1,10 +1,11 @@
 // This file is only here for the proofs, and the package's users can't import it.
 import ./answers { Answers, StepKey }
 import ./declared { Filled, Subject, keeps_earlier_parts, keys_of }
+import ./differences { Difference, are_just_the_differences, differences_between }
 import ./forms { Form, Part, Step }
 import ./routes { Entry, live_route }
 import ./slots { Slot }
-import ./wizard { Wizard }
+import ./wizard { Refusal, Wizard }
 
 // A step that has no condition is always asked, and is required if the form says so.
 pub proof fn no_plain_step_is_left_out(
@@ -98,6 +99,54 @@ pub fn takes_a_fresh_page(session: Wizard<Int>, at: Size, answer: Int) -> Bool {
   true
 }
 
+// The list tells just what cancelling then does, and is never out of date when it's fresh.
+pub fn lists_what_cancelling_does(session: Wizard<Int>) -> ProofOnly<Bool> {
+  claim result
+
+  list = session.changes()
+  var cancelled = copy session
+  cancelled.cancel(copy list) catch _ {
+    return proof_only(not session.can_cancel() and list.is_empty())
+  }
+
+  proof_only(are_just_the_differences(list, cancelled.route(), session.route()))
+}
+
+// A preview tells just what its call then does, or gives the same refusal.
+pub fn previews_an_answer(
+  session: Wizard<Int>,
+  key: StepKey,
+  answer: Int,
+  shown: Answers<Int>?,
+) -> ProofOnly<Bool> {
+  claim result
+
+  var after = copy session, refused: Refusal? = none
+  after.answer(key, answer, shown) catch refusal { refused = refusal }
+  list = session.preview_answer(key, answer, shown) catch refusal {
+    return proof_only(refused == refusal)
+  }
+
+  prove refused is none
+  prove identical(list, differences_between(session.route(), after.route()))
+  proof_only(refused is none and are_just_the_differences(list, session.route(), after.route()))
+}
+
+pub fn previews_a_skip(
+  session: Wizard<Int>,
+  key: StepKey,
+  shown: Answers<Int>?,
+) -> ProofOnly<Bool> {
+  claim result
+
+  var after = copy session, refused: Refusal? = none
+  after.skip(key, shown) catch refusal { refused = refusal }
+  list = session.preview_skip(key, shown) catch refusal { return proof_only(refused == refusal) }
+  prove refused is none
+  prove identical(list, differences_between(session.route(), after.route()))
+  proof_only(refused is none and are_just_the_differences(list, session.route(), after.route()))
+}
+
 // What a function can see of some answers, which includes their order.
 pub type Seen = List<MapEntry<StepKey, Int>>
 
@@ -140,12 +189,14 @@ pub fn make_every_call(
   key: StepKey,
   answer: Int,
   shown: Answers<Int>?,
+  list: List<Difference<Int>>?,
 ) -> Int? {
   form = Form.new(parts)
   var session = Wizard.resume(form, Wizard.new(form).draft())
   session.answer(key, answer, shown)
   session.confirm(key, shown)
   session.skip(key, shown)
+  session.cancel(list)
   session.go_to(key)
   session.back()
   session.go_to_review()

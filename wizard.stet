@@ -96,6 +96,9 @@ pub type Wizard<A: Owned + Copy + Equal> {
   claim every method {
     @cursor.has_seen_review == ((old self).cursor.has_seen_review or @current() is none)
   }
+  // There's no change until the review has been seen, and none is under way on it.
+  claim @cursor.has_seen_review or @change is none
+  claim not (@is_changing() and @current() is none)
   claim every method { identical(@form, (old self).form) }
 
 // All that a wizard knows apart from its form, for saving. It includes the answers that are set
@@ -107,6 +110,7 @@ pub type Draft<A: Owned + Copy + Equal> {
   trail: List<StepKey>,
   change: Change<A>? = none,
 }
+  claim @has_seen_review or @change is none
 
 pub Draft<A: Json> is Json
 pub Draft<A: Bytes<For>> is Bytes
@@ -116,6 +120,7 @@ pub fn Wizard.new(take form: Form<A>) -> Wizard<A> {
   claim identical(result.form, old form)
     and result.entries.is_empty()
     and result.cursor.position == 0
+    and result.change is none
   claim result.cursor.has_seen_review == (result.current() is none)
 
   Wizard.resume(form, Draft { entries: Map(), current: none, has_seen_review: false, trail: [] })
@@ -127,6 +132,9 @@ pub fn Wizard.resume(take form: Form<A>, draft: Draft<A>) -> Wizard<A> {
   claim identical(result.form, old form)
   claim carries_over(draft.entries, result.entries, result.form.index)
   claim result.cursor.has_seen_review == (draft.has_seen_review or result.current() is none)
+  claim identical(result.change?.earlier, draft.change?.earlier)
+  claim result.is_changing()
+    == (draft.change?.is_under_way == true and result.current() is not none)
 
   entries = with_lists(draft.entries, form.index)
   live = live_route(form, entries)
@@ -145,6 +153,7 @@ pub fn Wizard.resume(take form: Form<A>, draft: Draft<A>) -> Wizard<A> {
 
 pub fn Wizard.draft(self) -> Draft<A> {
   claim identical(result.entries, @entries) and result.has_seen_review == @cursor.has_seen_review
+  claim identical(result.change, @change)
 
   Draft {
     entries: @entries,
@@ -230,6 +239,7 @@ pub fn Wizard.answer(edit self, key: StepKey, take answer: A, shown: Answers<A>?
 
   claim if fails { identical(self, old self) }
   claim keeps_answers(old @entries, @entries, except_for: @form.index.slot(key))
+  claim if succeeds { @tracks_change(old self, key) }
 
   at = @reach_as_shown(key, shown)
   if @form.index.steps[key.step].objection(answer, @live.pages[at].dependencies) is some(reason) {
@@ -259,6 +269,7 @@ pub fn Wizard.confirm(edit self, key: StepKey, shown: Answers<A>? = none) fails 
 
   claim if fails { identical(self, old self) }
   claim keeps_answers(old @entries, @entries, except_for: @form.index.slot(key))
+  claim if succeeds { @tracks_change(old self, key) }
 
   answer = @live.pages[@reach_as_shown(key, shown)].answer() else fail :nothing_to_confirm(key)
   @answer(key, answer)
@@ -282,6 +293,7 @@ pub fn Wizard.skip(edit self, key: StepKey, shown: Answers<A>? = none) fails Ref
 
   claim if fails { identical(self, old self) }
   claim keeps_answers(old @entries, @entries, except_for: @form.index.slot(key))
+  claim if succeeds { @tracks_change(old self, key) }
 
   at = @reach_as_shown(key, shown)
   if @live.pages[at].is_required { fail :not_optional(key) }
@@ -295,6 +307,8 @@ pub fn Wizard.preview_answer(
   take answer: A,
   shown: Answers<A>? = none,
 ) -> List<Difference<A>> fails Refusal {
+  claim succeeds == (@can_reply(key, shown) and @takes(key, old answer))
+
   var trial = copy self
   trial.answer(key, answer, shown)
   differences_between(@live.pages, trial.live.pages)
@@ -303,6 +317,8 @@ pub fn Wizard.preview_answer(
 // Lists what `skip` would do to the route, or is refused as it would be.
 pub fn Wizard.preview_skip(self, key: StepKey, shown: Answers<A>? = none) -> List<Difference<A>>
     fails Refusal {
+  claim succeeds == (@can_reply(key, shown) and @page(key)?.is_required == false)
+
   var trial = copy self
   trial.skip(key, shown)
   differences_between(@live.pages, trial.live.pages)
@@ -310,15 +326,15 @@ pub fn Wizard.preview_skip(self, key: StepKey, shown: Answers<A>? = none) -> Lis
 
 // Whether a change is under way, or this is the review and there's a last one.
 pub fn Wizard.can_cancel(self) -> Bool {
+  claim result == (@is_changing() or (@current() is none and @change is not none))
+
   @change is some(change) and (change.is_under_way or @current() is none)
 }
 
 // Lists what the change did, by comparing the route that cancelling would leave with this one. It's
 // empty if there's nothing to cancel.
 pub fn Wizard.changes(self) -> List<Difference<A>> {
-  if not @can_cancel() { return [] }
-  var entries = copy @entries
-  if @change is some(change) { change.undo(edit entries) }
+  entries = @entries_before_change() else return []
   differences_between(live_route(@form, entries).pages, @live.pages)
 }
 
@@ -328,9 +344,22 @@ pub fn Wizard.changes(self) -> List<Difference<A>> {
 // `shown` is the list from `changes` that they saw. If it's given, and the list now differs from
 // it, the call is refused as out of date.
 pub fn Wizard.cancel(edit self, shown: List<Difference<A>>? = none) fails Refusal {
-  if not @can_cancel() { fail :nothing_to_cancel }
+  claim (fails :nothing_to_cancel) == not (old self).can_cancel()
+  claim (fails :list_out_of_date)
+    == ((old self).can_cancel() and shown is some(list) and list != (old self).changes())
+  claim succeeds or fails :nothing_to_cancel | :list_out_of_date
+  claim if fails { identical(self, old self) }
+  claim if succeeds {
+    @change is none
+      and every slot: Slot { identical(@entries.get(slot), (old self).began_with(slot)) }
+  }
+
+  claim if succeeds { @current()?.status is not some(:answered(_) | :skipped) }
+
+  entries = @entries_before_change() else fail :nothing_to_cancel
   if shown is some(list) and list != @changes() { fail :list_out_of_date }
-  if @change.take() is some(change) { change.undo(edit @entries) }
+  @entries = entries
+  @change = none
   @live = live_route(@form, @entries)
   @cursor.trail.clear()
   @cursor.move_toward(@live.pages.size, @live.pages)
@@ -341,7 +370,7 @@ pub fn Wizard.cancel(edit self, shown: List<Difference<A>>? = none) fails Refusa
 pub fn Wizard.back(edit self) -> ignorable Bool {
   claim result == (old @cursor.position > 0)
   claim if result { @cursor.position < old @cursor.position }
-  claim identical(@entries, old @entries)
+  claim identical(@entries, old @entries) and identical(@change, old @change)
 
   @cursor.move_toward(@cursor.previous() else return false, @live.pages)
   true
@@ -354,6 +383,7 @@ pub fn Wizard.go_to(edit self, key: StepKey) fails Refusal {
   claim if succeeds { @current()?.key == key }
   claim if fails { identical(self, old self) }
   claim keeps_answers(old @entries, @entries, except_for: none)
+  claim @keeps_change(old self, repeated: none)
 
   @jump(@reach(key))
 }
@@ -363,6 +393,7 @@ pub fn Wizard.go_to_review(edit self) fails Refusal {
   claim if succeeds { @current() is none }
   claim if fails { identical(self, old self) }
   claim keeps_answers(old @entries, @entries, except_for: none)
+  claim @keeps_change(old self, repeated: none)
 
   @check_way_to(@live.pages.size)
   @jump(@live.pages.size)
@@ -401,6 +432,12 @@ pub fn Wizard.finish(self) -> Answers<A> fails Refusal {
   Answers { by_key }
 }
 
+// The entries as cancelling would leave them, or none if there's nothing to cancel.
+fn Wizard.entries_before_change(self) -> Map<Slot, Entry<A>>? {
+  if not @can_cancel() { return none }
+  (try @change).undone(@entries)
+}
+
 // The position of a step that may be opened.
 fn Wizard.reach(self, key: StepKey) -> Size fails Refusal {
   at = @live.pages.find_where(page => page.key == key) else fail :not_on_route(key)
@@ -427,6 +464,7 @@ fn Wizard.jump(edit self, target: Size) {
   proved require target <= @live.pages.size and can_pass(@live.pages[..target])
   claim @cursor.position == target and keys_of(@live.pages) == keys_of(old @live.pages)
   claim keeps_answers(old @entries, @entries, except_for: none)
+  claim @keeps_change(old self, repeated: none)
 
   spec pages = @live.pages
   skip_unanswered(edit @entries, edit @change, @form, @live.pages[..target])
@@ -463,6 +501,7 @@ fn Wizard.enter(edit self, at: Size, take answer: A?) {
     and @live.pages[at].asks_the_same_as(page)
     and is_done_before(@live.pages, at + 1)
   claim @has_moved_on(old self, page.key)
+  claim @tracks_change(old self, page.key)
 
   spec pages = @live.pages
   slot = @form.index.slot(@live.pages[at].key)
@@ -472,8 +511,10 @@ fn Wizard.enter(edit self, at: Size, take answer: A?) {
   }
 
   skip_unanswered(edit @entries, edit @change, @form, @live.pages[..at])
+  prove identical(@entries.get(slot), (old @entries).get(slot))
 
-  // If the last change is still over, this is the same entry again, and no part of it.
+  // During a change even an equal entry is remembered, since it may hold a Map in another order.
+  // Once the change is over, giving an equal one is no part of it.
   if edit @change is some(change) and change.is_under_way { change.remember(slot, @entries) }
   @entries[slot] = entry
   @live = live_route(@form, @entries)
@@ -495,6 +536,7 @@ fn Wizard.enter(edit self, at: Size, take answer: A?) {
   )
   @cursor.advance(at, @live.pages)
   end_on_review(edit @change, @cursor, @live.pages)
+  prove @tracks_change(old self, page.key) by { cases (old self).is_changing() }
 
   // The next page's entry wasn't touched, so only its dependencies can have changed its status.
   proof if @cursor.position > at
@@ -535,11 +577,21 @@ fn skip_unanswered<A: Owned + Copy + Equal>(
       or any page in passed { page.key == key }
   }
 
+  claim last?.is_under_way == (old last)?.is_under_way
+  claim every slot: Slot {
+    identical(last?.began_with(entries, slot), (old last)?.began_with(old entries, slot))
+  }
+
   for at, page in passed {
     invariant every earlier in passed[..at] { is_passed(earlier, before, filled(form, entries)) }
     invariant every slot: Slot {
       identical(entries.get(slot), (old entries).get(slot))
         or any earlier in passed[..at] { form.index.slot(earlier.key) == slot }
+    }
+
+    invariant last?.is_under_way == (old last)?.is_under_way
+    invariant every slot: Slot {
+      identical(last?.began_with(entries, slot), (old last)?.began_with(old entries, slot))
     }
 
     if page.status is :unanswered {
@@ -633,6 +685,37 @@ spec fn Wizard.is_here_for_a_reason(self, before: Wizard<A>) -> Bool {
   page = @current() else return true
   was = before.page(page.key) else return true
   was.status is not (:answered(_) | :skipped) or not identical(was.dependencies, page.dependencies)
+}
+
+spec fn Wizard.is_changing(self) -> Bool { @change is some(change) and change.is_under_way }
+
+// What a slot held when the change that's remembered began.
+spec fn Wizard.began_with(self, slot: Slot) -> Entry<A>? {
+  (try @change).began_with(@entries, slot)
+}
+
+// Whether a reply to a page has begun a change exactly if it should have, and from just the entries
+// that there were before it.
+spec fn Wizard.tracks_change(self, before: Wizard<A>, key: StepKey) -> Bool {
+  slot = @form.index.slot(key)
+  is_altered = before.entries.get(slot) != @entries.get(slot)
+  if before.is_changing() { return @keeps_change(before, repeated: none) }
+  if not is_altered { return @keeps_change(before, repeated: slot) }
+  if not before.cursor.has_seen_review { return @change is none }
+  @change is not none
+    and @is_changing() == (@current() is not none)
+    and every other: Slot { identical(@began_with(other), before.entries.get(other)) }
+}
+
+// Whether the same change is remembered, if any, and has only ended if this is the review. A slot
+// whose entry has been repeated since the change ended need only go back to an equal one.
+spec fn Wizard.keeps_change(self, before: Wizard<A>, repeated: Slot?) -> Bool {
+  (@change is none) == (before.change is none)
+    and @is_changing() == (before.is_changing() and @current() is not none)
+    and every slot: Slot {
+      identical(@began_with(slot), before.began_with(slot))
+        or (slot == repeated and before.began_with(slot) == @began_with(slot))
+    }
 }
 
 // Whether an answer is valid for a page on the route.
