@@ -1,5 +1,5 @@
 # wizard
-A Stet package that guides someone through a long form whose steps depend on earlier answers. You declare the steps and draw the pages. It works out the live route, sets aside answers that no longer apply, and brings them back when their branch returns. After a change from the review page, it revisits only the steps that the change affected.
+A Stet package that guides someone through a long form whose steps depend on earlier answers. You declare the steps and draw the pages. It works out the live route, sets aside answers that no longer apply, and brings them back when their branch returns. After a change from the review page, it revisits only the steps that the change affected, and can list what the change did or cancel it.
 
 Add it with `stet add DIR forms/wizard`, where DIR is this folder.
 
@@ -43,7 +43,7 @@ fn main() {
 }
 ```
 
-demo/ has a form to fill in at the terminal. Build it with `stet build demo/main.stet -o tmp/demo`, and run `tmp/demo`.
+demo/ has a form to fill in at the terminal. Build it with `stet build demo/main.stet -o tmp/demo`, and run `tmp/demo`. There, `/changes` lists what a change did, and `/cancel` cancels it.
 
 ## Declaring a form
 A part may only refer to steps before it. `Form.new` fails with a `FormError` if one doesn't, or if an id is used twice.
@@ -70,15 +70,68 @@ A `Section` gives several parts one `when`, or repeats them `for_each` item of a
 | `progress()` | Returns how many steps are done, on the route and still possible. It prints as "2 of 6", "2 of up to 6" or "2 of about 6", and has a `percent()`. |
 | `set_aside()` | Lists the steps whose answers are kept off the route. |
 | `answer(key, answer)`, `confirm(key)`, `skip(key)` | Give, keep or erase a reachable step's answer, and move on. Each can also take `shown`, to refuse a page that's out of date. |
+| `preview_answer(key, answer)`, `preview_skip(key)` | List what the call would do, without making it. Each can also take `shown`. |
+| `changes()`, `can_cancel()`, `cancel()` | List what a change from the review did, say whether there's one to cancel, and cancel it. |
 | `back()`, `go_to(key)`, `go_to_review()` | Move without changing an answer. |
 | `can_finish()`, `finish()` | Say whether the form is complete, and return the `Answers` on the live route. |
 | `draft()`, `Wizard.resume(form, draft)` | Save and carry on, even if the form has changed since. |
 
 A page's `status` is `:unanswered`, `:answered(answer)`, `:skipped` or `:needs_confirmation(answer, changed)`. It's `:invalid(answer, reason)` if the form no longer takes the answer, as may happen to one from a draft. A call that isn't allowed fails with a `Refusal`.
 
-A `Draft` can be written as JSON or bytes if your answer type can. It holds answers that were set aside, and earlier values of dependencies, so keep it private and submit only what `finish` returns.
+A `Draft` can be written as JSON or bytes if your answer type can. It holds answers that were set aside, those that the last change overwrote, and earlier values of dependencies, so keep it private and submit only what `finish` returns.
 
 Each answer or jump works out the whole route again, which takes about a millisecond for 1,000 pages. Each page keeps a copy of its dependencies' answers, so a repeated step that depends on a whole list costs time and space in proportion to the square of its length. With 250 items that each depend on 250 answers about another list, an answer takes about 40 ms and the draft is 2 MB.
+
+## Listing and cancelling a change
+Once the review has been seen, a change begins with the first answer, confirmation or skip that alters an answer or what it's based on. It's under way until they're next on the review.
+
+```stet
+import forms/wizard { Difference, Form, Step, StepKey, Wizard }
+
+fn summary(differences: [Difference<Text>]) -> Text {
+  differences.map(each => "{each.key} {each.kind}").join(", ")
+}
+
+fn main() {
+  var session = Wizard.new(Form<Text>.new([
+    :step(Step { id: "currency" }),
+    :step(Step { id: "rent", depends_on: ["currency"] }),
+  ]))
+  session.answer(StepKey("currency"), "GBP")
+  session.answer(StepKey("rent"), "800")
+
+  // On the review, warn them of what a new currency would do.
+  preview = session.preview_answer(StepKey("currency"), "EUR")
+  Console.print(summary(preview))  // currency changed, rent reopened
+
+  // They go ahead, and retype the rent.
+  session.answer(StepKey("currency"), "EUR")
+  session.answer(StepKey("rent"), "950")
+  shown = session.changes()
+  Console.print(summary(shown))  // currency changed, rent changed
+
+  // They think better of it. Handing in the list refuses the call if it's no longer what they saw.
+  session.cancel(shown)
+  Console.print("{session.finish().by_key.values()}")  // ["GBP", "800"]
+}
+```
+
+`cancel()` takes back the change that's under way, or on the review, the last one. Otherwise it fails with `:nothing_to_cancel`. Every answer, skip and mark goes back to how it was when the change began, on the route or set aside, and **what was entered since is dropped for good.** They land on the first page that isn't done, or else on the review. Only one change is remembered, and cancelling forgets it.
+
+`changes()` compares the route as cancelling would leave it with the route now, and is empty if there's nothing to cancel. A preview compares the route now with the one that its call would leave. It works before the review too, and is refused just as the call would be. Both give at most one `Difference` for each `key`, in the route's order, and then the removed pages in their earlier order.
+
+| Its `kind` | The page | Its answers |
+|-|-|-|
+| `:added` | Has joined the route. | |
+| `:removed` | Has left the route. | `before` is any that it had. |
+| `:changed` | Has another answer. | They're `before` and `after`, and a blank is none. |
+| `:reopened` | Has the same answer, but was done and now isn't. | |
+
+- **If answers can change while a list is showing, pass it to `cancel`.** If there's something to cancel but the list is now different, that fails with `:list_out_of_date`, and you should show it again. A list can be written as JSON or bytes whenever a draft can. As with a page's record, below, none means that nothing is checked.
+- The list doesn't show all that cancelling drops. It leaves out an added page's answer, a confirmation, and pages that are on neither route. So it can be empty when `can_cancel()` is true.
+- **A draft keeps the answers that a change overwrote until the next change begins, or this one is cancelled.** That includes one that was erased by a skip. There's no time limit, and reaching the review or calling `finish` doesn't remove them. One can stay even longer, as what another answer was based on.
+- A draft grows by one copy of each answer that the change overwrote, with what it was based on, and by the key of each that it added.
+- A change survives saving and resuming, even under another form. A draft from before this feature has nothing to cancel.
 
 ## Pages that go out of date
 **If answers can change while a page is open, hand in what the page showed.** Every web app needs to, since a second tab or the Back button can submit an old page, and so does one with several windows or devices. An app that shows one page at a time and draws it after each call, as the demo does, needn't.
@@ -126,7 +179,7 @@ If a dependency's answer is now different, gained or lost, the call fails with `
 - A page only has an answer that was given about the same items of the same lists, even if the form has changed since.
 
 **Answers**
-- An answer is only added, changed or erased by a call that names its page. Whenever that page is on the route, it has the answer, marked for confirmation exactly if its dependencies differ from when it was last given or confirmed. `changed` lists just those that differ.
+- An answer is only added, changed or erased by a call that names its page, or by `cancel`. Whenever that page is on the route, it has the answer, marked for confirmation exactly if its dependencies differ from when it was last given or confirmed. `changed` lists just those that differ.
 - `set_aside()` lists just the keys that have an answer and are off the route. Making a draft and resuming it keeps every answer and what it was based on, even under another form.
 - The result has each answer on the route, and no other. Its `get` and `all` give only the answers to the step and items that you ask for.
 
@@ -139,14 +192,21 @@ If a dependency's answer is now different, gained or lost, the call fails with `
 - A call that's refused changes nothing.
 - Progress counts just the route's answered and skipped steps, and 100% means that all of the route is done.
 
+**Changes**
+- A change begins exactly when a reply alters its page's answer or skip, or what that's based on, once the review has been seen and while no change is under way. Unless it's cancelled, it ends exactly on reaching the review. Making a draft and resuming it keeps what the change overwrote.
+- `cancel` is accepted exactly if a change is under way, or this is the review and one is remembered, and any list that's handed in is the present one. Otherwise it's refused as nothing to cancel or, if there is something, as out of date. A fresh list is never out of date.
+- Cancelling puts back every answer and skip, with what it was based on, keeps no other, and forgets the change. If the same answer was given again after the change ended, what's left is equal to the earlier one. It lands on the first page that isn't done, or else on the review.
+- `changes()` lists just the pages that differ from the route that `cancel` then leaves, each once, with the right kind and answers. It's empty if there's nothing to cancel. A preview does the same for its call, or gives the same refusal.
+
 **Where the proofs stop.** declared.stet says what a form asks for, with `Condition.is_met` and `Step.accepts`, and the proofs take those as right. They're checked with `Int` answers and arbitrary validators, lists and conditions, and with the demo's form. They're about calls that return. Some lookups, indexes and recursion depths are guarded at run time. Answers are kept apart by ids, so nothing stops an app from using one id for two people in a list. If a draft is from a version of this package that didn't record lists, its items are taken to be in the form's present lists.
 
 **The rest is only tested:**
 - which forms `Form.new` accepts, apart from its refusing an id that's used twice or a list inside itself
-- which `Refusal` a call gives, apart from `:out_of_date`, and the wording of messages
+- which `Refusal` a call gives, apart from `:out_of_date` and those of `cancel`, and the wording of messages
 - which page `back` and `resume` land on, and that only the optional steps that were passed count as skipped
+- the order of a list of differences, and how little a change adds to a draft
 - the forecast of steps to come, and that progress reaches 100%
-- writing a draft or a page's record as JSON or bytes, and reading it back, including a draft that doesn't record lists
+- writing a draft, a page's record or a list of differences as JSON or bytes, and reading it back, including a draft from an earlier version
 - other types of answer, such as floats, where a NaN is refused
 
-Besides examples, the tests compare the package with a plain model, on random forms and random use, including replies from old pages, and drafts that are resumed under a changed form.
+Besides examples, the tests compare the package with a plain model, on random forms and random use, including replies from old pages, cancelling from old lists, and drafts that are resumed under a changed form. test/readme.sh runs the examples on this page.
