@@ -142,7 +142,6 @@ pub fn previews_a_skip(
   var after = copy session, refused: Refusal? = none
   after.skip(key, shown) catch refusal { refused = refusal }
   list = session.preview_skip(key, shown) catch refusal { return proof_only(refused == refusal) }
-  prove refused is none
   prove identical(list, differences_between(session.route(), after.route()))
   proof_only(refused is none and are_just_the_differences(list, session.route(), after.route()))
 }
