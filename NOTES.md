@@ -9,7 +9,7 @@ None.
 ## Rules that must always hold
 1. Nobody gets past a required step that they haven't finished.
 2. The finished result has every answer on my live route, and nothing else.
-3. An answer that was set aside isn't lost: it comes back when its branch does. The one exception is that cancelling a change drops what was entered during it.
+3. An answer that was set aside isn't lost: it comes back when its branch does. There are two exceptions: cancelling a change drops what was entered during it, and erasing drops all that I've taken back.
 4. If something that my answer depended on has changed, I have to confirm it before I can finish.
 5. After a change from the review page, I'm only taken to the steps that the change affected.
 6. One person's answers never end up under another person.
@@ -19,14 +19,16 @@ None.
 10. Cancelling puts back exactly what I had when the change began, and keeps nothing that I entered since.
 11. The list names every page that cancelling would add, remove or give another answer, and a preview tells the truth about the call.
 12. Cancelling never gets me past a step that I haven't finished.
+13. After erasing, my draft holds no answer that I've taken back, and none of them ever comes back.
+14. Erasing never loses or alters an answer on my live route.
 
 ## Other rules
-- A dependency has changed if its answer is different, or if it has gained or lost one, as by leaving the route. Changing it back removes the mark.
+- A dependency has changed if its answer is different, or if it has gained or lost one, as by leaving the route. Changing it back removes the mark, unless its earlier answer has been erased.
 - A change only spreads as far as answers really change. If C depends on B and B on A, then changing A marks B, and C is only marked if B's answer then changes.
 - A step that a condition reads isn't a dependency. Changing an age from 30 to 31 doesn't reopen the steps for adults, unless they declare that they depend on it.
 - An optional answer that's marked blocks the way, until it's confirmed, changed or skipped.
 - An answer that's invalid or waiting to be confirmed still decides the route after it, so later pages don't vanish while it's corrected. An app's `items`, conditions and validators have to cope with any answer.
-- Only cancelling erases an answer that's set aside. A removed person's answers stay in the draft, and go to whoever is next given that id. An answer that's changed or skipped may also stay there, as what another was based on.
+- Only cancelling and erasing drop an answer that's set aside. Until then, a removed person's answers stay in the draft, and go to whoever is next given that id. An answer that's changed or skipped may also stay there, as what another was based on.
 - A page is out of date if a later form has added or dropped a dependency that has an answer, even if the page now depends on nothing.
 - An answer that holds a NaN is refused, since it never equals itself.
 - Jumping past an unanswered optional step skips it. A skipped step is offered again if its dependencies change.
@@ -45,3 +47,6 @@ None.
 - A change ends if its draft resumes on the review. One that has ended doesn't start again if its draft resumes on a page, as when a later form adds a step.
 - In the list, a page that's unanswered is as blank as one that's skipped, so skipping it isn't listed.
 - After cancelling, Back goes to the previous step on the route.
+- Erasing removes no mark, and a skipped step that's being offered again still is. If the earlier answer behind either has been erased, it stays until that page is answered, confirmed or skipped.
+- After erasing, a mark names a dependency that's off the route by its step alone, since an item's id is part of a list's earlier answer.
+- Erasing doesn't affect Back, which still retraces the steps that the forgotten change led through.
