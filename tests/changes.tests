@@ -1,27 +1,13 @@
 // Listing and cancelling a change, in an app that may save and resume between any two calls.
 import bytes
 import json
-import wizard { Difference, Draft, Form, FormError, Step, StepKey, Wizard }
+import wizard { Difference, Draft, Form, Step, StepKey, Wizard }
+import ./apps { App, Storage }
 import ./helpers { finished, place, plain, set_aside, status }
 import ./household { currency, household, note, on_review, pay, people, rent, rents, told }
 
-// How an app keeps the draft and a list from one request to the next.
-type Storage = in_memory | as_json | as_bytes
-
-type App { storage: Storage, kept: Wizard<Text> = on_review() }
-
-// The wizard, as the next request finds it.
-fn App.session(edit self) -> edit Wizard<Text> fails FormError {
-  draft = @kept.draft()
-  saved: Draft<Text>? = match @storage {
-    :in_memory => return @kept
-    :as_json => json.try_decode<Draft<Text>>(json.encode(draft))
-    :as_bytes => bytes.try_decode<Draft<Text>>(bytes.encode(draft))
-  }
-
-  @kept = Wizard.resume(Form.new(household()), saved else panic("a draft reads back"))
-  expect @kept.draft() == draft
-  @kept
+fn household_app() -> App {
+  App { storage: each(Storage.all), form: Form.new(household()), kept: on_review() }
 }
 
 // The list, as the next request finds it.
@@ -38,7 +24,7 @@ fn App.list(edit self) -> List<Difference<Text>> {
 }
 
 test "the list follows a change of currency, and cancelling takes it all back" {
-  var app = App { storage: each(Storage.all) }
+  var app = household_app()
   app.session().answer(currency, "EUR")
   app.session().answer(rent, "950")
   both = "currency changed from GBP to EUR, rent changed from 800 to 950"
@@ -53,7 +39,7 @@ test "the list follows a change of currency, and cancelling takes it all back" {
 }
 
 test "the list is what the preview said, and a new person's pay goes with the change" {
-  var app = App { storage: each(Storage.all) }
+  var app = household_app()
   preview = app.session().preview_answer(people, "p2 p3")
   expect app.kept.draft() == on_review().draft()
   app.session().answer(people, "p2 p3")
@@ -68,7 +54,7 @@ test "the list is what the preview said, and a new person's pay goes with the ch
 }
 
 test "only the last change is cancelled, and what was set aside gets its mark back" {
-  var app = App { storage: each(Storage.all) }
+  var app = household_app()
   app.session().answer(rents, "no")
   app.session().answer(currency, "EUR")
   for person in ["p1", "p2"] { app.session().confirm(pay(person)) }
@@ -81,7 +67,7 @@ test "only the last change is cancelled, and what was set aside gets its mark ba
 }
 
 test "the last change can only be cancelled on the review, and outlasts a repeated answer" {
-  var app = App { storage: each(Storage.all) }
+  var app = household_app()
   app.session().skip(note)
   expect place(app.kept) == "review"
   app.session().go_to(currency)
@@ -99,7 +85,7 @@ test "the last change can only be cancelled on the review, and outlasts a repeat
 }
 
 test "cancelling from a list that's out of date is refused, and puts a page out of date" {
-  var app = App { storage: each(Storage.all) }
+  var app = household_app()
   app.session().answer(currency, "EUR")
   shown = app.list()
   in_euros = app.kept.route()[2].dependencies
@@ -117,7 +103,7 @@ test "cancelling from a list that's out of date is refused, and puts a page out 
 }
 
 test "a step that a later form adds isn't part of the change, and still has to be done" {
-  var app = App { storage: each(Storage.all) }
+  var app = household_app()
   app.session().answer(currency, "EUR")
   var session = Wizard.resume(Form.new(household() + [plain("phone")]), app.session().draft())
   expect told(session.changes())
