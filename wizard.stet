@@ -76,7 +76,7 @@ pub type Wizard<A: Owned + Copy + Equal> {
   entries: Map<Slot, Entry<A>>,
   live: Route<A>,
   cursor: Cursor,
-  // The change that's under way, or else the last one, unless that was cancelled.
+  // The change that's under way, or else the last one, unless that was cancelled or erased.
   change: Change<A>?,
 }
   // Nobody is ever past a step that isn't done.
@@ -363,6 +363,20 @@ pub fn Wizard.cancel(edit self, shown: List<Difference<A>>? = none) fails Refusa
   @live = live_route(@form, @entries)
   @cursor.trail.clear()
   @cursor.move_toward(@live.pages.size, @live.pages)
+}
+
+// Erases every answer and skip that's off the route for good, and forgets the last change, even
+// one that's under way. They stay on the same page.
+pub fn Wizard.erase_taken_back(edit self) {
+  var kept = Map<Slot, Entry<A>>()
+  for page in @live.pages {
+    slot = @form.index.slot(page.key)
+    if @entries.get(slot) is some(entry) { kept[slot] = entry }
+  }
+
+  @entries = kept
+  @change = none
+  @live = live_route(@form, @entries)
 }
 
 // Returns to the previous page, passing over any that a change from the review did. Returns false

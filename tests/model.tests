@@ -27,6 +27,7 @@ pub type Action =
   | review
   | back
   | cancel(shown: List<Difference<Text>>?)
+  | erase
 
 // A whole copy of what had been entered when a change began.
 pub data Snapshot { answers: Map<Topic, Text>, seen: Map<Topic, Map<StepKey, Text>> }
@@ -173,10 +174,15 @@ pub fn Model.act(edit self, action: Action, shown: Answers<Text>?) -> Bool fails
     return true
   }
 
+  if action is :erase {
+    @erase()
+    return true
+  }
+
   at = match action {
     :answer(key, _) | :confirm(key) | :skip(key) | :go_to(key) =>
       sheets.find_where(sheet => sheet.key == key) else fail :not_on_route(key)
-    :review | :back | :cancel(_) => sheets.size
+    :review | :back | :cancel(_) | :erase => sheets.size
   }
 
   if obstacle(sheets, at) is some(key) { fail :unfinished(key) }
@@ -195,7 +201,7 @@ pub fn Model.act(edit self, action: Action, shown: Answers<Text>?) -> Bool fails
       if sheets[at].step.is_required { fail :not_optional(key) }
       @answers.swap_remove(sheets[at].topic())
     }
-    :go_to(_) | :review | :back | :cancel(_) => {}
+    :go_to(_) | :review | :back | :cancel(_) | :erase => {}
   }
 
   for sheet in sheets[..at] { @seen[sheet.topic()] = sheet.inputs }
@@ -220,6 +226,14 @@ pub fn Model.act(edit self, action: Action, shown: Answers<Text>?) -> Bool fails
 
   @open(next)
   true
+}
+
+fn Model.erase(edit self) {
+  live = @sheets().map(sheet => sheet.topic())
+  @answers.retain((topic, _) => live.has(topic))
+  @seen.retain((topic, _) => live.has(topic))
+  @snapshot = none
+  @is_changing = false
 }
 
 // The model as cancelling would leave it, or none if there's nothing to cancel.

@@ -207,6 +207,7 @@ fn act(edit session: Wizard<Text>, action: Action, shown: Answers<Text>? = none)
       :go_to(key) => session.go_to(key)
       :review => session.go_to_review()
       :cancel(list) => session.cancel(list)
+      :erase => session.erase_taken_back()
       :back => if not session.back() { return :at_first_page }
     }
   } catch refusal {
@@ -252,6 +253,7 @@ fn random_action(edit rng: Rng, session: Wizard<Text>) -> Action {
     2 => :go_to(any_key)
     3 => random_entry(edit rng, any_key)
     4 => :cancel(none)
+    5 if rng.below(3) == 0 => :erase
     else => random_entry(edit rng, session.current()?.key else any_key)
   }
 }

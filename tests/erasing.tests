@@ -1,0 +1,138 @@
+// Erasing what has been taken back, in an app that may save and resume between any two calls.
+import json
+import wizard { Form, Part, Section, Step, StepKey, Wizard }
+import ./apps { App, Storage }
+import ./helpers { fill, finished, list, place, plain, repeat, set_aside, start, status }
+import ./household { currency, note, pay, people, rents }
+
+fn application() -> List<Part<Text>> {
+  [
+    plain("currency"),
+    plain("rents"),
+    :section(Section {
+      when: :equals("rents", "yes"),
+      parts: [
+        :step(Step { id: "rent", depends_on: ["currency"] }),
+        :step(Step { id: "landlord", is_required: false }),
+      ],
+    }),
+    :step(Step { id: "note", is_required: false }),
+    list("people"),
+    repeat("people", [plain("name"), :step(Step { id: "pay", depends_on: ["currency"] })]),
+  ]
+}
+
+fn app_with(take kept: Wizard<Text>) -> App {
+  App { storage: each(Storage.all), form: Form.new(application()), kept }
+}
+
+fn on_review() -> App {
+  var session = start(application())
+  fill(edit session, ["GBP", "yes", "800"])
+  session.skip(StepKey("landlord"))
+  fill(edit session, ["secret", "p1 p2", "Ann", "900", "Bob", "700"])
+  app_with(session)
+}
+
+// Those of the words that are anywhere in the draft's JSON.
+fn traces(session: Wizard<Text>, words: Str) -> Text {
+  saved = json.encode(session.draft())
+  words.words().filter(word => saved.contains(word)).join(" ")
+}
+
+test "a removed person's answers are erased, and don't come back with their id" {
+  var app = on_review()
+  app.session().answer(people, "p2")
+  result = finished(app.kept)
+  expect place(app.kept) == "review" and traces(app.kept, "Ann 900 p1") == "Ann 900 p1"
+
+  app.session().erase_taken_back()
+  expect place(app.session()) == "review" and set_aside(app.kept) == ""
+  expect finished(app.kept) == result and traces(app.kept, "Ann 900 p1") == ""
+  app.session().answer(people, "p1 p2")
+  expect status(app.kept, "name[p1]") == :unanswered and status(app.kept, "pay[p1]") == :unanswered
+}
+
+test "a closed branch's answer and skip are erased, with what they were based on" {
+  var app = on_review()
+  app.session().answer(rents, "no")
+  app.session().answer(currency, "EUR")
+  for person in ["p1", "p2"] { app.session().confirm(pay(person)) }
+  app.session().erase_taken_back()
+  expect traces(app.kept, "800 GBP") == ""
+
+  app.session().answer(rents, "yes")
+  expect place(app.kept) == "rent"
+  expect status(app.kept, "rent") == :unanswered and status(app.kept, "landlord") == :unanswered
+}
+
+test "an answer that a skip overwrote is erased, and erasing again does nothing more" {
+  var app = on_review()
+  app.session().skip(note)
+  app.session().erase_taken_back()
+  expect place(app.kept) == "review" and status(app.kept, "note") == :skipped
+  expect traces(app.kept, "secret") == "" and app.session().changes().is_empty()
+  expect app.session().cancel() fails :nothing_to_cancel
+
+  once = json.encode(app.kept.draft())
+  app.session().erase_taken_back()
+  expect json.encode(app.kept.draft()) == once
+}
+
+test "erasing forgets a change that's under way, and the next one can be cancelled" {
+  var app = on_review()
+  app.session().answer(people, "p2 p3")
+  app.session().erase_taken_back()
+  expect place(app.session()) == "name[p3]" and not app.kept.can_cancel()
+  expect app.session().cancel() fails :nothing_to_cancel
+
+  app.session().answer(StepKey("name", ["p3"]), "Cy")
+  app.session().cancel()
+  expect status(app.session(), "people") == :answered("p2 p3")
+  expect place(app.kept) == "name[p3]" and status(app.kept, "name[p3]") == :unanswered
+  expect traces(app.kept, "Ann Cy") == ""
+}
+
+test "back still retraces a change that erasing has forgotten" {
+  var app = on_review()
+  app.session().answer(people, "p2 p3")
+  app.session().erase_taken_back()
+  expect app.session().back() and place(app.kept) == "people"
+}
+
+test "answers can be erased before the review has been seen" {
+  var app = app_with(start(application()))
+  fill(edit app.session(), ["GBP", "yes", "800"])
+  app.session().answer(rents, "no")
+  app.session().erase_taken_back()
+  expect place(app.kept) == "note" and set_aside(app.kept) == ""
+  app.session().answer(rents, "yes")
+  expect status(app.kept, "rent") == :unanswered
+}
+
+test "the answer to a step that a later form dropped is erased" {
+  app = on_review()
+  without_note = application().filter(part => part is not :step(Step { id: "note", .. }))
+  var session = Wizard.resume(Form.new(without_note), app.kept.draft())
+  session.erase_taken_back()
+  expect traces(session, "secret") == ""
+
+  session = Wizard.resume(app.form, session.draft())
+  expect place(session) == "note" and status(session, "note") == :unanswered
+  expect session.route().filter(page => page.key != note)
+    == app.kept.route().filter(page => page.key != note)
+}
+
+fn ages_of(list_id: Str) -> Form<Text> {
+  Form.new([list("adults"), list("children"), repeat(list_id, [plain("age")])])
+}
+
+test "the answer to a step that moved is erased, though a page on the route has its key" {
+  var session = Wizard.new(ages_of("adults"))
+  fill(edit session, ["1", "1", "forty"])
+  session = Wizard.resume(ages_of("children"), session.draft())
+  fill(edit session, ["nine"])
+  session.erase_taken_back()
+  expect traces(session, "forty nine") == "nine"
+  expect status(Wizard.resume(ages_of("adults"), session.draft()), "age[1]") == :unanswered
+}
