@@ -3,6 +3,7 @@
 
 part proofs/routes
 
+import json { Json }
 import ./answers { Answers, Given, StepKey, answers_among }
 import ./conditions { Condition, Verdict, all_of, certain, ignores_other_steps }
 import ./declared { Filled, Subject, keys_are_unique, keys_of, without_repeats }
@@ -17,13 +18,44 @@ pub data Entry<A: Owned + Copy + Equal> {
   // Its dependencies' answers at the time. Keeping these, and not a flag, catches a change that's
   // made while the entry is set aside, and forgives one that's undone.
   based_on: Answers<A>,
+  // The dependencies whose answers at the time have been erased. Nothing can tell whether they've
+  // been changed back, so they always count as changed.
+  erased: List<StepKey> = [],
+}
+
+pub Entry<A: Json> is Json { omits_defaults = true }
+
+// The dependencies that have changed since this was entered.
+fn Entry.changes_in(self, dependencies: Answers<A>) -> List<StepKey> {
+  changed = dependencies.changes_since(@based_on)
+  if @erased.is_empty() { changed } else { Set.of(changed + @erased).keys() }
+}
+
+// The same entry, with no copy of an answer that its page's dependencies no longer have.
+pub fn Entry.without_earlier_values(
+  self,
+  dependencies: Answers<A>,
+  on_route: Set<StepKey>,
+) -> Entry<A> {
+  earlier = @based_on.by_key
+  present = dependencies.by_key
+  changed = earlier.keys().filter(key => earlier.get(key) != present.get(key)) + @erased
+
+  // The ids in a key come from lists' answers, so one that's off the route only keeps its step.
+  named = changed.map(key => if on_route.has(key) { key } else { StepKey(key.step) })
+  Entry {
+    answer: @answer,
+    based_on: Answers { by_key: present.filter((key, answer) => earlier.get(key) == some(answer)) },
+    erased: Set.of(named).keys(),
+  }
 }
 
 pub type Status<A: Owned + Copy + Equal> =
   | unanswered
   | answered(A)
   | skipped
-  // It was answered before these dependencies changed.
+  // It was answered before these dependencies changed. Erasing takes the items out of the key of
+  // one that's off the route.
   | needs_confirmation(answer: A, changed: List<StepKey>)
   // The form no longer takes the answer. It came from a draft, or its validator goes by the order
   // of a list that has been reordered.
@@ -70,7 +102,7 @@ internal spec fn Page.asks_the_same_as(self, other: Page<A>) -> Bool {
 // Whether a page tells the truth about what was entered for it.
 internal spec fn Page.reflects(self, filled: Filled<A>) -> Bool {
   entry = filled.entry(@key) else return @status is :unanswered
-  is_current = @dependencies.by_key == entry.based_on.by_key
+  is_current = @dependencies.by_key == entry.based_on.by_key and entry.erased.is_empty()
   match @status {
     :unanswered => entry.answer is none and (@is_required or not is_current)
     :skipped => entry.answer is none and is_current and not @is_required
@@ -78,7 +110,9 @@ internal spec fn Page.reflects(self, filled: Filled<A>) -> Bool {
     :needs_confirmation(answer, changed) => identical(entry.answer, some(answer))
       and not is_current
       and every key: StepKey {
-        changed.has(key) == (@dependencies.by_key.get(key) != entry.based_on.by_key.get(key))
+        changed.has(key)
+          == (@dependencies.by_key.get(key) != entry.based_on.by_key.get(key)
+            or entry.erased.has(key))
       }
   }
 }
@@ -387,7 +421,7 @@ fn status_of<A: Owned + Copy + Equal>(
   dependencies: Answers<A>,
 ) -> Status<A> {
   entry = entered else return :unanswered
-  changed = dependencies.changes_since(entry.based_on)
+  changed = entry.changes_in(dependencies)
   answer = entry.answer else {
     // A step that was skipped is offered again once there may be a reason to answer it.
     return if changed.is_empty() and not step.is_required { :skipped } else { :unanswered }

@@ -365,13 +365,17 @@ pub fn Wizard.cancel(edit self, shown: List<Difference<A>>? = none) fails Refusa
   @cursor.move_toward(@live.pages.size, @live.pages)
 }
 
-// Erases every answer and skip that's off the route for good, and forgets the last change, even
-// one that's under way. They stay on the same page.
+// Erases every answer and skip that's off the route, and the earlier values of dependencies, for
+// good. It forgets the last change, even one that's under way. They stay on the same page, and an
+// answer that's marked still has to be confirmed.
 pub fn Wizard.erase_taken_back(edit self) {
+  on_route = Set.of(@live.pages.map(page => page.key))
   var kept = Map<Slot, Entry<A>>()
   for page in @live.pages {
     slot = @form.index.slot(page.key)
-    if @entries.get(slot) is some(entry) { kept[slot] = entry }
+    if @entries.get(slot) is some(entry) {
+      kept[slot] = entry.without_earlier_values(page.dependencies, on_route)
+    }
   }
 
   @entries = kept

@@ -3,7 +3,7 @@ import json
 import wizard { Form, Part, Section, Step, StepKey, Wizard }
 import ./apps { App, Storage }
 import ./helpers { fill, finished, list, place, plain, repeat, set_aside, start, status }
-import ./household { currency, note, pay, people, rents }
+import ./household { currency, note, pay, people, rent, rents }
 
 fn application() -> List<Part<Text>> {
   [
@@ -135,4 +135,93 @@ test "the answer to a step that moved is erased, though a page on the route has 
   session.erase_taken_back()
   expect traces(session, "forty nine") == "nine"
   expect status(Wizard.resume(ages_of("adults"), session.draft()), "age[1]") == :unanswered
+}
+
+test "a marked answer loses the earlier value, and keeps its mark until it's confirmed" {
+  var app = on_review()
+  first = app.kept.draft()
+  app.session().answer(currency, "EUR")
+  marked = copy app.kept.route()
+  app.session().erase_taken_back()
+  expect traces(app.kept, "GBP") == "" and app.session().route() == marked
+  expect place(app.kept) == "rent" and not app.kept.can_finish()
+
+  // Nothing is left to say that the rent was in pounds.
+  app.session().answer(currency, "GBP")
+  expect status(app.session(), "rent") == :needs_confirmation("800", [currency])
+  for key in [rent, pay("p1"), pay("p2")] { app.session().confirm(key) }
+  app.session().erase_taken_back()
+  expect app.kept.draft() == first
+}
+
+test "cancelling a later change puts the mark back, but not the earlier value" {
+  var app = on_review()
+  app.session().answer(currency, "EUR")
+  app.session().erase_taken_back()
+  app.session().confirm(rent)
+  app.session().cancel()
+  expect status(app.session(), "rent") == :needs_confirmation("800", [currency])
+  expect place(app.kept) == "rent" and traces(app.kept, "GBP") == ""
+}
+
+// The form has one more step, which is optional.
+fn with_total(take depends_on: List<Text>) -> App {
+  var app = on_review()
+  app.form = Form.new(application() + [:step(Step { id: "total", depends_on, is_required: false })])
+  app.kept = Wizard.resume(app.form, app.kept.draft())
+  app
+}
+
+test "an answer that was based on a removed person's is still marked, and doesn't name them" {
+  var app = with_total(["name", "pay"])
+  app.session().answer(StepKey("total"), "1600")
+  app.session().answer(people, "p2")
+  for _ in 0..2 {
+    app.session().erase_taken_back()
+    expect traces(app.kept, "Ann 900 p1") == "" and place(app.session()) == "total"
+    expect status(app.kept, "total")
+      == :needs_confirmation("1600", [StepKey("name"), StepKey("pay")])
+  }
+
+  expect app.session().finish() fails :unfinished(StepKey { step: "total", .. })
+}
+
+test "a mark that outlasts one erasing loses a person's id in the next" {
+  var app = with_total(["pay"])
+  app.session().answer(StepKey("total"), "1600")
+  app.session().answer(pay("p1"), "950")
+  app.session().erase_taken_back()
+  expect status(app.session(), "total") == :needs_confirmation("1600", [pay("p1")])
+
+  app.session().answer(people, "")
+  app.session().erase_taken_back()
+  expect status(app.session(), "total") == :needs_confirmation("1600", [StepKey("pay")])
+  expect traces(app.kept, "p1 p2 900 950 700") == ""
+}
+
+test "an answer isn't taken as based on a blank, once what it was based on is erased" {
+  var app = with_total(["note"])
+  app.session().answer(StepKey("total"), "1600")
+  app.session().answer(note, "other")
+  app.session().erase_taken_back()
+  app.session().skip(note)
+  expect status(app.session(), "total") == :needs_confirmation("1600", [note])
+}
+
+test "a skipped step that's offered again loses the earlier value, and is still offered" {
+  var app = with_total(["note"])
+  app.session().skip(StepKey("total"))
+  app.session().skip(note)
+  app.session().erase_taken_back()
+  expect traces(app.kept, "secret") == "" and place(app.session()) == "total"
+  expect status(app.kept, "total") == :unanswered
+}
+
+test "a mark with no earlier value behind it still goes when the change is undone" {
+  var app = with_total(["landlord"])
+  app.session().answer(StepKey("total"), "1600")
+  app.session().answer(StepKey("landlord"), "Lee")
+  app.session().erase_taken_back()
+  app.session().skip(StepKey("landlord"))
+  expect status(app.session(), "total") == :answered("1600")
 }

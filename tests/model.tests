@@ -228,8 +228,24 @@ pub fn Model.act(edit self, action: Action, shown: Answers<Text>?) -> Bool fails
   true
 }
 
+// Stands for an input whose answer has been erased. No test gives it as an answer.
+const blot = "(erased)"
+
 fn Model.erase(edit self) {
-  live = @sheets().map(sheet => sheet.topic())
+  sheets = @sheets()
+  for sheet in sheets {
+    seen = @seen.get(sheet.topic()) else continue
+    var left = seen.filter((key, answer) => sheet.inputs.get(key) == answer)
+    for key, answer in seen {
+      if sheet.inputs.get(key) == answer { continue }
+      is_live = sheets.any(other => other.key == key)
+      left[if is_live { key } else { StepKey { step: key.step } }] = blot
+    }
+
+    @seen[sheet.topic()] = left
+  }
+
+  live = sheets.map(sheet => sheet.topic())
   @answers.retain((topic, _) => live.has(topic))
   @seen.retain((topic, _) => live.has(topic))
   @snapshot = none
