@@ -74,6 +74,33 @@ test "a wizard agrees with the model when it's cancelled from a list shown earli
   }
 }
 
+test "erasing changes nothing on the route, and does nothing more the next time" (seed: u64) {
+  var parts = random_parts(seed)
+  var rng = random.new(~seed), session = start(parts)
+  for _ in 0..4 {
+    for _ in 0..20 { _ = act(edit session, random_action(edit rng, session)) }
+    if rng.below(2) == 0 {
+      parts = revised(edit rng, parts)
+      session = Wizard.resume(Form.new(parts), session.draft())
+    }
+
+    before = copy session
+    session.erase_taken_back()
+    expect route(session) == route(before) and session.progress() == before.progress()
+    expect session.current()?.key == before.current()?.key and session.set_aside().is_empty()
+    for at, page in session.route() {
+      expect page == before.route()[at]
+        or (page.status is :needs_confirmation(answer, _)
+          and before.route()[at].status is :needs_confirmation(earlier, _)
+          and answer == earlier)
+    }
+
+    once = json.encode(session.draft())
+    session.erase_taken_back()
+    expect json.encode(session.draft()) == once
+  }
+}
+
 test "saving and resuming between calls makes no difference" (seed: u64) {
   form = Form.new(random_parts(seed))
   var rng = random.new(~seed), kept = Wizard.new(form), saved = json.encode(kept.draft())
