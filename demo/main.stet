@@ -4,7 +4,7 @@ import wizard { Difference, Page, Wizard }
 import ./application { Reply, form, parse, question }
 
 const help = "Type an answer, or Enter to keep one.\n"
-  + "Commands: /back /skip /steps /go NUMBER /changes /cancel /finish"
+  + "Commands: /back /skip /steps /go NUMBER /changes /cancel /erase /finish"
 
 fn main() -> u8 {
   var session = Wizard.new(form())
@@ -32,6 +32,10 @@ fn obey(edit session: Wizard<Reply>, line: Str) -> Bool {
     (["/steps"], _) => list_steps(session)
     (["/changes"], _) => list_changes(session)
     (["/cancel"], _) => session.cancel()
+    (["/erase"], _) => {
+      session.erase_taken_back()
+      Console.print("The answers that you took back have been erased.")
+    }
     (["/go", number], _) => if number.to_int() is some(chosen)
         and 1 <= chosen <= session.route().size {
       session.go_to(session.route()[chosen - 1].key)

@@ -48,6 +48,15 @@ test "a change is listed, and then cancelled" {
     """)
 }
 
+test "a person who was taken off is erased, and is asked about afresh" {
+  first_pass = "GBP\nno\nAnn Bob\n34\n1500\n9\n"
+  erasing = "/go 3\nBob\n/erase\n/cancel\n"
+  printed = printed_for(first_pass + erasing + "/go 3\nAnn Bob\n12\n/finish\n")
+  expect printed.contains("The answers that you took back have been erased.")
+  expect printed.contains("Sorry, there's no change to cancel.")
+  expect printed.ends_with("people = Ann, Bob\nage[Ann] = 12\nage[Bob] = 9\n")
+}
+
 test "a landlord's phone number keeps its leading zero" {
   printed = printed_for("GBP\nyes\n800\n01134960000\nAnn\n9\n/finish\n")
   expect printed.contains("\nlandlord = 01134960000\n")
