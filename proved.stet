@@ -146,6 +146,19 @@ pub fn previews_a_skip(
   proof_only(refused is none and are_just_the_differences(list, session.route(), after.route()))
 }
 
+// Erasing leaves nothing to come back, and neither lets anyone past a page nor stops them.
+pub fn erases_just_what_was_taken_back(session: Wizard<Int>) -> Bool {
+  claim result
+
+  var erased = copy session
+  erased.erase_taken_back()
+  erased.set_aside().is_empty()
+    and not erased.can_cancel()
+    and erased.current()?.key == session.current()?.key
+    and erased.reachable().size == session.reachable().size
+    and erased.can_finish() == session.can_finish()
+}
+
 // What a function can see of some answers, which includes their order.
 pub type Seen = List<MapEntry<StepKey, Int>>
 
@@ -196,6 +209,7 @@ pub fn make_every_call(
   session.confirm(key, shown)
   session.skip(key, shown)
   session.cancel(list)
+  session.erase_taken_back()
   session.go_to(key)
   session.back()
   session.go_to_review()

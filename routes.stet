@@ -25,8 +25,24 @@ pub data Entry<A: Owned + Copy + Equal> {
 
 pub Entry<A: Json> is Json { omits_defaults = true }
 
+internal spec fn Entry.is_current(self, dependencies: Answers<A>) -> Bool {
+  dependencies.by_key == @based_on.by_key and @erased.is_empty()
+}
+
+internal spec fn Entry.has_changed(self, key: StepKey, dependencies: Answers<A>) -> Bool {
+  dependencies.by_key.get(key) != @based_on.by_key.get(key) or @erased.has(key)
+}
+
+// Whether all that it's based on is among these answers.
+internal spec fn Entry.holds_only(self, dependencies: Answers<A>) -> Bool {
+  every key, answer in @based_on.by_key { identical(dependencies.by_key.get(key), some(answer)) }
+}
+
 // The dependencies that have changed since this was entered.
 fn Entry.changes_in(self, dependencies: Answers<A>) -> List<StepKey> {
+  claim result.is_empty() == @is_current(dependencies)
+  claim every key: StepKey { result.has(key) == @has_changed(key, dependencies) }
+
   changed = dependencies.changes_since(@based_on)
   if @erased.is_empty() { changed } else { Set.of(changed + @erased).keys() }
 }
@@ -37,6 +53,11 @@ pub fn Entry.without_earlier_values(
   dependencies: Answers<A>,
   on_route: Set<StepKey>,
 ) -> Entry<A> {
+  claim identical(result.answer, @answer)
+  claim result.is_current(dependencies) == @is_current(dependencies)
+  claim result.holds_only(dependencies)
+  claim every key in result.erased { on_route.has(key) or key.items.is_empty() }
+
   earlier = @based_on.by_key
   present = dependencies.by_key
   changed = earlier.keys().filter(key => earlier.get(key) != present.get(key)) + @erased
@@ -99,21 +120,28 @@ internal spec fn Page.asks_the_same_as(self, other: Page<A>) -> Bool {
     and identical(@dependencies, other.dependencies)
 }
 
+// Whether two pages are the same, apart from the details of a mark or an objection.
+internal spec fn Page.looks_the_same_as(self, other: Page<A>) -> Bool {
+  @asks_the_same_as(other) and identical(@answer(), other.answer()) and match @status {
+    :unanswered => other.status is :unanswered
+    :answered(_) => other.status is :answered(_)
+    :skipped => other.status is :skipped
+    :needs_confirmation(_, _) => other.status is :needs_confirmation(_, _)
+    :invalid(_, _) => other.status is :invalid(_, _)
+  }
+}
+
 // Whether a page tells the truth about what was entered for it.
 internal spec fn Page.reflects(self, filled: Filled<A>) -> Bool {
   entry = filled.entry(@key) else return @status is :unanswered
-  is_current = @dependencies.by_key == entry.based_on.by_key and entry.erased.is_empty()
+  is_current = entry.is_current(@dependencies)
   match @status {
     :unanswered => entry.answer is none and (@is_required or not is_current)
     :skipped => entry.answer is none and is_current and not @is_required
     :answered(answer) | :invalid(answer, _) => identical(entry.answer, some(answer)) and is_current
     :needs_confirmation(answer, changed) => identical(entry.answer, some(answer))
       and not is_current
-      and every key: StepKey {
-        changed.has(key)
-          == (@dependencies.by_key.get(key) != entry.based_on.by_key.get(key)
-            or entry.erased.has(key))
-      }
+      and every key: StepKey { changed.has(key) == entry.has_changed(key, @dependencies) }
   }
 }
 

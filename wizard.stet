@@ -14,7 +14,7 @@ import ./answers
 import ./changes { Change }
 import ./conditions
 import ./cursors { Cursor, is_done_before }
-import ./declared { Filled, earlier_pages_stay, keys_of }
+import ./declared { Filled, Subject, all_pages_stay, earlier_pages_stay, keys_of }
 import ./differences { differences_between }
 import ./forms
 import ./progress
@@ -369,18 +369,30 @@ pub fn Wizard.cancel(edit self, shown: List<Difference<A>>? = none) fails Refusa
 // good. It forgets the last change, even one that's under way. They stay on the same page, and an
 // answer that's marked still has to be confirmed.
 pub fn Wizard.erase_taken_back(edit self) {
-  on_route = Set.of(@live.pages.map(page => page.key))
-  var kept = Map<Slot, Entry<A>>()
-  for page in @live.pages {
-    slot = @form.index.slot(page.key)
-    if @entries.get(slot) is some(entry) {
-      kept[slot] = entry.without_earlier_values(page.dependencies, on_route)
-    }
+  spec pages = (old @live).pages
+
+  claim @change is none and identical(@cursor, old @cursor)
+  claim keys_of(@live.pages) == keys_of(pages)
+  claim every at, page in pages { @live.pages[at].looks_the_same_as(page) }
+  claim holds_only_the_route(@entries, @form, pages)
+
+  // Wherever an answer is kept, it's one that the route shows.
+  claim every slot, entry in @entries {
+    shows(pages, slot.key(), entry.answer)
+      and every key, answer in entry.based_on.by_key { shows(pages, key, some(answer)) }
   }
 
-  @entries = kept
+  proof dependencies_are_shown(filled(@form, @entries), pages)
+  @entries = entries_on_route(@entries, @form, @live.pages)
   @change = none
   @live = live_route(@form, @entries)
+  proof all_pages_stay(
+    filled(@form, old @entries),
+    filled(@form, @entries),
+    @form.parts,
+    pages,
+    @live.pages,
+  )
 }
 
 // Returns to the previous page, passing over any that a change from the review did. Returns false
@@ -631,6 +643,67 @@ spec fn is_passed<A: Owned + Copy + Equal>(
   } else {
     identical(after.entry(page.key), before.entry(page.key))
   }
+}
+
+// The entries of just these pages, with no earlier values in them.
+fn entries_on_route<A: Owned + Copy + Equal>(
+  entries: Map<Slot, Entry<A>>,
+  form: Form<A>,
+  pages: [Page<A>],
+) -> Map<Slot, Entry<A>> {
+  proved require pages.all_distinct(page => page.key)
+  claim holds_only_the_route(result, form, pages)
+  claim every page in pages { is_kept(page, filled(form, entries), filled(form, result)) }
+
+  on_route = Set.of(pages.map(page => page.key))
+  var kept = Map<Slot, Entry<A>>()
+  for at, page in pages {
+    invariant holds_only_the_route(kept, form, pages)
+    invariant every slot, _ in kept {
+      any earlier in pages[..at] { form.index.slot(earlier.key) == slot }
+    }
+
+    invariant every earlier in pages[..at] {
+      is_kept(earlier, filled(form, entries), filled(form, kept))
+    }
+
+    slot = form.index.slot(page.key)
+    if entries.get(slot) is some(entry) {
+      kept[slot] = entry.without_earlier_values(page.dependencies, on_route)
+    }
+  }
+
+  kept
+}
+
+// Whether each entry is one of these pages', holds no answers but its own and that page's present
+// dependencies, and names no item of any other page.
+spec fn holds_only_the_route<A: Owned + Copy + Equal>(
+  entries: Map<Slot, Entry<A>>,
+  form: Form<A>,
+  pages: [Page<A>],
+) -> Bool {
+  every slot, entry in entries {
+    (any page in pages {
+      form.index.slot(page.key) == slot and entry.holds_only(page.dependencies)
+    }) and every key in entry.erased { key.items.is_empty() or keys_of(pages).has(key) }
+  }
+}
+
+spec fn shows<A: Owned + Copy + Equal>(pages: [Page<A>], key: StepKey, answer: A?) -> Bool {
+  any page in pages { page.key == key and identical(page.answer(), answer) }
+}
+
+// Whether a page has the same answer or skip as before, if any, which is no more or less current.
+spec fn is_kept<A: Owned + Copy + Equal>(
+  page: Page<A>,
+  before: Filled<A>,
+  after: Filled<A>,
+) -> Bool {
+  was = before.entry(page.key) else return after.entry(page.key) is none
+  after.entry(page.key) is some(entry)
+    and identical(entry.answer, was.answer)
+    and entry.is_current(page.dependencies) == was.is_current(page.dependencies)
 }
 
 // The furthest position that can be reached.

@@ -112,6 +112,12 @@ internal spec fn Filled.differs_only_at(self, other: Filled<A>, changed: StepKey
     and every key: StepKey { key == changed or identical(@answer(key), other.answer(key)) }
 }
 
+// Whether two states of one form have the same answers on some pages.
+internal spec fn Filled.agrees_on(self, other: Filled<A>, keys: [StepKey]) -> Bool {
+  identical(@index, other.index)
+    and every key in keys { identical(@answer(key), other.answer(key)) }
+}
+
 spec fn avoids(keys: [StepKey], changed: StepKey?) -> Bool {
   every key in keys { key != changed }
 }
@@ -147,7 +153,7 @@ internal proof fn earlier_pages_stay<A: Owned + Copy + Equal>(
   prove every at in 0..count { other_pages[at].asks_the_same_as(pages[at]) } by {
     before = keys_of(pages)[..at]
     if one.index.scopes.get(pages[at].key.step) is some(lists) {
-      see_the_same(one, other, changed, before, Subject { lists, items: pages[at].key.items })
+      see_the_same(one, other, before, Subject { lists, items: pages[at].key.items })
     }
   }
 }
@@ -155,16 +161,15 @@ internal proof fn earlier_pages_stay<A: Owned + Copy + Equal>(
 proof fn see_the_same<A: Owned + Copy + Equal>(
   one: Filled<A>,
   other: Filled<A>,
-  changed: StepKey?,
   before: [StepKey],
   subject: Subject,
 ) {
-  require one.differs_only_at(other, changed), avoids(before, changed)
+  require one.agrees_on(other, before)
   claim identical(one.seen(before, subject), other.seen(before, subject))
 
   if before.last() is some(last) {
     earlier = before[..before.size - 1]
-    see_the_same(one, other, changed, earlier, subject)
+    see_the_same(one, other, earlier, subject)
   }
 }
 
@@ -206,7 +211,7 @@ proof fn part_agrees<A: Owned + Copy + Equal>(
     changed,
   )
 
-  see_the_same(one, other, changed, before, subject)
+  see_the_same(one, other, before, subject)
   if part is :section(section) {
     subjects = one.subjects(section, subject, before)
     repeats_agree(one, other, changed, section.parts, subjects, before)
@@ -233,5 +238,77 @@ proof fn repeats_agree<A: Owned + Copy + Equal>(
     middle = one.lay_out_each(parts, earlier, before)
     repeats_agree(one, other, changed, parts, earlier, before)
     if avoids(middle, changed) { parts_agree(one, other, changed, parts, last, middle) }
+  }
+}
+
+// An answer that's off the route has no effect on it.
+internal proof fn all_pages_stay<A: Owned + Copy + Equal>(
+  one: Filled<A>,
+  other: Filled<A>,
+  parts: [Part<A>],
+  pages: [Page<A>],
+  other_pages: [Page<A>],
+) {
+  require one.agrees_on(other, keys_of(pages))
+  require keys_of(pages) == one.route(parts), one.explains(pages)
+  require keys_of(other_pages) == other.route(parts), other.explains(other_pages)
+  claim keys_of(other_pages) == keys_of(pages)
+  claim every at, page in pages { other_pages[at].asks_the_same_as(page) }
+
+  parts_stay(one, other, parts, Subject {}, [])
+  prove every at, page in pages { other_pages[at].asks_the_same_as(page) } by {
+    if one.index.scopes.get(page.key.step) is some(lists) {
+      see_the_same(one, other, keys_of(pages)[..at], Subject { lists, items: page.key.items })
+    }
+  }
+}
+
+proof fn parts_stay<A: Owned + Copy + Equal>(
+  one: Filled<A>,
+  other: Filled<A>,
+  parts: [Part<A>],
+  subject: Subject,
+  before: [StepKey],
+) {
+  require one.agrees_on(other, one.lay_out(parts, subject, before))
+  claim other.lay_out(parts, subject, before) == one.lay_out(parts, subject, before)
+
+  if parts.last() is some(last) {
+    earlier = parts[..parts.size - 1]
+    parts_stay(one, other, earlier, subject, before)
+    part_stays(one, other, last, subject, one.lay_out(earlier, subject, before))
+  }
+}
+
+proof fn part_stays<A: Owned + Copy + Equal>(
+  one: Filled<A>,
+  other: Filled<A>,
+  part: Part<A>,
+  subject: Subject,
+  before: [StepKey],
+) {
+  require one.agrees_on(other, one.lay_out_part(part, subject, before))
+  claim other.lay_out_part(part, subject, before) == one.lay_out_part(part, subject, before)
+
+  see_the_same(one, other, before, subject)
+  if part is :section(section) {
+    repeats_stay(one, other, section.parts, one.subjects(section, subject, before), before)
+  }
+}
+
+proof fn repeats_stay<A: Owned + Copy + Equal>(
+  one: Filled<A>,
+  other: Filled<A>,
+  parts: [Part<A>],
+  subjects: [Subject],
+  before: [StepKey],
+) {
+  require one.agrees_on(other, one.lay_out_each(parts, subjects, before))
+  claim other.lay_out_each(parts, subjects, before) == one.lay_out_each(parts, subjects, before)
+
+  if subjects.last() is some(last) {
+    earlier = subjects[..subjects.size - 1]
+    repeats_stay(one, other, parts, earlier, before)
+    parts_stay(one, other, parts, last, one.lay_out_each(parts, earlier, before))
   }
 }
