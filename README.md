@@ -1,5 +1,5 @@
 # wizard
-A Stet package that guides someone through a long form whose steps depend on earlier answers. You declare the steps and draw the pages. It works out the live route, sets aside answers that no longer apply, and brings them back when their branch returns. After a change from the review page, it revisits only the steps that the change affected, and can list what the change did or cancel it.
+A Stet package that guides someone through a long form whose steps depend on earlier answers. You declare the steps and draw the pages. It works out the live route, sets aside answers that no longer apply, and brings them back when their branch returns. After a change from the review page, it revisits only the steps that the change affected, and can list what the change did or cancel it. On request, it erases the answers that someone has taken back.
 
 Add it with `stet add DIR forms/wizard`, where DIR is this folder.
 
@@ -43,7 +43,7 @@ fn main() {
 }
 ```
 
-demo/ has a form to fill in at the terminal. Build it with `stet build demo/main.stet -o tmp/demo`, and run `tmp/demo`. There, `/changes` lists what a change did, and `/cancel` cancels it.
+demo/ has a form to fill in at the terminal. Build it with `stet build demo/main.stet -o tmp/demo`, and run `tmp/demo`. There, `/changes` lists what a change did, `/cancel` cancels it, and `/erase` erases what has been taken back.
 
 ## Declaring a form
 A part may only refer to steps before it. `Form.new` fails with a `FormError` if one doesn't, or if an id is used twice.
@@ -58,7 +58,7 @@ A part may only refer to steps before it. `Form.new` fails with a `FormError` if
 
 A `Section` gives several parts one `when`, or repeats them `for_each` item of a list. Sections can nest, and several can repeat over one list. Inside those, a repeated step's id means the same item's answer. Elsewhere it means every item's, so `:equals("works", :yes)` there asks whether anyone works.
 
-**Give each item an id that stays with it,** and not its position. Answers are kept under the id, so an id that's used again gets its old answers back.
+**Give each item an id that stays with it,** and not its position. Answers are kept under the id, so an id that's used again gets its old answers back, unless they've been erased.
 
 **Write `items`, conditions and validators to cope with any answer.** One from a draft reaches them even if its own step's validator now refuses it.
 
@@ -72,13 +72,14 @@ A `Section` gives several parts one `when`, or repeats them `for_each` item of a
 | `answer(key, answer)`, `confirm(key)`, `skip(key)` | Give, keep or erase a reachable step's answer, and move on. Each can also take `shown`, to refuse a page that's out of date. |
 | `preview_answer(key, answer)`, `preview_skip(key)` | List what the call would do, without making it. Each can also take `shown`. |
 | `changes()`, `can_cancel()`, `cancel()` | List what a change from the review did, say whether there's one to cancel, and cancel it. |
+| `erase_taken_back()` | Erases every answer in the draft but the present ones on the route. |
 | `back()`, `go_to(key)`, `go_to_review()` | Move without changing an answer. |
 | `can_finish()`, `finish()` | Say whether the form is complete, and return the `Answers` on the live route. |
 | `draft()`, `Wizard.resume(form, draft)` | Save and carry on, even if the form has changed since. |
 
 A page's `status` is `:unanswered`, `:answered(answer)`, `:skipped` or `:needs_confirmation(answer, changed)`. It's `:invalid(answer, reason)` if the form no longer takes the answer, as may happen to one from a draft. A call that isn't allowed fails with a `Refusal`.
 
-A `Draft` can be written as JSON or bytes if your answer type can. It holds answers that were set aside, those that the last change overwrote, and earlier values of dependencies, so keep it private and submit only what `finish` returns.
+A `Draft` can be written as JSON or bytes if your answer type can. It holds answers that were set aside, those that the last change overwrote, and earlier values of dependencies, so keep it private and submit only what `finish` returns. `erase_taken_back` removes all three.
 
 Each answer or jump works out the whole route again, which takes about a millisecond for 1,000 pages. Each page keeps a copy of its dependencies' answers, so a repeated step that depends on a whole list costs time and space in proportion to the square of its length. With 250 items that each depend on 250 answers about another list, an answer takes about 40 ms and the draft is 2 MB.
 
@@ -129,9 +130,41 @@ fn main() {
 
 - **If answers can change while a list is showing, pass it to `cancel`.** If there's something to cancel but the list is now different, that fails with `:list_out_of_date`, and you should show it again. A list can be written as JSON or bytes whenever a draft can. As with a page's record, below, none means that nothing is checked.
 - The list doesn't show all that cancelling drops. It leaves out an added page's answer, a confirmation, and pages that are on neither route. So it can be empty when `can_cancel()` is true.
-- **A draft keeps the answers that a change overwrote until the next change begins, or this one is cancelled.** That includes one that was erased by a skip. There's no time limit, and reaching the review or calling `finish` doesn't remove them. One can stay even longer, as what another answer was based on.
+- **A draft keeps the answers that a change overwrote until the next change begins, this one is cancelled, or the app calls `erase_taken_back`.** That includes one that was erased by a skip. There's no time limit, and reaching the review or calling `finish` doesn't remove them. One can stay even longer, as what another answer was based on.
 - A draft grows by one copy of each answer that the change overwrote, with what it was based on, and by the key of each that it added.
 - A change survives saving and resuming, even under another form. A draft from before this feature has nothing to cancel.
+
+## Erasing what has been taken back
+When someone asks for what they've taken back to be deleted, call `erase_taken_back()`, and save the new draft over the old one. Afterwards, the only answers in the draft are the present ones on the live route. The package never makes this call by itself.
+
+```stet
+import forms/wizard { Form, Step, StepKey, Wizard }
+import json
+
+fn main() {
+  var session = Wizard.new(Form<Text>.new([
+    :step(Step { id: "has_partner" }),
+    :step(Step { id: "partner", when: :equals("has_partner", "yes") }),
+  ]))
+  session.answer(StepKey("has_partner"), "yes")
+  session.answer(StepKey("partner"), "Ann")
+
+  // The name is only set aside, in case its page comes back.
+  session.answer(StepKey("has_partner"), "no")
+  Console.print("{json.encode(session.draft()).contains("Ann")}")  // true
+
+  session.erase_taken_back()
+  Console.print("{json.encode(session.draft()).contains("Ann")}")  // false
+}
+```
+
+**It can't reach the drafts, page records and lists of differences that your app has already stored or sent.** Delete those yourself, along with any backups. Resuming an earlier draft brings its answers back.
+
+- It erases every answer and skip that's off the route, whether its branch closed, its item was removed, or a later form dropped or moved its step. That includes a branch that's only closed for now, in the middle of a change. If the page comes back, it's unanswered.
+- It forgets the last change and what that overwrote, even if it's under way, so there's nothing to cancel. The next change begins as usual.
+- It erases the earlier values of dependencies, but **an answer that was marked still has to be confirmed.** Once the earlier value is gone, changing it back no longer removes the mark.
+- A mark still says which steps changed, so the earlier answer to a yes-or-no question can be guessed until the mark is dealt with. In its `changed`, a page that's off the route loses its items, so `pay[p1]` becomes `pay`. Don't assume that those keys have items.
+- It can be called at any point, and leaves them on the same page. Calling it again does nothing more.
 
 ## Pages that go out of date
 **If answers can change while a page is open, hand in what the page showed.** Every web app needs to, since a second tab or the Back button can submit an old page, and so does one with several windows or devices. An app that shows one page at a time and draws it after each call, as the demo does, needn't.
@@ -179,7 +212,7 @@ If a dependency's answer is now different, gained or lost, the call fails with `
 - A page only has an answer that was given about the same items of the same lists, even if the form has changed since.
 
 **Answers**
-- An answer is only added, changed or erased by a call that names its page, or by `cancel`. Whenever that page is on the route, it has the answer, marked for confirmation exactly if its dependencies differ from when it was last given or confirmed. `changed` lists just those that differ.
+- An answer is only added, changed or erased by a call that names its page, or by `cancel` or `erase_taken_back`. Whenever that page is on the route, it has the answer, marked for confirmation exactly if its dependencies differ from when it was last given or confirmed, or the earlier value of one has been erased. `changed` lists just those that differ, and those that the draft records as erased.
 - `set_aside()` lists just the keys that have an answer and are off the route. Making a draft and resuming it keeps every answer and what it was based on, even under another form.
 - The result has each answer on the route, and no other. Its `get` and `all` give only the answers to the step and items that you ask for.
 
@@ -193,10 +226,14 @@ If a dependency's answer is now different, gained or lost, the call fails with `
 - Progress counts just the route's answered and skipped steps, and 100% means that all of the route is done.
 
 **Changes**
-- A change begins exactly when a reply alters its page's answer or skip, or what that's based on, once the review has been seen and while no change is under way. Unless it's cancelled, it ends exactly on reaching the review. Making a draft and resuming it keeps what the change overwrote.
+- A change begins exactly when a reply alters its page's answer or skip, or what that's based on, once the review has been seen and while no change is under way. Unless it's cancelled or erased, it ends exactly on reaching the review. Making a draft and resuming it keeps what the change overwrote.
 - `cancel` is accepted exactly if a change is under way, or this is the review and one is remembered, and any list that's handed in is the present one. Otherwise it's refused as nothing to cancel or, if there is something, as out of date. A fresh list is never out of date.
 - Cancelling puts back every answer and skip, with what it was based on, keeps no other, and forgets the change. If the same answer was given again after the change ended, what's left is equal to the earlier one. It lands on the first page that isn't done, or else on the review.
 - `changes()` lists just the pages that differ from the route that `cancel` then leaves, each once, with the right kind and answers. It's empty if there's nothing to cancel. A preview does the same for its call, or gives the same refusal.
+
+**Erasing**
+- Afterwards, nothing is kept for a page that's off the route, and no change is remembered. Every answer that's left, including those that others are based on, is the present answer of a page on the route. A mark names no item of a page that's off the route.
+- The route has the same pages, with the same answers and dependencies, and each is still unanswered, answered, skipped, invalid or marked, as it was. They're on the same page, and can reach and finish just what they could before.
 
 **Where the proofs stop.** declared.stet says what a form asks for, with `Condition.is_met` and `Step.accepts`, and the proofs take those as right. They're checked with `Int` answers and arbitrary validators, lists and conditions, and with the demo's form. They're about calls that return. Some lookups, indexes and recursion depths are guarded at run time. Answers are kept apart by ids, so nothing stops an app from using one id for two people in a list. If a draft is from a version of this package that didn't record lists, its items are taken to be in the form's present lists.
 
@@ -205,8 +242,9 @@ If a dependency's answer is now different, gained or lost, the call fails with `
 - which `Refusal` a call gives, apart from `:out_of_date` and those of `cancel`, and the wording of messages
 - which page `back` and `resume` land on, and that only the optional steps that were passed count as skipped
 - the order of a list of differences, and how little a change adds to a draft
+- which dependencies a mark names after erasing, that erasing again does nothing more, and that no trace of an erased answer is in a draft's JSON or bytes
 - the forecast of steps to come, and that progress reaches 100%
 - writing a draft, a page's record or a list of differences as JSON or bytes, and reading it back, including a draft from an earlier version
 - other types of answer, such as floats, where a NaN is refused
 
-Besides examples, the tests compare the package with a plain model, on random forms and random use, including replies from old pages, cancelling from old lists, and drafts that are resumed under a changed form. test/readme.sh runs the examples on this page.
+Besides examples, the tests compare the package with a plain model, on random forms and random use, including replies from old pages, cancelling from old lists, erasing, and drafts that are resumed under a changed form. test/readme.sh runs the examples on this page.
