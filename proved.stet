@@ -127,7 +127,6 @@ pub fn previews_an_answer(
     return proof_only(refused == refusal)
   }
 
-  prove refused is none
   prove identical(list, differences_between(session.route(), after.route()))
   proof_only(refused is none and are_just_the_differences(list, session.route(), after.route()))
 }
