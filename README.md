@@ -209,16 +209,18 @@ If a dependency's answer is now different, gained or lost, the call fails with `
 - The route has just the pages that the form asks for, in order: one for each step whose conditions hold, for each item of the lists around it. Conditions only see the answers on earlier pages of the route.
 - A page is required exactly if its step is. Its dependencies are the earlier pages' answers to the steps in `depends_on`, and it only counts as answered if its answer is valid.
 - No two pages share a key. Inside a section that repeats over a list, conditions and dependencies never see the answers about another item of that list.
-- A page only has an answer that was given about the same items of the same lists, even if the form has changed since.
+- An answer that has been accepted stays with the same items of the same lists, even if the form changes. That doesn't cover a reply from a page that was drawn before its step moved to another list, which can go to the wrong person.
 
 **Answers**
-- An answer is only added, changed or erased by a call that names its page, or by `cancel` or `erase_taken_back`. Whenever that page is on the route, it has the answer, marked for confirmation exactly if its dependencies differ from when it was last given or confirmed, or the earlier value of one has been erased. `changed` lists just those that differ, and those that the draft records as erased.
+- An answer is only added, changed or erased by a call that names its page, or by `cancel` or `erase_taken_back`. Whenever that page is on the route, it has the answer.
+- An answer is marked for confirmation exactly if its dependencies differ from when it was last given or confirmed, and `changed` lists just those. For an answer that was marked when the app erased, less is proved: see Erasing, below.
 - `set_aside()` lists just the keys that have an answer and are off the route. Making a draft and resuming it keeps every answer and what it was based on, even under another form.
 - The result has each answer on the route, and no other. Its `get` and `all` give only the answers to the step and items that you ask for.
 
 **Calls**
 - Nobody can open, answer or be on a page that's past an unfinished required one, or past an answer that's marked as invalid or for confirmation. `reachable()` lists all the pages that aren't past one of those, and `finish` succeeds exactly when the route has none.
-- Given a record, `answer`, `confirm` and `skip` are refused as out of date exactly if the page is reachable and its dependencies differ from the record. The refusal names the page and just those that differ. If the call is accepted, what's kept is based on just that record. A page that has just been drawn is never out of date.
+- If you pass `shown`, then `answer`, `confirm` and `skip` are refused as out of date exactly if the page is reachable and its dependencies differ from those shown. The refusal names the page and just those that differ. A page that has just been drawn is never out of date.
+- A reply that's accepted is based on just the dependencies in `shown`. The page's own answer isn't checked, so `confirm` keeps the present one, even if the page showed another.
 - On a reachable page that isn't out of date, `answer` is accepted exactly if the answer is valid, `confirm` if the page has an answer that's still valid, and `skip` if it's optional. Each leaves that page done.
 - They then move to the next page. Once the review has been seen, they move to the first page that isn't done, or else to the review. That page is always new to the route, wasn't done before, or depends on something that has changed.
 - `go_to` and `go_to_review` land where they're asked to. `back` moves to an earlier page, unless it's on the first.
@@ -226,16 +228,17 @@ If a dependency's answer is now different, gained or lost, the call fails with `
 - Progress counts just the route's answered and skipped steps, and 100% means that all of the route is done.
 
 **Changes**
-- A change begins exactly when a reply alters its page's answer or skip, or what that's based on, once the review has been seen and while no change is under way. Unless it's cancelled or erased, it ends exactly on reaching the review. Making a draft and resuming it keeps what the change overwrote.
-- `cancel` is accepted exactly if a change is under way, or this is the review and one is remembered, and any list that's handed in is the present one. Otherwise it's refused as nothing to cancel or, if there is something, as out of date. A fresh list is never out of date.
-- Cancelling puts back every answer and skip, with what it was based on, keeps no other, and forgets the change. If the same answer was given again after the change ended, what's left is equal to the earlier one. It lands on the first page that isn't done, or else on the review.
+- Once the review has been seen, a change begins exactly when none is under way and a reply alters an answer, a skip or what one is based on. Unless it's cancelled or erased, it ends exactly on reaching the review. Making a draft and resuming it keeps what the change overwrote.
+- There's something to cancel exactly if a change is under way, or this is the review and the last one is remembered. `cancel` is refused if there isn't, or if it's given a list that differs from the present one, and is otherwise accepted. A fresh list is never out of date.
+- Cancelling puts back every answer and skip, with what it was based on, keeps no other, and forgets the change. It lands on the first page that isn't done, or else on the review. An answer that was given again after the change ended need only be `==` to the earlier one, as a Map in another order is.
 - `changes()` lists just the pages that differ from the route that `cancel` then leaves, each once, with the right kind and answers. It's empty if there's nothing to cancel. A preview does the same for its call, or gives the same refusal.
 
 **Erasing**
 - Afterwards, nothing is kept for a page that's off the route, and no change is remembered. Every answer that's left, including those that others are based on, is the present answer of a page on the route. A mark names no item of a page that's off the route.
 - The route has the same pages, with the same answers and dependencies, and each is still unanswered, answered, skipped, invalid or marked, as it was. They're on the same page, and can reach and finish just what they could before.
+- So an answer that was marked is still marked straight after erasing. That the mark then stays until it's dealt with, even if its dependencies change again, is only tested.
 
-**Where the proofs stop.** declared.stet says what a form asks for, with `Condition.is_met` and `Step.accepts`, and the proofs take those as right. They're checked with `Int` answers and arbitrary validators, lists and conditions, and with the demo's form. They're about calls that return. Some lookups, indexes and recursion depths are guarded at run time. Answers are kept apart by ids, so nothing stops an app from using one id for two people in a list. If a draft is from a version of this package that didn't record lists, its items are taken to be in the form's present lists.
+**Where the proofs stop.** They take as right the definitions of what a form asks for, which are declared.stet, `Condition.is_met` and `Step.accepts`. They cover `Int` answers with any validators, lists and conditions, and the demo's form. They don't rule out a panic, since some lookups, indexes and recursion depths are only checked at run time. Answers are kept apart by ids, so nothing stops an app from using one id for two people in a list. If a draft is from a version of this package that didn't record lists, its items are taken to be in the form's present lists.
 
 **The rest is only tested:**
 - which forms `Form.new` accepts, apart from its refusing an id that's used twice or a list inside itself
