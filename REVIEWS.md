@@ -1,5 +1,48 @@
 # Reviews
 
+## 2027-01-08, a second review, at c0473a3
+Three new bugs were found. The first two stop ordinary apps from being shipped. The package's own `stet release` passes, and shows neither.
+
+**Tried,** where the review below didn't look
+- Releasing outside apps: README.md's four examples, the demo, and small variations, against this version and earlier ones.
+- Upgrading an app from four earlier versions, in the middle of a change, with records and floats as answers. Its drafts resumed correctly from JSON and bytes. From a version before 242f427, the app doesn't compile until it runs the `stet accept` command that's printed.
+- Steps that read across lists, sections nested the other way round or three deep, and long chains of dependencies, with up to 2,400 pages. An answer took at most 12 ms, and each draft read back.
+- Old pages, a dependency that moves to another list, and what Back's record keeps after erasing. The forecast, Back and `Form.new` were checked by reading, and showed no fault.
+
+For bugs 1 and 2, make an app with `stet new app tool`, and delete its sample rules and tests. Run `stet add DIR forms/wizard`, put the input in src/main.stet, and run `stet accept` and `stet release`. Whether the package or the toolchain is at fault wasn't settled.
+
+### Bug 1: an app whose form has no list can't be released
+- **Input:** README.md's second, third or fourth example, or just this:
+  ```stet
+  import forms/wizard { Form, Step, StepKey, Wizard }
+
+  fn main() {
+    var session = Wizard.new(Form<Text>.new([:step(Step { id: "name" })]))
+    session.answer(StepKey("name"), "Ann")
+    Console.print("{session.progress()}")
+  }
+  ```
+- **Right answer:** It's released. SPEC.md asks for a package that other programs import, and this app has no claims of its own.
+- **What it did:** `release: FAILED: the claim at deps/forms.wizard/routes.stet:220 isn't proved`, because `Subject.inside` isn't, and nothing was built. The examples name that line or others in the package. The app's `stet prove` fails too, though `stet build` works.
+- It also fails with `Int` answers, with a validator and a condition, and with `--fresh` or `--thorough`. It's released if the step is given `items`, as are README.md's first example and the demo, which have lists. It's released against 3e9b643, and fails against b952142, three commits later.
+
+### Bug 2: an app whose answers can hold a float can't be released
+- **Input:** README.md's first example, with `amount(F64)` for `amount(Int)`, and 900.5 for 900.
+- **Right answer:** It's released, as it is with `Int`, and as it is against 3e9b643. README.md says that an answer is the app's own type, and names floats as tested.
+- **What it did:** `release: FAILED: the claim at deps/forms.wizard/wizard.stet:521 isn't proved`, because `Index.slot` "may panic or never return". This form has a list, so avoiding bug 1 doesn't help. A second app, with hours as an F64, failed the same way at wizard.stet:602, and was released once they were an Int.
+
+### Bug 3: an answer isn't marked when its dependency is now about someone else
+- **Input:** `adults` and `children` each list the id 1. `age` repeats over adults, and a last step, `eligible`, depends on it. Answer age[1] with 17, and eligible with yes. Resume under a form where `age` repeats over children, and answer age[1], which is asked afresh, with 17.
+- **Right answer:** `eligible` has to be confirmed, by rule 4 in NOTES.md. It has lost the adult's age and gained the child's, and NOTES.md counts either as a change.
+- **What it did:** It went straight to the review. This takes the same id and an equal answer, so it's rare. It resembles the known fault, but involves no old page.
+
+### More gaps for the owner to decide
+Each was seen, and each is allowed by the rules as they're written. They follow the six below.
+
+7. **An old review page can submit answers that it didn't show.** Show the review with an amount of 800, and change that to 8000 in another tab. `finish` returns 8000. Unlike a reply or `cancel`, it can't be given what was shown, and README.md's section on old pages doesn't mention it.
+8. **A skip from an old page destroys an answer for good.** Before the review, draw a blank optional page, and answer it in another tab. Skipping the first page, with its record, is accepted. The answer is gone from the draft, and there's nothing to cancel. Like gap 1, it's because a record leaves out the page's own answer.
+9. **Back's record can give away an erased answer, with no mark involved.** From the review, change `convicted` from yes to no, which leads to a new page, and erase. The draft has `"trail":[{"step":"convicted","items":[]}]`, which suggests that it was yes. README.md only warns of marks.
+
 ## 2027-01-08, at f7536be
 No new bug was found. The fault that NOTES.md already names is still there.
 
