@@ -16,6 +16,10 @@ release() {
   cat > src/main.stet
   stet accept > /dev/null
   stet release
+
+  # An app that had to prove the package's claims might fail to, with some other form or answers.
+  grep -q "^claims: [0-9]*, not proved here" out/main.report
+
   stet run > built.txt
   out/main > released.txt
   test -s released.txt
@@ -52,3 +56,36 @@ END
 one_step Text '"Ann"'
 one_step Int 7
 one_step F64 900.5
+
+release "every call, with many types of answer" <<'END'
+import forms/wizard { Form, Step, Wizard }
+
+data Pay { hours: F32, rates: Map<Text, F64> }
+type Reply = blank | pay(Pay) | several(List<Reply>)
+
+fn make_every_call<A: Owned + Copy + Equal>(first: A, second: A) {
+  form = Form<A>.new([:step(Step { id: "a", is_required: false })])
+  var session = Wizard.resume(form, Wizard.new(form).draft())
+  page = copy session.route()[0]
+  session.answer(page.key, first, page.dependencies)
+  session.go_to(page.key)
+  session.confirm(page.key)
+  session.back()
+  session.go_to_review()
+  previews = session.preview_answer(page.key, second) + session.preview_skip(page.key)
+  session.skip(page.key)
+  if session.can_cancel() { session.cancel(session.changes()) }
+  session.erase_taken_back()
+
+  result = session.finish()
+  Console.print("{previews.size} {session.progress().percent()} {session.can_finish()}")
+  Console.print("{session.route().size} {session.reachable().size} {session.set_aside()}")
+  Console.print("{result.get("a") == some(first)} {result.all("a").size}")
+}
+
+fn main() {
+  make_every_call<Bool>(true, false)
+  make_every_call<F64?>(none, 0.5)
+  make_every_call<Reply>(:several([:blank]), :pay(Pay { hours: 1.5, rates: Map() }))
+}
+END
