@@ -31,8 +31,10 @@ pub fn differences_between<A: Owned + Copy + Equal>(
   earlier: [Page<A>],
   later: [Page<A>],
 ) -> List<Difference<A>> {
-  proved require earlier.all_distinct(page => page.key) and later.all_distinct(page => page.key)
-  claim are_just_the_differences(result, earlier, later)
+  // As a `proved require` on a pub function, this condition would be every app's to prove.
+  claim if earlier.all_distinct(page => page.key) and later.all_distinct(page => page.key) {
+    are_just_the_differences(result, earlier, later)
+  }
 
   earlier_positions = positions_by_key(earlier)
   later_positions = positions_by_key(later)
