@@ -1,7 +1,8 @@
 // Replies that come from a page that was drawn earlier, as in an old tab.
 import bytes
 import json
-import wizard { Answers, Draft, Form, Refusal, Step, StepKey, Wizard }
+import wizard { Answers, Form, Step, StepKey, Wizard }
+import ./apps { App, Reply, Storage, Tab }
 import ./helpers { fill, list, plain, repeat, start, status }
 
 test "an amount that was typed in pounds isn't sent in as euros" {
@@ -34,67 +35,16 @@ fn payroll() -> Form<Text> {
   ])
 }
 
-// How an app keeps the draft and a page's record from one request to the next.
-type Storage = in_memory | as_json | as_bytes
-
-type App { storage: Storage, session: Wizard<Text> }
-type Tab { key: StepKey, shown: Answers<Text>? }
-type Reply = answer(Text) | confirm | skip
-
 // Answers GBP, p1 and p2, and then the pages that follow.
-fn App.new(storage: Storage, amounts: [Str]) -> App {
-  var session = Wizard.new(payroll())
-  fill(edit session, ["GBP", "p1 p2"])
-  fill(edit session, amounts)
-  App { storage, session }
-}
-
-fn App.draw(self, key: StepKey) -> Tab {
-  page = @session.route().first_where(each => each.key == key) else panic("{key} is off the route")
-  Tab { key, shown: page.dependencies }
-}
-
-// Gives an answer from a page that has just been drawn.
-fn App.set(edit self, key: StepKey, answer: Str) {
-  expect @send(@draw(key), :answer(answer)) is none
-}
-
-// Returns the refusal, if there is one, and checks that it has changed nothing.
-fn App.send(edit self, tab: Tab, reply: Reply) -> Refusal? {
-  draft = @session.draft()
-  var shown = tab.shown
-  match @storage {
-    :in_memory => {}
-    :as_json => {
-      @session = Wizard.resume(payroll(), json.decode<Draft<Text>>(json.encode(draft)))
-      if tab.shown is some(record) { shown = json.decode<Answers<Text>>(json.encode(record)) }
-    }
-    :as_bytes => {
-      saved = bytes.try_decode<Draft<Text>>(bytes.encode(draft)) else panic("a draft reads back")
-      @session = Wizard.resume(payroll(), saved)
-      if tab.shown is some(record) {
-        shown = bytes.try_decode<Answers<Text>>(bytes.encode(record))
-      }
-    }
-  }
-
-  expect shown == tab.shown
-  {
-    match reply {
-      :answer(answer) => @session.answer(tab.key, answer, shown)
-      :confirm => @session.confirm(tab.key, shown)
-      :skip => @session.skip(tab.key, shown)
-    }
-  } catch refusal {
-    expect @session.draft() == draft
-    return refusal
-  }
-
-  none
+fn app_after(amounts: [Str]) -> App {
+  var kept = Wizard.new(payroll())
+  fill(edit kept, ["GBP", "p1 p2"])
+  fill(edit kept, amounts)
+  App { storage: each(Storage.all), form: payroll(), kept }
 }
 
 test "any reply from a page that's out of date is refused as that, until it's drawn again" {
-  var app = App(each(Storage.all), [])
+  var app = app_after([])
   tab = app.draw(pay("p1"))
   app.set(currency, "EUR")
   for reply in [Reply.answer("900"), :answer("-5"), :confirm, :skip] {
@@ -103,44 +53,44 @@ test "any reply from a page that's out of date is refused as that, until it's dr
 
   expect app.send(app.draw(pay("p1")), :answer("-5")) == :invalid(pay("p1"), "it's negative")
   expect app.send(app.draw(pay("p1")), :answer("900")) is none
-  expect status(app.session, "pay[p1]") == :answered("900")
+  expect status(app.kept, "pay[p1]") == :answered("900")
 }
 
 test "a change that was undone doesn't count, and nor does the page's own answer" {
-  var app = App(each(Storage.all), [])
+  var app = app_after([])
   tab = app.draw(pay("p1"))
   app.set(currency, "EUR")
   app.set(currency, "GBP")
   expect app.send(tab, :answer("900")) is none
   expect app.send(tab, :answer("950")) is none
-  expect status(app.session, "pay[p1]") == :answered("950")
+  expect status(app.kept, "pay[p1]") == :answered("950")
 }
 
 test "a marked answer can't be confirmed under a currency that wasn't shown" {
-  var app = App(each(Storage.all), ["900"])
+  var app = app_after(["900"])
   app.set(currency, "EUR")
   tab = app.draw(pay("p1"))
   app.set(currency, "USD")
   expect app.send(tab, :confirm) == :out_of_date(pay("p1"), [currency])
-  expect status(app.session, "pay[p1]") == :needs_confirmation("900", [currency])
+  expect status(app.kept, "pay[p1]") == :needs_confirmation("900", [currency])
 }
 
 test "the order of a repeated step's answers doesn't count" {
-  var app = App(each(Storage.all), ["900", "800"])
+  var app = app_after(["900", "800"])
   tab = app.draw(total)
   app.set(people, "p2 p1")
   expect app.send(tab, :answer("1700")) is none
 }
 
 test "a dependency that's lost counts, and is the only one that's named" {
-  var app = App(each(Storage.all), ["900", "800"])
+  var app = app_after(["900", "800"])
   tab = app.draw(total)
   app.set(people, "p1")
   expect app.send(tab, :answer("1700")) == :out_of_date(total, [pay("p2")])
 }
 
 test "a dependency that's gained counts, once it's no longer in the way" {
-  var app = App(each(Storage.all), ["900", "800"])
+  var app = app_after(["900", "800"])
   tab = app.draw(total)
   app.set(people, "p1 p2 p3")
   expect app.send(tab, :answer("1700")) == :unfinished(pay("p3"))
@@ -151,17 +101,17 @@ test "a dependency that's gained counts, once it's no longer in the way" {
 }
 
 test "a skip from a page that's out of date is refused, unless it has no record" {
-  var app = App(each(Storage.all), ["900", "800", "1700"])
+  var app = app_after(["900", "800", "1700"])
   tab = app.draw(note)
   app.set(currency, "EUR")
   for person in ["p1", "p2"] { expect app.send(app.draw(pay(person)), :confirm) is none }
   expect app.send(tab, :skip) == :out_of_date(note, [currency])
   expect app.send(Tab { key: note, shown: none }, :skip) is none
-  expect status(app.session, "note") == :skipped
+  expect status(app.kept, "note") == :skipped
 }
 
 test "a page that's off the route or can't be reached is refused as that first" {
-  var app = App(each(Storage.all), ["900"])
+  var app = app_after(["900"])
   tab = app.draw(pay("p2"))
   app.set(currency, "EUR")
   reply = each(Reply.answer("800"), :confirm, :skip)
@@ -171,7 +121,7 @@ test "a page that's off the route or can't be reached is refused as that first" 
 }
 
 test "a page that depends on nothing is never out of date" {
-  var app = App(each(Storage.all), [])
+  var app = app_after([])
   tab = app.draw(people)
   app.set(currency, "EUR")
   app.set(people, "p3")
