@@ -3,7 +3,7 @@ import ./answers { Answers, StepKey }
 import ./declared { Filled, Subject, keeps_earlier_parts, keys_of }
 import ./differences { Difference, are_just_the_differences, differences_between }
 import ./forms { Form, Part, Step }
-import ./routes { Entry, live_route }
+import ./routes { Entry, Page, live_route }
 import ./slots { Slot }
 import ./wizard { Refusal, Wizard }
 
@@ -97,6 +97,38 @@ pub fn takes_a_fresh_page(session: Wizard<Int>, at: Size, answer: Int) -> Bool {
   }
 
   true
+}
+
+pub type Reply = answer(Int) | confirm | skip
+
+// Whether a reply is accepted, when the app hands in the record of the page that it came from.
+fn is_accepted(session: Wizard<Int>, drawn: Page<Int>, reply: Reply) -> Bool {
+  var after = copy session
+  {
+    match reply {
+      :answer(answer) => after.answer(drawn.key, answer, drawn.dependencies)
+      :confirm => after.confirm(drawn.key, drawn.dependencies)
+      :skip => after.skip(drawn.key, drawn.dependencies)
+    }
+  } catch _ {
+    return false
+  }
+
+  true
+}
+
+// However old a page is, a reply from it never confirms, replaces or erases an answer that it
+// didn't show.
+pub proof fn unseen_answers_are_spared(
+  session: Wizard<Int>,
+  at: Size,
+  drawn: Page<Int>,
+  reply: Reply,
+) {
+  require at < session.route().size and session.route()[at].key == drawn.key
+  claim if is_accepted(session, drawn, reply) and session.route()[at].answer() is some(present) {
+    drawn.answer() == present or reply == :answer(present)
+  }
 }
 
 // The list tells just what cancelling then does, and is never out of date when it's fresh.

@@ -158,8 +158,8 @@ pub fn obstacle(sheets: [Sheet], position: Int) -> StepKey? {
   none
 }
 
-// Returns false if there's no page to go back to. A reply may say which inputs its page showed.
-pub fn Model.act(edit self, action: Action, shown: Answers<Text>?) -> Bool fails Refusal {
+// Returns false if there's no page to go back to. A reply may come with the sheet that they saw.
+pub fn Model.act(edit self, action: Action, shown: Sheet?) -> Bool fails Refusal {
   sheets = @sheets()
   if action is :back {
     if @position == 0 { return false }
@@ -186,8 +186,8 @@ pub fn Model.act(edit self, action: Action, shown: Answers<Text>?) -> Bool fails
   }
 
   if obstacle(sheets, at) is some(key) { fail :unfinished(key) }
-  if action is :answer(_, _) | :confirm(_) | :skip(_) and shown is some(record) {
-    check_shown(sheets[at], record.by_key)
+  if action is :answer(_, _) | :confirm(_) | :skip(_) and shown is some(seen) {
+    check_shown(sheets[at], seen, action)
   }
 
   before = Snapshot { answers: @answers, seen: @seen }
@@ -291,10 +291,19 @@ pub fn Model.change_form(edit self, take parts: List<Part<Text>>) {
   @open(position)
 }
 
-// The inputs that differ are named in alphabetical order.
-fn check_shown(sheet: Sheet, shown: Map<StepKey, Text>) fails Refusal {
-  if shown == sheet.inputs { return }
-  fail :out_of_date(sheet.key, differences(shown, sheet.inputs).keys().sorted_by(key => "{key}"))
+// What differs is named in alphabetical order.
+fn check_shown(sheet: Sheet, shown: Sheet, action: Action) fails Refusal {
+  var changed = differences(shown.inputs, sheet.inputs)
+  is_double_click = match action {
+    :answer(_, answer) => sheet.answer == answer
+    :skip(_) => sheet.answer is none
+    else => false
+  }
+
+  if sheet.answer != shown.answer and not is_double_click { changed.add(sheet.key) }
+  if not changed.is_empty() {
+    fail :out_of_date(sheet.key, changed.keys().sorted_by(key => "{key}"))
+  }
 }
 
 fn differences(seen: Map<StepKey, Text>, inputs: Map<StepKey, Text>) -> Set<StepKey> {

@@ -2,11 +2,14 @@ import json
 import random { Rng }
 import wizard { Answers, Difference, Draft, Form, Page, Progress, Refusal, StepKey, Wizard }
 import ./helpers { route, start }
-import ./model { Action, Model, State, compare, obstacle }
+import ./model { Action, Model, Sheet, State, compare, obstacle }
 import ./random_forms { random_answer, random_parts, revised }
 
 type Outcome = taken | at_first_page | refused(Refusal)
 type Preview = listed(List<Difference<Text>>) | refused(Refusal)
+
+// A page that was drawn earlier, as the wizard and the model each had it.
+type Tab { page: Page<Text>, sheet: Sheet }
 
 test "a wizard agrees with the model, whatever is done to it" (seed: u64) {
   parts = random_parts(seed)
@@ -34,19 +37,18 @@ test "a wizard agrees with the model when it's resumed under a changed form" (se
 }
 
 test "a wizard agrees with the model when replies come from pages drawn earlier" (seed: u64) {
-  var parts = random_parts(seed), tabs = List<Page<Text>>()
+  var parts = random_parts(seed), tabs = List<Tab>()
   var rng = random.new(~seed), session = start(parts), plain = Model { parts }
   for _ in 0..3 {
     for _ in 0..25 {
       act_on_both(edit rng, edit session, edit plain)
-      if rng.choice(session.route()) is some(page) { tabs.push(page) }
+      if rng.choice(plain.sheets()) is some(sheet) {
+        page = session.route().first_where(each => each.key == sheet.key) else panic("they agree")
+        tabs.push(Tab { page, sheet })
+      }
+
       if rng.choice(tabs) is some(tab) {
-        expect_same_outcome(
-          edit session,
-          edit plain,
-          random_entry(edit rng, tab.key),
-          tab.dependencies,
-        )
+        expect_same_outcome(edit session, edit plain, random_entry(edit rng, tab.page.key), tab)
       }
     }
 
@@ -165,13 +167,14 @@ fn expect_same_outcome(
   edit session: Wizard<Text>,
   edit plain: Model,
   action: Action,
-  shown: Answers<Text>?,
+  tab: read Tab?,
 ) {
+  shown: Answers<Text>? = tab?.page.dependencies
   before = session.draft()
   sheets = plain.sheets()
   foreseen = preview(session, action, shown)
   outcome = act(edit session, action, shown)
-  expect outcome == act_on_model(edit plain, action, shown)
+  expect outcome == act_on_model(edit plain, action, tab?.sheet)
   expect outcome == :taken or session.draft() == before
   expect_same(session, plain)
   match foreseen {
@@ -259,13 +262,13 @@ fn preview(session: Wizard<Text>, action: Action, shown: Answers<Text>?) -> Prev
   :listed(list)
 }
 
-// No order is promised for the dependencies that differ, so they're put in the model's.
+// No order is promised for the pages that differ, so they're put in the model's.
 fn in_model_order(refusal: Refusal) -> Refusal {
   :out_of_date(key, changed) = refusal else return refusal
   :out_of_date(key, changed.sorted_by(other => "{other}"))
 }
 
-fn act_on_model(edit plain: Model, action: Action, shown: Answers<Text>?) -> Outcome {
+fn act_on_model(edit plain: Model, action: Action, shown: Sheet?) -> Outcome {
   is_taken = plain.act(action, shown) catch refusal { return :refused(refusal) }
   if is_taken { :taken } else { :at_first_page }
 }
