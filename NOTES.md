@@ -14,7 +14,7 @@ None.
 5. After a change from the review page, I'm only taken to the steps that the change affected.
 6. One person's answers never end up under another person.
 7. Progress counts only what's really done, and never says 100% while there's something left to do.
-8. When an app hands in what my page showed, my answer, confirmation or skip is never taken as based on anything else.
+8. When an app hands in what my page showed, my answer, confirmation or skip is never taken as based on anything else, and I never confirm, replace or erase an answer that I didn't see.
 9. A call that's refused as out of date changes nothing, and the same page, drawn afresh, isn't out of date.
 10. Cancelling puts back exactly what I had when the change began, and keeps nothing that I entered since.
 11. The list names every page that cancelling would add, remove or give another answer, and a preview tells the truth about the call.
@@ -30,7 +30,7 @@ None.
 - An answer that's invalid or waiting to be confirmed still decides the route after it, so later pages don't vanish while it's corrected. An app's `items`, conditions and validators have to cope with any answer.
 - Only cancelling and erasing drop an answer that's set aside. Until then, a removed person's answers stay in the draft, and go to whoever is next given that id. An answer that's changed or skipped may also stay there, as what another was based on.
 - A page is out of date if a later form has added or dropped a dependency that has an answer, even if the page now depends on nothing.
-- An answer that holds a NaN is refused, since it never equals itself.
+- An answer that holds a NaN is refused, since it never equals itself. If a draft brings one, a page that showed it can still replace it.
 - Jumping past an unanswered optional step skips it. A skipped step is offered again if its dependencies change.
 - During a change from the review, Back retraces the steps that the change led through. From the first of them, or from the review itself, it goes to the previous step on the route.
 - Reordering a list marks nothing, apart from the steps that depend on the list itself. But an answer becomes invalid if its validator refuses it in the new order.

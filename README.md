@@ -169,10 +169,10 @@ fn main() {
 ## Pages that go out of date
 **If answers can change while a page is open, hand in what the page showed.** Every web app needs to, since a second tab or the Back button can submit an old page, and so does one with several windows or devices. An app that shows one page at a time and draws it after each call, as the demo does, needn't.
 
-A page's `dependencies` are the record of what it showed. Keep them when you draw it, and pass them to `answer`, `confirm` or `skip` as `shown`. They can be written as JSON or bytes whenever a draft can.
+A page's `record()` is a `PageRecord` of what it shows. Keep it when you draw the page, and pass it to `answer`, `confirm` or `skip` as `shown`. It can be written as JSON or bytes whenever a draft can.
 
 ```stet
-import forms/wizard { Answers, Form, Step, StepKey, Wizard }
+import forms/wizard { Form, PageRecord, Step, StepKey, Wizard }
 import json
 
 fn main() {
@@ -184,13 +184,13 @@ fn main() {
 
   // One request draws the pay page, and sends the record with it, as in a hidden field.
   page = session.current() else return
-  hidden_field = json.encode(page.dependencies)
+  hidden_field = json.encode(page.record())
 
   // Another tab changes the currency.
   session.answer(StepKey("currency"), "EUR")
 
   // A later request takes the reply from the page that still says pounds.
-  shown = json.decode<Answers<Text>>(hidden_field)
+  shown = json.decode<PageRecord<Text>>(hidden_field)
   session.answer(StepKey("pay"), "900", shown) catch refusal {
     // the page for pay is out of date: currency changed after it was shown
     Console.print("{refusal}")
@@ -198,10 +198,18 @@ fn main() {
 }
 ```
 
-If a dependency's answer is now different, gained or lost, the call fails with `:out_of_date(key, changed)`, and you should draw the page again. A change that was undone doesn't count, nor does the order of a repeated step's answers, or the page's own answer. A page that's off the route or past an unfinished one is refused as that first. Any objection to the reply itself comes last.
+If the page is no longer as it was shown, the call and its preview fail with `:out_of_date(key, changed)`, and you should draw the page again.
+
+| What's different | `changed` |
+|-|-|
+| A dependency's answer is another, or is gained or lost. | Has the dependency's key. |
+| The page's own answer is another. Unanswered and skipped are the same blank. | Has `key`. |
+
+A change that was undone doesn't count, nor does the order of a repeated step's answers. **A double click is harmless,** since the page's own answer doesn't count against giving the answer that it has now, or skipping it when it's blank now. A page that's off the route or past an unfinished one is refused as that first. Any objection to the reply itself comes last.
 
 - **With no record, nothing is checked,** and a reply is taken as based on the present dependencies. So refuse a request whose record is missing or can't be read, and don't pass on the none from `try_decode`.
 - **Keep a record for each page that you draw.** One for the whole session would be replaced by the next tab. It holds answers, so keep it as private as the page.
+- **If your app passed `page.dependencies` as `shown`,** pass `page.record()` instead, and keep and read it as a `PageRecord<A>` and not an `Answers<A>`. A record in the earlier form can't be read, so draw its page again. Also expect `key` itself in `changed`.
 - A record doesn't say which lists its page was in. If a new form moves a step to another list, give the step a new id, or a reply from an old page goes to that list's item with the same id.
 
 ## What's proved
@@ -219,8 +227,8 @@ If a dependency's answer is now different, gained or lost, the call fails with `
 
 **Calls**
 - Nobody can open, answer or be on a page that's past an unfinished required one, or past an answer that's marked as invalid or for confirmation. `reachable()` lists all the pages that aren't past one of those, and `finish` succeeds exactly when the route has none.
-- If you pass `shown`, then `answer`, `confirm` and `skip` are refused as out of date exactly if the page is reachable and its dependencies differ from those shown. The refusal names the page and just those that differ. A page that has just been drawn is never out of date.
-- A reply that's accepted is based on just the dependencies in `shown`. The page's own answer isn't checked, so `confirm` keeps the present one, even if the page showed another.
+- If you pass `shown`, then `answer`, `confirm` and `skip` are refused as out of date exactly if the page is reachable, and either its dependencies differ from those shown, or its own answer does and the reply doesn't just repeat the present answer or blank. The refusal names the page and just what differs. A page that has just been drawn is never out of date.
+- A reply that's accepted is based on just the dependencies in `shown`. It never confirms, replaces or erases an answer that the page didn't show, however old the page is.
 - On a reachable page that isn't out of date, `answer` is accepted exactly if the answer is valid, `confirm` if the page has an answer that's still valid, and `skip` if it's optional. Each leaves that page done.
 - They then move to the next page. Once the review has been seen, they move to the first page that isn't done, or else to the review. That page is always new to the route, wasn't done before, or depends on something that has changed.
 - `go_to` and `go_to_review` land where they're asked to. `back` moves to an earlier page, unless it's on the first.

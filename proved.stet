@@ -5,7 +5,7 @@ import ./differences { Difference, are_just_the_differences, differences_between
 import ./forms { Form, Part, Step }
 import ./routes { Entry, Page, live_route }
 import ./slots { Slot }
-import ./wizard { Refusal, Wizard }
+import ./wizard { PageRecord, Refusal, Wizard }
 
 // A step that has no condition is always asked, and is required if the form says so.
 pub proof fn no_plain_step_is_left_out(
@@ -84,15 +84,15 @@ pub fn takes_a_fresh_page(session: Wizard<Int>, at: Size, answer: Int) -> Bool {
 
   page = session.route()[at]
   var answered = copy session, confirmed = copy session, skipped = copy session
-  answered.answer(page.key, answer, page.dependencies) catch refusal {
+  answered.answer(page.key, answer, page.record()) catch refusal {
     if refusal is :out_of_date(_, _) { return false }
   }
 
-  confirmed.confirm(page.key, page.dependencies) catch refusal {
+  confirmed.confirm(page.key, page.record()) catch refusal {
     if refusal is :out_of_date(_, _) { return false }
   }
 
-  skipped.skip(page.key, page.dependencies) catch refusal {
+  skipped.skip(page.key, page.record()) catch refusal {
     if refusal is :out_of_date(_, _) { return false }
   }
 
@@ -106,9 +106,9 @@ fn is_accepted(session: Wizard<Int>, drawn: Page<Int>, reply: Reply) -> Bool {
   var after = copy session
   {
     match reply {
-      :answer(answer) => after.answer(drawn.key, answer, drawn.dependencies)
-      :confirm => after.confirm(drawn.key, drawn.dependencies)
-      :skip => after.skip(drawn.key, drawn.dependencies)
+      :answer(answer) => after.answer(drawn.key, answer, drawn.record())
+      :confirm => after.confirm(drawn.key, drawn.record())
+      :skip => after.skip(drawn.key, drawn.record())
     }
   } catch _ {
     return false
@@ -149,7 +149,7 @@ pub fn previews_an_answer(
   session: Wizard<Int>,
   key: StepKey,
   answer: Int,
-  shown: Answers<Int>?,
+  shown: PageRecord<Int>?,
 ) -> ProofOnly<Bool> {
   claim result
 
@@ -166,7 +166,7 @@ pub fn previews_an_answer(
 pub fn previews_a_skip(
   session: Wizard<Int>,
   key: StepKey,
-  shown: Answers<Int>?,
+  shown: PageRecord<Int>?,
 ) -> ProofOnly<Bool> {
   claim result
 
@@ -231,7 +231,7 @@ pub fn make_every_call(
   take parts: List<Part<Int>>,
   key: StepKey,
   answer: Int,
-  shown: Answers<Int>?,
+  shown: PageRecord<Int>?,
   list: List<Difference<Int>>?,
 ) -> Int? {
   form = Form.new(parts)

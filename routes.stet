@@ -9,6 +9,7 @@ import ./conditions { Condition, Verdict, all_of, certain, ignores_other_steps }
 import ./declared { Filled, Subject, keys_are_unique, keys_of, without_repeats }
 import ./forms { Form, Part, Section, Step }
 import ./progress { Outlook }
+import ./records { PageRecord }
 import ./slots { Slot }
 import ./visits { Visit, Visits }
 
@@ -98,6 +99,9 @@ pub fn Page.answer(self) -> A? {
     :unanswered | :skipped => none
   }
 }
+
+// What the page shows. Keep it when you draw the page, and hand it in with the reply.
+pub fn Page.record(self) -> PageRecord<A> { PageRecord<A>.of(self) }
 
 fn Page.given(self) -> Given<A>? { Given { key: @key, answer: try @answer() } }
 

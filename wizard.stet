@@ -18,6 +18,7 @@ import ./declared { Filled, Subject, all_pages_stay, earlier_pages_stay, keys_of
 import ./differences { differences_between }
 import ./forms
 import ./progress
+import ./records
 import ./routes { Entry, Route, live_route }
 import ./slots { Slot, carries_over, with_lists }
 
@@ -32,6 +33,7 @@ pub type Section<A> = forms.Section<A>
 pub type Condition<A> = conditions.Condition<A>
 
 pub type Page<A> = routes.Page<A>
+pub type PageRecord<A> = records.PageRecord<A>
 pub type Status<A> = routes.Status<A>
 pub type Progress = progress.Progress
 pub type Outlook = progress.Outlook
@@ -43,7 +45,8 @@ pub type Refusal =
   | not_on_route(StepKey)
   // This step is in the way, and has to be dealt with first.
   | unfinished(StepKey)
-  // These dependencies aren't as the page showed them, so it has to be drawn again.
+  // These answers aren't as the page showed them, so it has to be drawn again. They're its
+  // dependencies', and its own if `key` is among them.
   | out_of_date(key: StepKey, changed: List<StepKey>)
   | nothing_to_confirm(StepKey)
   | not_optional(StepKey)
@@ -58,8 +61,8 @@ pub Refusal is Shown {
       :not_on_route(key) => "{key} isn't on the route"
       :unfinished(key) => "{key} has to be finished first"
       :out_of_date(key, changed) => {
-        names = changed.map(dependency => "{dependency}").join(", ")
-        "the page for {key} is out of date: {names} changed after it was shown"
+        names = changed.map(each => if each == key { "its own answer" } else { "{each}" })
+        "the page for {key} is out of date: {names.join(", ")} changed after it was shown"
       }
       :nothing_to_confirm(key) => "{key} has no answer to confirm"
       :not_optional(key) => "{key} can't be skipped"
@@ -220,15 +223,17 @@ pub fn Wizard.can_finish(self) -> Bool {
 // the next one that isn't done instead, or back to the review.
 //
 // The step is named, so that a page that's submitted twice, or from an old tab, can't answer some
-// other step. `shown` is the page's `dependencies` from when it was drawn. If it's given, and they
-// now differ from it, the answer is refused as out of date.
-pub fn Wizard.answer(edit self, key: StepKey, take answer: A, shown: Answers<A>? = none)
+// other step. `shown` is the page's `record()` from when it was drawn. If it's given, and the page
+// now differs from it, the answer is refused as out of date. So that a double click is harmless,
+// only the dependencies count if this is the answer that the page has now.
+pub fn Wizard.answer(edit self, key: StepKey, take answer: A, shown: PageRecord<A>? = none)
     fails Refusal {
   // A valid answer from a reachable page that's up to date is always accepted, and no other is.
-  claim succeeds == ((old self).can_reply(key, shown) and (old self).takes(key, old answer))
-  claim (fails :out_of_date(_, _)) == (old self).is_out_of_date(key, shown)
+  claim succeeds
+    == ((old self).can_reply(key, shown, :answer(old answer)) and (old self).takes(key, old answer))
+  claim (fails :out_of_date(_, _)) == (old self).is_out_of_date(key, shown, :answer(old answer))
   claim if fails :out_of_date(named, changed) {
-    named == key and (old self).differs_in(key, shown, changed)
+    named == key and (old self).differs_in(key, shown, :answer(old answer), changed)
   }
 
   claim if succeeds { @is_based_on(key, shown) }
@@ -241,7 +246,8 @@ pub fn Wizard.answer(edit self, key: StepKey, take answer: A, shown: Answers<A>?
   claim keeps_answers(old @entries, @entries, except_for: @form.index.slot(key))
   claim if succeeds { @tracks_change(old self, key) }
 
-  at = @reach_as_shown(key, shown)
+  at = @reach(key)
+  @check_shown(at, shown, is_repeat: @live.pages[at].answer() == some(answer))
   if @form.index.steps[key.step].objection(answer, @live.pages[at].dependencies) is some(reason) {
     fail :invalid(key, reason)
   }
@@ -251,14 +257,14 @@ pub fn Wizard.answer(edit self, key: StepKey, take answer: A, shown: Answers<A>?
 
 // Keeps a reachable step's answer as it is, and moves on from it. It has to still be valid.
 // `shown` is as for `answer`.
-pub fn Wizard.confirm(edit self, key: StepKey, shown: Answers<A>? = none) fails Refusal {
+pub fn Wizard.confirm(edit self, key: StepKey, shown: PageRecord<A>? = none) fails Refusal {
   claim succeeds
-    == ((old self).can_reply(key, shown)
+    == ((old self).can_reply(key, shown, :confirm)
       and (old self).answer_to(key) is some(kept)
       and (old self).takes(key, kept))
-  claim (fails :out_of_date(_, _)) == (old self).is_out_of_date(key, shown)
+  claim (fails :out_of_date(_, _)) == (old self).is_out_of_date(key, shown, :confirm)
   claim if fails :out_of_date(named, changed) {
-    named == key and (old self).differs_in(key, shown, changed)
+    named == key and (old self).differs_in(key, shown, :confirm, changed)
   }
 
   claim if succeeds { @is_based_on(key, shown) }
@@ -271,18 +277,20 @@ pub fn Wizard.confirm(edit self, key: StepKey, shown: Answers<A>? = none) fails 
   claim keeps_answers(old @entries, @entries, except_for: @form.index.slot(key))
   claim if succeeds { @tracks_change(old self, key) }
 
-  answer = @live.pages[@reach_as_shown(key, shown)].answer() else fail :nothing_to_confirm(key)
+  at = @reach(key)
+  @check_shown(at, shown, is_repeat: false)
+  answer = @live.pages[at].answer() else fail :nothing_to_confirm(key)
   @answer(key, answer)
 }
 
 // Leaves a reachable optional step blank, and moves on from it. Any answer that it had is erased.
 // `shown` is as for `answer`.
-pub fn Wizard.skip(edit self, key: StepKey, shown: Answers<A>? = none) fails Refusal {
+pub fn Wizard.skip(edit self, key: StepKey, shown: PageRecord<A>? = none) fails Refusal {
   claim succeeds
-    == ((old self).can_reply(key, shown) and (old self).page(key)?.is_required == false)
-  claim (fails :out_of_date(_, _)) == (old self).is_out_of_date(key, shown)
+    == ((old self).can_reply(key, shown, :skip) and (old self).page(key)?.is_required == false)
+  claim (fails :out_of_date(_, _)) == (old self).is_out_of_date(key, shown, :skip)
   claim if fails :out_of_date(named, changed) {
-    named == key and (old self).differs_in(key, shown, changed)
+    named == key and (old self).differs_in(key, shown, :skip, changed)
   }
 
   claim if succeeds { @is_based_on(key, shown) }
@@ -295,7 +303,8 @@ pub fn Wizard.skip(edit self, key: StepKey, shown: Answers<A>? = none) fails Ref
   claim keeps_answers(old @entries, @entries, except_for: @form.index.slot(key))
   claim if succeeds { @tracks_change(old self, key) }
 
-  at = @reach_as_shown(key, shown)
+  at = @reach(key)
+  @check_shown(at, shown, is_repeat: @live.pages[at].answer() is none)
   if @live.pages[at].is_required { fail :not_optional(key) }
   @enter(at, none)
 }
@@ -305,9 +314,9 @@ pub fn Wizard.preview_answer(
   self,
   key: StepKey,
   take answer: A,
-  shown: Answers<A>? = none,
+  shown: PageRecord<A>? = none,
 ) -> List<Difference<A>> fails Refusal {
-  claim succeeds == (@can_reply(key, shown) and @takes(key, old answer))
+  claim succeeds == (@can_reply(key, shown, :answer(old answer)) and @takes(key, old answer))
 
   var trial = copy self
   trial.answer(key, answer, shown)
@@ -315,9 +324,9 @@ pub fn Wizard.preview_answer(
 }
 
 // Lists what `skip` would do to the route, or is refused as it would be.
-pub fn Wizard.preview_skip(self, key: StepKey, shown: Answers<A>? = none) -> List<Difference<A>>
+pub fn Wizard.preview_skip(self, key: StepKey, shown: PageRecord<A>? = none) -> List<Difference<A>>
     fails Refusal {
-  claim succeeds == (@can_reply(key, shown) and @page(key)?.is_required == false)
+  claim succeeds == (@can_reply(key, shown, :skip) and @page(key)?.is_required == false)
 
   var trial = copy self
   trial.skip(key, shown)
@@ -475,13 +484,15 @@ fn Wizard.reach(self, key: StepKey) -> Size fails Refusal {
   at
 }
 
-// The position of a step that may be opened, and whose dependencies are still any that were shown.
-fn Wizard.reach_as_shown(self, key: StepKey, shown: Answers<A>?) -> Size fails Refusal {
-  at = @reach(key)
-  record = shown else return at
-  changed = @live.pages[at].dependencies.changes_since(record)
-  if not changed.is_empty() { fail :out_of_date(key, changed) }
-  at
+// Refuses a reply to the page at a position, if that isn't as it was shown. A repeat gives the
+// answer or the blank that the page has now, so it can't confirm or replace one that they didn't
+// see.
+fn Wizard.check_shown(self, at: Size, shown: PageRecord<A>?, is_repeat: Bool) fails Refusal {
+  record = shown else return
+  page = @live.pages[at]
+  var changed = page.dependencies.changes_since(record.dependencies)
+  if not is_repeat and not record.showed(page.answer()) { changed.push(page.key) }
+  if not changed.is_empty() { fail :out_of_date(page.key, changed) }
 }
 
 fn Wizard.check_way_to(self, target: Size) fails Refusal {
@@ -728,29 +739,54 @@ spec fn Wizard.can_open(self, key: StepKey) -> Bool {
   @live.pages.find_where(page => page.key == key) is some(at) and can_pass(@live.pages[..at])
 }
 
-spec fn Wizard.can_reply(self, key: StepKey, shown: Answers<A>?) -> Bool {
-  @can_open(key) and not @is_out_of_date(key, shown)
+spec type Reply<A: Owned + Copy + Equal> = answer(A) | confirm | skip
+
+spec fn Wizard.can_reply(self, key: StepKey, shown: PageRecord<A>?, reply: Reply<A>) -> Bool {
+  @can_open(key) and not @is_out_of_date(key, shown, reply)
 }
 
-// Whether a page can be opened, but its dependencies aren't those that were shown.
-spec fn Wizard.is_out_of_date(self, key: StepKey, shown: Answers<A>?) -> Bool {
+// Whether a page can be opened, but isn't as it was shown.
+spec fn Wizard.is_out_of_date(self, key: StepKey, shown: PageRecord<A>?, reply: Reply<A>) -> Bool {
   @can_open(key)
     and @page(key) is some(page)
     and shown is some(record)
-    and page.dependencies.by_key != record.by_key
+    and (page.dependencies.by_key != record.dependencies.by_key
+      or touches_unseen(page, record, reply))
 }
 
-// Whether these are just the dependencies of a page that aren't as they were shown.
-spec fn Wizard.differs_in(self, key: StepKey, shown: Answers<A>?, changed: [StepKey]) -> Bool {
+// Whether a reply would confirm, replace or erase an answer or a blank that wasn't shown.
+spec fn touches_unseen<A: Owned + Copy + Equal>(
+  page: Page<A>,
+  record: PageRecord<A>,
+  reply: Reply<A>,
+) -> Bool {
+  not record.showed(page.answer()) and match reply {
+    :answer(answer) => page.answer() != some(answer)
+    :confirm => true
+    :skip => page.answer() is not none
+  }
+}
+
+// Whether these are just the answers that make a page out of date.
+spec fn Wizard.differs_in(
+  self,
+  key: StepKey,
+  shown: PageRecord<A>?,
+  reply: Reply<A>,
+  changed: [StepKey],
+) -> Bool {
   @page(key) is some(page) and shown is some(record) and every other: StepKey {
-    changed.has(other) == (page.dependencies.by_key.get(other) != record.by_key.get(other))
+    changed.has(other)
+      == (page.dependencies.by_key.get(other) != record.dependencies.by_key.get(other)
+        or (other == key and touches_unseen(page, record, reply)))
   }
 }
 
 // Whether what's kept for a page is based on just what it showed, if that's known.
-spec fn Wizard.is_based_on(self, key: StepKey, shown: Answers<A>?) -> Bool {
+spec fn Wizard.is_based_on(self, key: StepKey, shown: PageRecord<A>?) -> Bool {
   record = shown else return true
-  filled(@form, @entries).entry(key) is some(entry) and entry.based_on.by_key == record.by_key
+  filled(@form, @entries).entry(key) is some(entry)
+    and entry.based_on.by_key == record.dependencies.by_key
 }
 
 spec fn Wizard.page(self, key: StepKey) -> Page<A>? {

@@ -67,7 +67,7 @@ fn make_every_call<A: Owned + Copy + Equal>(first: A, second: A) {
   form = Form<A>.new([:step(Step { id: "a", is_required: false })])
   var session = Wizard.resume(form, Wizard.new(form).draft())
   page = copy session.route()[0]
-  session.answer(page.key, first, page.dependencies)
+  session.answer(page.key, first, page.record())
   session.go_to(page.key)
   session.confirm(page.key)
   session.back()

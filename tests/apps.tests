@@ -1,7 +1,7 @@
 // An app that may save and resume between any two calls.
 import bytes
 import json
-import wizard { Answers, Draft, Form, Refusal, StepKey, Wizard }
+import wizard { Draft, Form, PageRecord, Refusal, StepKey, Wizard }
 
 // How an app keeps the draft, a list and a page's record from one request to the next.
 pub type Storage = in_memory | as_json | as_bytes
@@ -23,18 +23,18 @@ pub fn App.session(edit self) -> edit Wizard<Text> {
 }
 
 // A page that's open in a browser.
-pub data Tab { key: StepKey, shown: Answers<Text>? }
+pub data Tab { key: StepKey, shown: PageRecord<Text>? }
 
 pub type Reply = answer(Text) | confirm | skip
 
 pub fn App.draw(edit self, key: StepKey) -> Tab {
   page =
     @session().route().first_where(each => each.key == key) else panic("{key} is off the route")
-  record = page.dependencies
-  shown: Answers<Text>? = match @storage {
+  record = page.record()
+  shown: PageRecord<Text>? = match @storage {
     :in_memory => record
-    :as_json => json.try_decode<Answers<Text>>(json.encode(record))
-    :as_bytes => bytes.try_decode<Answers<Text>>(bytes.encode(record))
+    :as_json => json.try_decode<PageRecord<Text>>(json.encode(record))
+    :as_bytes => bytes.try_decode<PageRecord<Text>>(bytes.encode(record))
   }
 
   expect shown == record

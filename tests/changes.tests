@@ -88,7 +88,7 @@ test "cancelling from a list that's out of date is refused, and puts a page out 
   var app = household_app()
   app.session().answer(currency, "EUR")
   shown = app.list()
-  in_euros = app.kept.route()[2].dependencies
+  in_euros = app.kept.route()[2].record()
   app.session().answer(rent, "950")
   before = app.kept.draft()
   expect app.session().cancel(shown) fails :list_out_of_date

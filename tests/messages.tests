@@ -19,6 +19,11 @@ test "a page that's out of date names each dependency that differs" {
     == "the page for total is out of date: pay[p1], rent changed after it was shown"
 }
 
+test "a page that's out of date says if its own answer differs" {
+  expect refusal_text(:out_of_date(StepKey("rent"), [StepKey("rent")]))
+    == "the page for rent is out of date: its own answer changed after it was shown"
+}
+
 fn mistake_text(mistake: FormError) -> Text { "{mistake}" }
 
 test mistake_text {

@@ -1,7 +1,7 @@
 // Replies that come from a page that was drawn earlier, as in an old tab.
 import bytes
 import json
-import wizard { Answers, Form, Step, StepKey, Wizard }
+import wizard { Answers, Form, PageRecord, Step, StepKey, Wizard }
 import ./apps { App, Reply, Storage, Tab }
 import ./helpers { fill, list, plain, repeat, start, status }
 
@@ -10,7 +10,7 @@ test "an amount that was typed in pounds isn't sent in as euros" {
   fill(edit session, ["GBP"])
   in_pounds = session.route()[1]
   session.answer(StepKey("currency"), "EUR")
-  expect session.answer(in_pounds.key, "900", in_pounds.dependencies) fails :out_of_date(_, _)
+  expect session.answer(in_pounds.key, "900", in_pounds.record()) fails :out_of_date(_, _)
   expect not session.can_finish()
 }
 
@@ -56,14 +56,14 @@ test "any reply from a page that's out of date is refused as that, until it's dr
   expect status(app.kept, "pay[p1]") == :answered("900")
 }
 
-test "a change that was undone doesn't count, and nor does the page's own answer" {
+test "a change that was undone doesn't count" {
   var app = app_after([])
   tab = app.draw(pay("p1"))
   app.set(currency, "EUR")
   app.set(currency, "GBP")
   expect app.send(tab, :answer("900")) is none
-  expect app.send(tab, :answer("950")) is none
-  expect status(app.kept, "pay[p1]") == :answered("950")
+  expect app.send(tab, :answer("950")) == :out_of_date(pay("p1"), [pay("p1")])
+  expect status(app.kept, "pay[p1]") == :answered("900")
 }
 
 test "a marked answer can't be confirmed under a currency that wasn't shown" {
@@ -120,11 +120,13 @@ test "a page that's off the route or can't be reached is refused as that first" 
   expect app.send(tab, reply) == :not_on_route(pay("p2"))
 }
 
-test "a page that depends on nothing is never out of date" {
+test "a page that depends on nothing is only out of date by its own answer" {
   var app = app_after([])
   tab = app.draw(people)
   app.set(currency, "EUR")
   app.set(people, "p3")
+  expect app.send(tab, :answer("p1")) == :out_of_date(people, [people])
+  app.set(people, "p1 p2")
   expect app.send(tab, :answer("p1")) is none
 }
 
@@ -135,7 +137,7 @@ test "a page is out of date if a later form adds or drops one of its dependencie
   (earlier, later) = each((with_currency, without), (without, with_currency))
   var session = Wizard.new(earlier)
   fill(edit session, ["GBP"])
-  shown = session.route()[1].dependencies
+  shown = session.route()[1].record()
   session = Wizard.resume(later, session.draft())
   expect session.answer(total, "900", shown) fails :out_of_date(_, changed)
     and changed == [currency]
@@ -148,11 +150,11 @@ test "a record of floats or blanks reads back as what was shown" {
   ]))
   rates: List<F64?> = [none, 0.1 + 0.2, -0.0, 5e-324, F64.max_value(), F64.infinity()]
   session.answer(StepKey("rate"), rates[each(0..rates.size)])
-  record = session.route()[1].dependencies
+  record = session.route()[1].record()
   shown = if each(true, false) {
-    json.decode<Answers<F64?>>(json.encode(record))
+    json.decode<PageRecord<F64?>>(json.encode(record))
   } else {
-    bytes.try_decode<Answers<F64?>>(bytes.encode(record)) else panic("a record reads back")
+    bytes.try_decode<PageRecord<F64?>>(bytes.encode(record)) else panic("a record reads back")
   }
 
   session.answer(total, 900.0, shown)

@@ -1,5 +1,7 @@
 // Replies from a page whose own answer has changed since it was drawn.
-import wizard { Form, Step, StepKey, Wizard }
+import bytes
+import json
+import wizard { Answers, Draft, Form, PageRecord, Step, StepKey, Wizard }
 import ./apps { App, Reply, Storage, Tab }
 import ./helpers { fill, list, place, plain, repeat, status }
 import ./household { currency, note, people, rent }
@@ -87,4 +89,35 @@ test "with no record, a page's own answer isn't checked" {
   var app = on_review()
   expect app.send(Tab { key: note, shown: none }, each(Reply.answer("other"), :confirm, :skip))
     is none
+}
+
+test "a record tells an app's own none from a blank" {
+  var session = Wizard.new(Form<Int?>.new([:step(Step { id: "note", is_required: false })]))
+  blank = session.route()[0].record()
+  session.answer(note, none)
+  filled = session.route()[0].record()
+  expect json.decode<PageRecord<Int?>>(json.encode(filled)) == filled
+  expect bytes.try_decode<PageRecord<Int?>>(bytes.encode(filled)) == filled
+  expect session.skip(note, json.decode<PageRecord<Int?>>(json.encode(blank))) fails :out_of_date(
+    _, _,
+  )
+}
+
+test "a NaN from a draft can be replaced from the page that shows it" {
+  form = Form<F64>.new([:step(Step { id: "rent" })])
+  var session = Wizard.new(form)
+  session.answer(rent, 900.5)
+  saved = json.encode(session.draft()).replace("900.5", `"NaN"`)
+  session = Wizard.resume(form, json.decode<Draft<F64>>(saved))
+  shown = session.route()[0].record()
+  expect session.confirm(rent, shown) fails :invalid(_, _)
+  session.answer(rent, 800.0, shown)
+  expect session.answer(rent, 950.0, shown) fails :out_of_date(_, _)
+}
+
+// It would be taken for a blank page's.
+test "a record from when it was just the dependencies can't be read" {
+  earlier = Answers<Text> { by_key: each(Map(), Map.of_pairs([(currency, "GBP")])) }
+  expect json.try_decode<PageRecord<Text>>(json.encode(earlier)) is none
+  expect bytes.try_decode<PageRecord<Text>>(bytes.encode(earlier)) is none
 }

@@ -28,7 +28,7 @@ test "a preview is refused just as its call would be" {
   expect session.preview_skip(rent) fails :not_optional(_)
   expect session.preview_answer(pay("p1"), "900") fails :not_on_route(_)
 
-  in_pounds = session.route()[2].dependencies
+  in_pounds = session.route()[2].record()
   session.answer(currency, "EUR")
   expect session.preview_answer(rent, "950", in_pounds) fails :out_of_date(_, _)
   expect session.preview_skip(rent, in_pounds) fails :out_of_date(_, _)

@@ -1,6 +1,6 @@
 import json
 import random { Rng }
-import wizard { Answers, Difference, Draft, Form, Page, Progress, Refusal, StepKey, Wizard }
+import wizard { Difference, Draft, Form, Page, PageRecord, Progress, Refusal, StepKey, Wizard }
 import ./helpers { route, start }
 import ./model { Action, Model, Sheet, State, compare, obstacle }
 import ./random_forms { random_answer, random_parts, revised }
@@ -169,7 +169,7 @@ fn expect_same_outcome(
   action: Action,
   tab: read Tab?,
 ) {
-  shown: Answers<Text>? = tab?.page.dependencies
+  shown: PageRecord<Text>? = tab?.page.record()
   before = session.draft()
   sheets = plain.sheets()
   foreseen = preview(session, action, shown)
@@ -228,7 +228,7 @@ fn state_of(page: Page<Text>) -> State {
   }
 }
 
-fn act(edit session: Wizard<Text>, action: Action, shown: Answers<Text>? = none) -> Outcome {
+fn act(edit session: Wizard<Text>, action: Action, shown: PageRecord<Text>? = none) -> Outcome {
   {
     match action {
       :answer(key, answer) => session.answer(key, answer, shown)
@@ -248,7 +248,7 @@ fn act(edit session: Wizard<Text>, action: Action, shown: Answers<Text>? = none)
 }
 
 // Only an answer or a skip has a preview.
-fn preview(session: Wizard<Text>, action: Action, shown: Answers<Text>?) -> Preview? {
+fn preview(session: Wizard<Text>, action: Action, shown: PageRecord<Text>?) -> Preview? {
   list = {
     match action {
       :answer(key, answer) => session.preview_answer(key, answer, shown)

@@ -1,0 +1,24 @@
+// What a page showed, which an app hands in with the reply to it.
+import bytes { Bytes }
+import json { Json }
+import ./answers { Answers, StepKey }
+import ./routes { Page }
+
+pub type PageRecord<A: Owned + Copy + Equal> {
+  internal readonly answer: A?,  // This is none if the page was unanswered or skipped.
+  internal readonly dependencies: Answers<A>,
+}
+
+pub PageRecord<A: Json> is Json
+pub PageRecord<A: Bytes<For>> is Bytes
+pub PageRecord is Equal
+
+internal fn PageRecord.of(page: Page<A>) -> PageRecord<A> {
+  PageRecord { answer: page.answer(), dependencies: page.dependencies }
+}
+
+// Whether it showed this as the page's own answer. A draft may bring one that holds a NaN, and so
+// never equals itself, and it has to be possible to replace that.
+internal fn PageRecord.showed(self, answer: A?) -> Bool {
+  @answer == answer or (@answer != @answer and answer != answer)
+}
