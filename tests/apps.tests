@@ -22,6 +22,12 @@ pub fn App.session(edit self) -> edit Wizard<Text> {
   @kept
 }
 
+// Carries on under another version of the form.
+pub fn App.change_form(edit self, take form: Form<Text>) {
+  @kept = Wizard.resume(form, @session().draft())
+  @form = form
+}
+
 // A page that's open in a browser.
 pub data Tab { key: StepKey, shown: PageRecord<Text>? }
 
