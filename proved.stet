@@ -5,7 +5,7 @@ import ./differences { Difference, are_just_the_differences, differences_between
 import ./forms { Form, Part, Step }
 import ./routes { Entry, Page, live_route }
 import ./slots { Slot }
-import ./wizard { PageRecord, Refusal, Wizard }
+import ./wizard { Draft, PageRecord, Refusal, Wizard }
 
 // A step that has no condition is always asked, and is required if the form says so.
 pub proof fn no_plain_step_is_left_out(
@@ -128,6 +128,25 @@ pub proof fn unseen_answers_are_spared(
   require at < session.route().size and session.route()[at].key == drawn.key
   claim if is_accepted(session, drawn, reply) and session.route()[at].answer() is some(present) {
     drawn.answer() == present or reply == :answer(present)
+  }
+}
+
+// Whichever form a page was drawn under, a reply from it is only accepted about the same items of
+// the same lists.
+pub proof fn replies_stay_with_their_lists(
+  earlier: Form<Int>,
+  entries: Map<Slot, Entry<Int>>,
+  at: Size,
+  later: Form<Int>,
+  draft: Draft<Int>,
+  reply: Reply,
+) {
+  spec pages = live_route(earlier, entries).pages
+
+  require at < pages.size
+
+  claim if is_accepted(Wizard.resume(later, draft), pages[at], reply) {
+    later.index.slot(pages[at].key) == earlier.index.slot(pages[at].key)
   }
 }
 

@@ -293,6 +293,8 @@ pub fn Model.change_form(edit self, take parts: List<Part<Text>>) {
 
 // What differs is named in alphabetical order.
 fn check_shown(sheet: Sheet, shown: Sheet, action: Action) fails Refusal {
+  if shown.topic() != sheet.topic() { fail :out_of_date(sheet.key, []) }
+
   var changed = differences(shown.inputs, sheet.inputs)
   is_double_click = match action {
     :answer(_, answer) => sheet.answer == answer

@@ -1,7 +1,7 @@
 // Makes small random forms. They have few possible answers, so branches often close and reopen.
 import random { Rng }
 import wizard { Answers, Condition, Part, Section, Step }
-import ./helpers { words }
+import ./helpers { repeat, words }
 
 const answers: List<Text> = ["a", "b", "a b", "b a", "", "a a"]
 
@@ -41,6 +41,32 @@ fn revised_step(edit rng: Rng, take step: Step<Text>) -> Step<Text> {
   }
 
   step
+}
+
+// Versions of one form, each of which repeats one step over lists that are drawn afresh. The lists
+// share their ids, and each step depends on those before it.
+pub fn versions_with_moves(edit rng: Rng, count: Int) -> List<List<Part<Text>>> {
+  ids: List<Text> = ["age", "pay", "total"]
+  var parts: List<Part<Text>> = [helpers.list("adults"), helpers.list("children")]
+  for at in 0..ids.size { parts.push(repeated(edit rng, ids, at)) }
+
+  var versions = List<List<Part<Text>>>()
+  for _ in 0..count {
+    versions.push(parts)
+    at = rng.below(ids.size)
+    parts[2 + at] = repeated(edit rng, ids, at)
+  }
+
+  versions
+}
+
+fn repeated(edit rng: Rng, ids: [Text], at: Int) -> Part<Text> {
+  step = Step<Text> { id: ids[at], depends_on: ids[..at], is_required: rng.below(3) > 0 }
+  var part = Part<Text>.step(step)
+  var lists: List<Text> = ["adults", "children"]
+  rng.shuffle(edit lists)
+  for around in lists[..rng.below(3)] { part = repeat(around, [part]) }
+  part
 }
 
 type Maker {

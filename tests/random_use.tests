@@ -3,7 +3,7 @@ import random { Rng }
 import wizard { Difference, Draft, Form, Page, PageRecord, Progress, Refusal, StepKey, Wizard }
 import ./helpers { route, start }
 import ./model { Action, Model, Sheet, State, compare, obstacle }
-import ./random_forms { random_answer, random_parts, revised }
+import ./random_forms { random_answer, random_parts, revised, versions_with_moves }
 
 type Outcome = taken | at_first_page | refused(Refusal)
 type Preview = listed(List<Difference<Text>>) | refused(Refusal)
@@ -40,22 +40,24 @@ test "a wizard agrees with the model when replies come from pages drawn earlier"
   var parts = random_parts(seed), tabs = List<Tab>()
   var rng = random.new(~seed), session = start(parts), plain = Model { parts }
   for _ in 0..3 {
-    for _ in 0..25 {
-      act_on_both(edit rng, edit session, edit plain)
-      if rng.choice(plain.sheets()) is some(sheet) {
-        page = session.route().first_where(each => each.key == sheet.key) else panic("they agree")
-        tabs.push(Tab { page, sheet })
-      }
-
-      if rng.choice(tabs) is some(tab) {
-        expect_same_outcome(edit session, edit plain, random_entry(edit rng, tab.page.key), tab)
-      }
-    }
+    for _ in 0..25 { act_with_tabs(edit rng, edit session, edit plain, edit tabs) }
 
     // The tabs stay open while the form changes.
     parts = revised(edit rng, parts)
     session = Wizard.resume(Form.new(parts), session.draft())
     plain.change_form(parts)
+  }
+}
+
+test "a wizard agrees with the model when steps move to other lists" (seed: u64) {
+  var rng = random.new(seed), tabs = List<Tab>()
+  versions = versions_with_moves(edit rng, 6)
+  var session = start(versions[0]), plain = Model { parts: versions[0] }
+  for parts in versions {
+    session = Wizard.resume(Form.new(parts), session.draft())
+    plain.change_form(parts)
+    expect_same(session, plain)
+    for _ in 0..12 { act_with_tabs(edit rng, edit session, edit plain, edit tabs) }
   }
 }
 
@@ -161,6 +163,24 @@ fn complete(edit rng: Rng, edit session: Wizard<Text>) {
 fn act_on_both(edit rng: Rng, edit session: Wizard<Text>, edit plain: Model) {
   action = random_action(edit rng, session)
   expect_same_outcome(edit session, edit plain, action, none)
+}
+
+// Also opens a page in a new tab, and replies from one of the tabs.
+fn act_with_tabs(
+  edit rng: Rng,
+  edit session: Wizard<Text>,
+  edit plain: Model,
+  edit tabs: List<Tab>,
+) {
+  act_on_both(edit rng, edit session, edit plain)
+  if rng.choice(plain.sheets()) is some(sheet) {
+    page = session.route().first_where(each => each.key == sheet.key) else panic("they agree")
+    tabs.push(Tab { page, sheet })
+  }
+
+  if rng.choice(tabs) is some(tab) {
+    expect_same_outcome(edit session, edit plain, random_entry(edit rng, tab.page.key), tab)
+  }
 }
 
 fn expect_same_outcome(
