@@ -1,10 +1,7 @@
 # Notes
 
 ## Open questions
-None.
-
-## Known fault
-- Rule 6 is broken by a reply from a page whose step has since moved to another list, even when a record is handed in. If `age` moves from adults to children while adult 1's page is open, the reply is taken as child 1's, since only dependencies count, and a key doesn't name its lists. The owner has ruled that rule 6 covers this, and has left mending it for later. README.md warns of it.
+- Which refusal should a reply get if its step has moved to other lists, and its key is now off the route or past an unfinished step? It's refused as that, like any other old page, and not as out of date, since the app couldn't draw the page again.
 
 ## Rules that must always hold
 1. Nobody gets past a required step that they haven't finished.
@@ -12,7 +9,7 @@ None.
 3. An answer that was set aside isn't lost: it comes back when its branch does. There are two exceptions: cancelling a change drops what was entered during it, and erasing drops all that I've taken back.
 4. If something that my answer depended on has changed, I have to confirm it before I can finish.
 5. After a change from the review page, I'm only taken to the steps that the change affected.
-6. One person's answers never end up under another person.
+6. One person's answers never end up under another person, even from a page that was open when the form changed, if the app hands in its record.
 7. Progress counts only what's really done, and never says 100% while there's something left to do.
 8. When an app hands in what my page showed, my answer, confirmation or skip is never taken as based on anything else, and I never confirm, replace or erase an answer that I didn't see.
 9. A call that's refused as out of date changes nothing, and the same page, drawn afresh, isn't out of date.

@@ -204,20 +204,20 @@ If the page is no longer as it was shown, the call and its preview fail with `:o
 |-|-|
 | A dependency's answer is another, or is gained or lost. | Has the dependency's key. |
 | The page's own answer is another. Unanswered and skipped are the same blank. | Has `key`. |
+| A later form repeats the step over other lists, or nests them in another order. Or the record is another page's. | Is empty. Don't offer the reply again, since it may be about someone else. |
 
 A change that was undone doesn't count, nor does the order of a repeated step's answers. **A double click is harmless,** since the page's own answer doesn't count against giving the answer that it has now, or skipping it when it's blank now. A page that's off the route or past an unfinished one is refused as that first. Any objection to the reply itself comes last.
 
-- **With no record, nothing is checked,** and a reply is taken as based on the present dependencies. So refuse a request whose record is missing or can't be read, and don't pass on the none from `try_decode`.
+- **With no record, nothing is checked,** and a reply is taken as based on the present dependencies, and as about the present form's lists. So refuse a request whose record is missing or can't be read, and don't pass on the none from `try_decode`.
 - **Keep a record for each page that you draw.** One for the whole session would be replaced by the next tab. It holds answers, so keep it as private as the page.
-- **If your app passed `page.dependencies` as `shown`,** pass `page.record()` instead, and keep and read it as a `PageRecord<A>` and not an `Answers<A>`. A record in the earlier form can't be read, so draw its page again. Also expect `key` itself in `changed`.
-- A record doesn't say which lists its page was in. If a new form moves a step to another list, give the step a new id, or a reply from an old page goes to that list's item with the same id.
+- **If your app passed `page.dependencies` as `shown`,** pass `page.record()` instead, and keep and read it as a `PageRecord<A>` and not an `Answers<A>`. A record in the earlier form can't be read, so draw its page again. Also expect `changed` to have `key` itself, or to be empty.
 
 ## What's proved
 **The route**
 - The route has just the pages that the form asks for, in order: one for each step whose conditions hold, for each item of the lists around it. Conditions only see the answers on earlier pages of the route.
 - A page is required exactly if its step is. Its dependencies are the earlier pages' answers to the steps in `depends_on`, and it only counts as answered if its answer is valid.
 - No two pages share a key. Inside a section that repeats over a list, conditions and dependencies never see the answers about another item of that list.
-- An answer that has been accepted stays with the same items of the same lists, even if the form changes. That doesn't cover a reply from a page that was drawn before its step moved to another list, which can go to the wrong person.
+- An answer that has been accepted stays with the same items of the same lists, even if the form changes. A reply with a record is only accepted about the items and lists that its page was drawn for.
 
 **Answers**
 - An answer is only added, changed or erased by a call that names its page, or by `cancel` or `erase_taken_back`. Whenever that page is on the route, it has the answer.
@@ -227,7 +227,7 @@ A change that was undone doesn't count, nor does the order of a repeated step's 
 
 **Calls**
 - Nobody can open, answer or be on a page that's past an unfinished required one, or past an answer that's marked as invalid or for confirmation. `reachable()` lists all the pages that aren't past one of those, and `finish` succeeds exactly when the route has none.
-- If you pass `shown`, then `answer`, `confirm` and `skip` are refused as out of date exactly if the page is reachable, and either its dependencies differ from those shown, or its own answer does and the reply doesn't just repeat the present answer or blank. The refusal names the page and just what differs. A page that has just been drawn is never out of date.
+- If you pass `shown`, then `answer`, `confirm` and `skip` are refused as out of date exactly if the page is reachable, and the record is of another page or other lists, or its dependencies differ from those shown, or its own answer does and the reply doesn't just repeat the present answer or blank. The refusal names the page and just what differs. A page that has just been drawn is never out of date.
 - A reply that's accepted is based on just the dependencies in `shown`. It never confirms, replaces or erases an answer that the page didn't show, however old the page is.
 - On a reachable page that isn't out of date, `answer` is accepted exactly if the answer is valid, `confirm` if the page has an answer that's still valid, and `skip` if it's optional. Each leaves that page done.
 - They then move to the next page. Once the review has been seen, they move to the first page that isn't done, or else to the review. That page is always new to the route, wasn't done before, or depends on something that has changed.

@@ -113,7 +113,8 @@ internal spec fn keys_of<A: Owned + Copy + Equal>(pages: [Page<A>]) -> [StepKey]
   pages.map(page => page.key)
 }
 
-// Whether each page is required, has its dependencies and is validated just as its step declares.
+// Whether each page is in its lists, is required, has its dependencies and is validated just as its
+// step declares.
 internal spec fn Filled.explains(self, pages: [Page<A>]) -> Bool {
   every at, page in pages { @explains_page(page, keys_of(pages)[..at]) }
 }
@@ -123,7 +124,8 @@ internal spec fn Filled.explains_page(self, page: Page<A>, before: [StepKey]) ->
   lists = @index.scopes.get(page.key.step) else return false
   seen = @seen(before, Subject { lists, items: page.key.items })
   inputs = answers_among(seen, step.depends_on)
-  page.is_required == step.is_required
+  page.lists == lists
+    and page.is_required == step.is_required
     and page.dependencies.are_just(inputs)
     and identical(page.dependencies, as_answers(inputs))
     and (if page.status is :answered(answer) { step.accepts(answer, page.dependencies) })

@@ -133,21 +133,20 @@ pub proof fn unseen_answers_are_spared(
 
 // Whichever form a page was drawn under, a reply from it is only accepted about the same items of
 // the same lists.
-pub proof fn replies_stay_with_their_lists(
+pub fn replies_stay_with_their_lists(
   earlier: Form<Int>,
   entries: Map<Slot, Entry<Int>>,
   at: Size,
   later: Form<Int>,
   draft: Draft<Int>,
   reply: Reply,
-) {
-  spec pages = live_route(earlier, entries).pages
+) -> Bool {
+  claim result
 
-  require at < pages.size
-
-  claim if is_accepted(Wizard.resume(later, draft), pages[at], reply) {
-    later.index.slot(pages[at].key) == earlier.index.slot(pages[at].key)
-  }
+  pages = live_route(earlier, entries).pages
+  drawn = pages.get(at) else return true
+  not is_accepted(Wizard.resume(later, draft), drawn, reply)
+    or later.index.slot(drawn.key) == earlier.index.slot(drawn.key)
 }
 
 // The list tells just what cancelling then does, and is never out of date when it's fresh.

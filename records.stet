@@ -3,8 +3,11 @@ import bytes { Bytes }
 import json { Json }
 import ./answers { Answers, StepKey }
 import ./routes { Page }
+import ./slots { Slot }
 
 pub type PageRecord<A: Owned + Copy + Equal> {
+  // Which page it was, and whom it was about.
+  internal readonly slot: Slot,
   internal readonly answer: A?,  // This is none if the page was unanswered or skipped.
   internal readonly dependencies: Answers<A>,
 }
@@ -14,7 +17,7 @@ pub PageRecord<A: Bytes<For>> is Bytes
 pub PageRecord is Equal
 
 internal fn PageRecord.of(page: Page<A>) -> PageRecord<A> {
-  PageRecord { answer: page.answer(), dependencies: page.dependencies }
+  PageRecord { slot: page.slot(), answer: page.answer(), dependencies: page.dependencies }
 }
 
 // Whether it showed this as the page's own answer. A draft may bring one that holds a NaN, and so

@@ -86,6 +86,8 @@ pub type Status<A: Owned + Copy + Equal> =
 // A step on the live route.
 pub data Page<A: Owned + Copy + Equal> {
   key: StepKey,
+  // The list that each of the key's items is in.
+  lists: List<Text>,
   is_required: Bool,
   status: Status<A>,
   // The present answers to the steps that it depends on.
@@ -102,6 +104,8 @@ pub fn Page.answer(self) -> A? {
 
 // What the page shows. Keep it when you draw the page, and hand it in with the reply.
 pub fn Page.record(self) -> PageRecord<A> { PageRecord<A>.of(self) }
+
+internal fn Page.slot(self) -> Slot { Slot { step: @key.step, items: @key.items, lists: @lists } }
 
 fn Page.given(self) -> Given<A>? { Given { key: @key, answer: try @answer() } }
 
@@ -374,8 +378,9 @@ fn Walk.page_for(self, step: Step<A>, place: Place) -> Page<A> {
 
   key = StepKey(step.id, place.subject.items)
   dependencies = Answers<A>.of(@answers_to(step.depends_on, place))
-  status = status_of(step, @entries.get(@form.index.slot(key)), dependencies)
-  Page { key, is_required: step.is_required, status, dependencies }
+  var slot = @form.index.slot(key)
+  status = status_of(step, @entries.get(slot), dependencies)
+  Page { key, lists: take slot.lists, is_required: step.is_required, status, dependencies }
 }
 
 // Whether a part with this condition is on the route.

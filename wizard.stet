@@ -46,7 +46,8 @@ pub type Refusal =
   // This step is in the way, and has to be dealt with first.
   | unfinished(StepKey)
   // These answers aren't as the page showed them, so it has to be drawn again. They're its
-  // dependencies', and its own if `key` is among them.
+  // dependencies', and its own if `key` is among them. There are none if the record is of another
+  // page, as it is once a later form has moved the step to other lists.
   | out_of_date(key: StepKey, changed: List<StepKey>)
   | nothing_to_confirm(StepKey)
   | not_optional(StepKey)
@@ -60,6 +61,7 @@ pub Refusal is Shown {
     match self {
       :not_on_route(key) => "{key} isn't on the route"
       :unfinished(key) => "{key} has to be finished first"
+      :out_of_date(key, []) => "the page for {key} is out of date: it asked about something else"
       :out_of_date(key, changed) => {
         names = changed.map(each => if each == key { "its own answer" } else { "{each}" })
         "the page for {key} is out of date: {names.join(", ")} changed after it was shown"
@@ -490,6 +492,8 @@ fn Wizard.reach(self, key: StepKey) -> Size fails Refusal {
 fn Wizard.check_shown(self, at: Size, shown: PageRecord<A>?, is_repeat: Bool) fails Refusal {
   record = shown else return
   page = @live.pages[at]
+  if record.slot != page.slot() { fail :out_of_date(page.key, []) }
+
   var changed = page.dependencies.changes_since(record.dependencies)
   if not is_repeat and not record.showed(page.answer()) { changed.push(page.key) }
   if not changed.is_empty() { fail :out_of_date(page.key, changed) }
@@ -750,7 +754,8 @@ spec fn Wizard.is_out_of_date(self, key: StepKey, shown: PageRecord<A>?, reply: 
   @can_open(key)
     and @page(key) is some(page)
     and shown is some(record)
-    and (page.dependencies.by_key != record.dependencies.by_key
+    and (record.slot != @form.index.slot(key)
+      or page.dependencies.by_key != record.dependencies.by_key
       or touches_unseen(page, record, reply))
 }
 
@@ -767,7 +772,7 @@ spec fn touches_unseen<A: Owned + Copy + Equal>(
   }
 }
 
-// Whether these are just the answers that make a page out of date.
+// Whether these are just the answers that make a page out of date. Another page's aren't compared.
 spec fn Wizard.differs_in(
   self,
   key: StepKey,
@@ -775,7 +780,10 @@ spec fn Wizard.differs_in(
   reply: Reply<A>,
   changed: [StepKey],
 ) -> Bool {
-  @page(key) is some(page) and shown is some(record) and every other: StepKey {
+  page = @page(key) else return false
+  record = shown else return false
+  if record.slot != @form.index.slot(key) { return changed.is_empty() }
+  every other: StepKey {
     changed.has(other)
       == (page.dependencies.by_key.get(other) != record.dependencies.by_key.get(other)
         or (other == key and touches_unseen(page, record, reply)))

@@ -24,6 +24,11 @@ test "a page that's out of date says if its own answer differs" {
     == "the page for rent is out of date: its own answer changed after it was shown"
 }
 
+test "a page that's out of date says if it was about something else" {
+  expect refusal_text(:out_of_date(StepKey("age", ["1"]), []))
+    == "the page for age[1] is out of date: it asked about something else"
+}
+
 fn mistake_text(mistake: FormError) -> Text { "{mistake}" }
 
 test mistake_text {

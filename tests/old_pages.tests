@@ -130,6 +130,12 @@ test "a page that depends on nothing is only out of date by its own answer" {
   expect app.send(tab, :answer("p1")) is none
 }
 
+test "one person's record doesn't do for another's page" {
+  var app = app_after(["900"])
+  tab = Tab { key: pay("p2"), shown: app.draw(pay("p1")).shown }
+  expect app.send(tab, :answer("900")) == :out_of_date(pay("p2"), [])
+}
+
 test "a page is out of date if a later form adds or drops one of its dependencies" {
   with_currency =
     Form.new([plain("currency"), :step(Step { id: "total", depends_on: ["currency"] })])
