@@ -1,9 +1,13 @@
 // A later form moves a step to another list, whose items have the same ids.
-import wizard { Form, Step, StepKey, Wizard }
+import bytes
+import codec
+import json
+import wizard { Draft, Form, Step, StepKey, Wizard }
 import ./apps { App, Reply, Storage }
-import ./helpers { fill, list, repeat, status }
+import ./helpers { fill, list, place, repeat, status }
 
 const age = StepKey { step: "age", items: ["1"] }
+const eligible = StepKey("eligible")
 
 fn ages_of(list_id: Str) -> Form<Text> {
   Form.new([
@@ -60,4 +64,85 @@ test "a reply about an adult is off the route if no child has that id" {
   tab = app.draw(age)
   app.change_form(ages_of("children"))
   expect app.send(tab, :answer("40")) == :not_on_route(age)
+}
+
+fn adult_of_17() -> App { app_after(ages_of("adults"), ["1", "1", "17", "yes"]) }
+
+// The later form asks for the child's age, which is the same as the adult's.
+fn expect_child_of_17_to_mark(edit app: App) {
+  app.change_form(ages_of("children"))
+  app.session().answer(age, "17")
+  expect place(app.session()) == "eligible"
+  expect status(app.kept, "eligible") == :needs_confirmation("yes", [age])
+  expect app.session().finish() fails :unfinished(key) and key == eligible
+}
+
+test "an answer about an adult doesn't stand for a child with the same id and age" {
+  var app = adult_of_17()
+  tab = app.draw(eligible)
+  expect_child_of_17_to_mark(edit app)
+  expect app.send(tab, each(Reply.confirm, :answer("yes"))) == :out_of_date(eligible, [age])
+
+  app.change_form(ages_of("adults"))
+  expect status(app.session(), "eligible") == :answered("yes")
+  expect app.send(tab, :confirm) is none
+}
+
+test "erasing keeps the mark on an answer that was about an adult, and not the adult's age" {
+  var app = adult_of_17()
+  expect_child_of_17_to_mark(edit app)
+  app.session().erase_taken_back()
+  expect status(app.session(), "eligible") == :needs_confirmation("yes", [age])
+  expect json.encode(app.kept.draft()).count("17") == 1
+
+  expect app.send(app.draw(eligible), :confirm) is none
+  expect place(app.session()) == "review"
+}
+
+test "an answer that's confirmed about a child doesn't stand for the adult, unless cancelled" {
+  var app = adult_of_17()
+  expect_child_of_17_to_mark(edit app)
+  app.session().confirm(eligible)
+  expect status(Wizard.resume(ages_of("adults"), app.session().draft()), "eligible")
+    == :needs_confirmation("yes", [age])
+
+  app.session().cancel()
+  app.change_form(ages_of("adults"))
+  expect status(app.session(), "eligible") == :answered("yes")
+}
+
+// A draft as the package wrote it before it recorded its dependencies' lists. The adult is 17.
+const earlier_json = `{"entries":[[{"step":"adults","items":[],"lists":[]},`
+  + `{"answer":"1","based_on":{"by_key":[]}}],`
+  + `[{"step":"children","items":[],"lists":[]},{"answer":"1","based_on":{"by_key":[]}}],`
+  + `[{"step":"age","items":["1"],"lists":["adults"]},{"answer":"17","based_on":{"by_key":[]}}],`
+  + `[{"step":"eligible","items":[],"lists":[]},`
+  + `{"answer":"yes","based_on":{"by_key":[[{"step":"age","items":["1"]},"17"]]}}]],`
+  + `"has_seen_review":true,"trail":[]}`
+
+const earlier_hex =
+  "85161fbf62207389a8abed60e0e0016883f6095b654bdd6060466164756c7473830c715f9dc9ea60413181af"
+    + "d86083f6095b654bdd6060486368696c6472656e830c715f9dc9ea60413181afd86083f6095b654bdd614131"
+    + "61466164756c747343616765830c715f9dc9ea6042313781afd86083f6095b654bdd606048656c696769626c"
+    + "65830c715f9dc9ea604379657381afd86282f6094bdd61413143616765423137"
+
+fn app_from(take form: Form<Text>, draft: Draft<Text>) -> App {
+  App { storage: each(Storage.all), kept: Wizard.resume(form, draft), form }
+}
+
+test "an earlier draft opens with no mark, and gains one when its dependency moves" {
+  draft = json.decode<Draft<Text>>(earlier_json)
+  expect codec.from_hex(earlier_hex) is some(saved)
+    and bytes.try_decode<Draft<Text>>(saved) == draft
+  var app = app_from(ages_of("adults"), draft)
+  expect place(app.session()) == "review" and app.kept.draft() == adult_of_17().kept.draft()
+  expect_child_of_17_to_mark(edit app)
+}
+
+test "an earlier draft that only has the adult's age means the adult, whichever form opens it" {
+  first = each(ages_of("children"), Form<Text>.new([]))
+  var app = app_from(first, json.decode<Draft<Text>>(earlier_json))
+  expect_child_of_17_to_mark(edit app)
+  app.change_form(ages_of("adults"))
+  expect status(app.session(), "eligible") == :answered("yes")
 }
