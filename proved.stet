@@ -149,6 +149,28 @@ pub fn replies_stay_with_their_lists(
     or later.index.slot(drawn.key) == earlier.index.slot(drawn.key)
 }
 
+// An answer that's given under one form only counts as done under another if what it depends on is
+// still about the same items of the same lists. The draft may hold any answers about the others.
+pub fn answers_do_not_stand_for_someone_else(
+  earlier: Form<Int>,
+  draft: Draft<Int>,
+  key: StepKey,
+  answer: Int,
+  later: Form<Int>,
+  at: Size,
+  dependency: StepKey,
+) -> Bool {
+  claim result
+
+  var session = Wizard.resume(earlier, draft)
+  session.answer(key, answer) catch _ { return true }
+  resumed = Wizard.resume(later, session.draft())
+  page = resumed.route().get(at) else return true
+  if page.slot() != earlier.index.slot(key) or not page.is_done() { return true }
+  if not page.dependencies.by_key.has(dependency) or dependency.items.is_empty() { return true }
+  later.index.slot(dependency) == earlier.index.slot(dependency)
+}
+
 // The list tells just what cancelling then does, and is never out of date when it's fresh.
 pub fn lists_what_cancelling_does(session: Wizard<Int>) -> ProofOnly<Bool> {
   claim result

@@ -12,7 +12,7 @@ pub data Sheet {
   step: Step<Text>,
   // The item of each list that this is about.
   subject: Map<Text, Text>,
-  inputs: Map<StepKey, Text>,
+  inputs: Map<Topic, Text>,
   answer: Text?,
   state: State,
 }
@@ -30,13 +30,13 @@ pub type Action =
   | erase
 
 // A whole copy of what had been entered when a change began.
-pub data Snapshot { answers: Map<Topic, Text>, seen: Map<Topic, Map<StepKey, Text>> }
+pub data Snapshot { answers: Map<Topic, Text>, seen: Map<Topic, Map<Topic, Text>> }
 
 pub data Model {
   parts: List<Part<Text>>,
   answers: Map<Topic, Text> = Map(),
   // A step's inputs when it was last answered or skipped.
-  seen: Map<Topic, Map<StepKey, Text>> = Map(),
+  seen: Map<Topic, Map<Topic, Text>> = Map(),
   position: Int = 0,
   is_revising: Bool = false,
   history: List<Int> = [],
@@ -87,7 +87,7 @@ fn Model.sheet(self, step: Step<Text>, subject: Map<Text, Text>, sheets: [Sheet]
   Sheet { key, step, subject, inputs, answer: @answers.get(topic), state }
 }
 
-fn Model.state(self, topic: Topic, step: Step<Text>, inputs: Map<StepKey, Text>) -> State {
+fn Model.state(self, topic: Topic, step: Step<Text>, inputs: Map<Topic, Text>) -> State {
   seen = @seen.get(topic) else return :blank
   answer = @answers.get(topic) else {
     return if seen == inputs and not step.is_required { :skipped } else { :blank }
@@ -97,17 +97,22 @@ fn Model.state(self, topic: Topic, step: Step<Text>, inputs: Map<StepKey, Text>)
   if fault(step, answer, inputs) is some(reason) { :invalid(reason) } else { :given }
 }
 
-fn visible(ids: [Text], subject: Map<Text, Text>, sheets: [Sheet]) -> Map<StepKey, Text> {
-  var found = Map<StepKey, Text>()
+fn visible(ids: [Text], subject: Map<Text, Text>, sheets: [Sheet]) -> Map<Topic, Text> {
+  var found = Map<Topic, Text>()
   for sheet in sheets {
     if ids.has(sheet.key.step) and sheet.answer is some(answer) {
       is_about_another =
         sheet.subject.any((list, item) => subject.has(list) and subject[list] != item)
-      if not is_about_another { found[sheet.key] = answer }
+      if not is_about_another { found[sheet.topic()] = answer }
     }
   }
 
   found
+}
+
+// Answers as an app is given them.
+pub fn by_key(answers: Map<Topic, Text>) -> Answers<Text> {
+  Answers { by_key: Map.of_pairs(answers.map((topic, answer) => (topic.key, answer))) }
 }
 
 fn is_met(condition: Condition<Text>, subject: Map<Text, Text>, sheets: [Sheet]) -> Bool {
@@ -116,7 +121,7 @@ fn is_met(condition: Condition<Text>, subject: Map<Text, Text>, sheets: [Sheet])
     :answered(id) => visible([id], subject, sheets).size > 0
     :equals(id, wanted) => visible([id], subject, sheets).values().has(wanted)
     :matches(id, passes) => visible([id], subject, sheets).any((_, answer) => passes(answer))
-    :computed(ids, passes) => passes(Answers { by_key: visible(ids, subject, sheets) })
+    :computed(ids, passes) => passes(by_key(visible(ids, subject, sheets)))
     :all_of(parts) => parts.all(part => is_met(part, subject, sheets))
     :any_of(parts) => parts.any(part => is_met(part, subject, sheets))
     :none_of(parts) => not parts.any(part => is_met(part, subject, sheets))
@@ -235,11 +240,12 @@ fn Model.erase(edit self) {
   sheets = @sheets()
   for sheet in sheets {
     seen = @seen.get(sheet.topic()) else continue
-    var left = seen.filter((key, answer) => sheet.inputs.get(key) == answer)
-    for key, answer in seen {
-      if sheet.inputs.get(key) == answer { continue }
-      is_live = sheets.any(other => other.key == key)
-      left[if is_live { key } else { StepKey { step: key.step } }] = blot
+    var left = seen.filter((topic, answer) => sheet.inputs.get(topic) == answer)
+    for topic, answer in seen {
+      if sheet.inputs.get(topic) == answer { continue }
+      is_live = sheets.any(other => other.key == topic.key)
+      key = if is_live { topic.key } else { StepKey { step: topic.key.step } }
+      left[Topic { key, lists: [] }] = blot
     }
 
     @seen[sheet.topic()] = left
@@ -308,18 +314,17 @@ fn check_shown(sheet: Sheet, shown: Sheet, action: Action) fails Refusal {
   }
 }
 
-fn differences(seen: Map<StepKey, Text>, inputs: Map<StepKey, Text>) -> Set<StepKey> {
+fn differences(seen: Map<Topic, Text>, inputs: Map<Topic, Text>) -> Set<StepKey> {
   either = seen.keys() + inputs.keys()
-  Set.of(either.filter(input => seen.get(input) != inputs.get(input)))
+  Set.of(either.filter(input => seen.get(input) != inputs.get(input)).map(input => input.key))
 }
 
 fn check_answer(sheet: Sheet, answer: Text) fails Refusal {
   if fault(sheet.step, answer, sheet.inputs) is some(reason) { fail :invalid(sheet.key, reason) }
 }
 
-fn fault(step: Step<Text>, answer: Text, inputs: Map<StepKey, Text>) -> Text? {
-  if step.validate is some(validate)
-      and validate(answer, Answers { by_key: inputs }) is some(reason) {
+fn fault(step: Step<Text>, answer: Text, inputs: Map<Topic, Text>) -> Text? {
+  if step.validate is some(validate) and validate(answer, by_key(inputs)) is some(reason) {
     return reason
   }
 

@@ -2,7 +2,7 @@ import json
 import random { Rng }
 import wizard { Difference, Draft, Form, Page, PageRecord, Progress, Refusal, StepKey, Wizard }
 import ./helpers { route, start }
-import ./model { Action, Model, Sheet, State, compare, obstacle }
+import ./model { Action, Model, Sheet, State, by_key, compare, obstacle }
 import ./random_forms { random_answer, random_parts, revised, versions_with_moves }
 
 type Outcome = taken | at_first_page | refused(Refusal)
@@ -209,8 +209,8 @@ fn expect_same(session: Wizard<Text>, plain: Model) {
   expect session.route().size == sheets.size
   for at, page in session.route() {
     expect page.key == sheets[at].key and state_of(page) == sheets[at].state
-    expect page.answer() == sheets[at].answer
-    expect page.dependencies.by_key.entry_list() == sheets[at].inputs.entry_list()
+    expect page.answer() == sheets[at].answer and page.lists == sheets[at].topic().lists
+    expect page.dependencies.by_key.entry_list() == by_key(sheets[at].inputs).by_key.entry_list()
     expect page.is_required == sheets[at].step.is_required
     expect (at < session.reachable().size) == (obstacle(sheets, at) is none)
   }
