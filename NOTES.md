@@ -7,7 +7,7 @@
 1. Nobody gets past a required step that they haven't finished.
 2. The finished result has every answer on my live route, and nothing else.
 3. An answer that was set aside isn't lost: it comes back when its branch does. There are two exceptions: cancelling a change drops what was entered during it, and erasing drops all that I've taken back.
-4. If something that my answer depended on has changed, I have to confirm it before I can finish.
+4. If something that my answer depended on has changed, or is now about someone else, I have to confirm it before I can finish.
 5. After a change from the review page, I'm only taken to the steps that the change affected.
 6. One person's answers never end up under another person, even from a page that was open when the form changed, if the app hands in its record.
 7. Progress counts only what's really done, and never says 100% while there's something left to do.
@@ -20,7 +20,7 @@
 14. Erasing never loses or alters an answer on my live route.
 
 ## Other rules
-- A dependency has changed if its answer is different, or if it has gained or lost one, as by leaving the route. Changing it back removes the mark, unless its earlier answer has been erased.
+- A dependency has changed if its answer is different, or if it has gained or lost one, as by leaving the route. So has one that's now about another list's item, and a mark names its key once. Changing it back removes the mark, unless its earlier answer has been erased.
 - A change only spreads as far as answers really change. If C depends on B and B on A, then changing A marks B, and C is only marked if B's answer then changes.
 - A step that a condition reads isn't a dependency. Changing an age from 30 to 31 doesn't reopen the steps for adults, unless they declare that they depend on it.
 - An optional answer that's marked blocks the way, until it's confirmed, changed or skipped.
@@ -36,6 +36,7 @@
 - A draft's answers to steps that the form no longer has are set aside. A step that was skipped, and is now required, is asked again.
 - If a later form repeats a step over other lists, or nests them in another order, its pages are asked afresh. The earlier answers come back under a form that has the earlier lists. `set_aside()` gives each key once, and never one that's on the route.
 - A draft that doesn't record its items' lists takes those of the first form that repeats the step as deeply.
+- A draft that doesn't record its dependencies' lists opens with the same pages marked. If a step had moved and only some of its pages had been answered again, a mark names those too.
 - A page's dependencies, and the answers that a condition or a validator is given, are in the order of the route.
 - A draft resumes on its page, or on the first one before it that isn't done. If its page has left the route, it resumes on the first that isn't done, or else on the review.
 - A skip begins a change if its page had never been answered or skipped, as when a later form adds an optional step. Passing over such a page begins nothing, but cancelling takes that skip back too.

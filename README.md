@@ -51,7 +51,7 @@ A part may only refer to steps before it. `Form.new` fails with a `FormError` if
 | A `Step`'s field | What it does |
 |-|-|
 | `when` | Puts the step on the route only if a condition holds: `:answered(id)`, `:equals(id, answer)`, `:matches(id, function)`, `:computed(ids, function)`, or `:all_of`, `:any_of` or `:none_of` a list of conditions. |
-| `depends_on` | Marks the answer for confirmation when these steps' answers change. A step that `when` reads isn't a dependency unless it's listed here too. |
+| `depends_on` | Marks the answer for confirmation when these steps' answers change, or a later form makes them about another list's items. A step that `when` reads isn't a dependency unless it's listed here too. |
 | `is_required` | If false, lets the step be skipped. |
 | `validate` | Is given an answer and the dependencies' answers, and says what's wrong. Without it, a step takes any case of your type. |
 | `items` | Makes the step a list, by giving the ids of the items in its answer. To add or remove a person, answer the step again. |
@@ -80,6 +80,8 @@ A `Section` gives several parts one `when`, or repeats them `for_each` item of a
 A page's `status` is `:unanswered`, `:answered(answer)`, `:skipped` or `:needs_confirmation(answer, changed)`. It's `:invalid(answer, reason)` if the form no longer takes the answer, as may happen to one from a draft. A call that isn't allowed fails with a `Refusal`.
 
 A `Draft` can be written as JSON or bytes if your answer type can. It holds answers that were set aside, those that the last change overwrote, and earlier values of dependencies, so keep it private and submit only what `finish` returns. `erase_taken_back` removes all three.
+
+**A draft from an earlier version doesn't say which lists its dependencies were in.** They're worked out when it's first resumed, from the lists that it has those answers under. If it has them under several, because the step had already moved and been answered again, it can't tell which was meant, and takes that form's. An answer that was about the other list's item then isn't marked while the two answers are equal. Nor is it if the earlier version had erased the other's. To avoid that, resume and save such drafts under their own form, with this version, before you move a step.
 
 Each answer or jump works out the whole route again, which takes about a millisecond for 1,000 pages. Each page keeps a copy of its dependencies' answers, so a repeated step that depends on a whole list costs time and space in proportion to the square of its length. With 250 items that each depend on 250 answers about another list, an answer takes about 40 ms and the draft is 2 MB.
 
@@ -202,7 +204,7 @@ If the page is no longer as it was shown, the call and its preview fail with `:o
 
 | What's different | `changed` |
 |-|-|
-| A dependency's answer is another, or is gained or lost. | Has the dependency's key. |
+| A dependency's answer is another, is gained or lost, or is now about another list's item. | Has the dependency's key. |
 | The page's own answer is another. Unanswered and skipped are the same blank. | Has `key`. |
 | A later form repeats the step over other lists, or nests them in another order. Or the record is another page's. | Is empty. Don't offer the reply again, since it may be about someone else. |
 
@@ -221,8 +223,8 @@ A change that was undone doesn't count, nor does the order of a repeated step's 
 
 **Answers**
 - An answer is only added, changed or erased by a call that names its page, or by `cancel` or `erase_taken_back`. Whenever that page is on the route, it has the answer.
-- An answer is marked for confirmation exactly if its dependencies differ from when it was last given or confirmed, and `changed` lists just those. For an answer that was marked when the app erased, less is proved: see Erasing, below.
-- `set_aside()` lists just the keys that have an answer and are off the route. Making a draft and resuming it keeps every answer and what it was based on, even under another form.
+- An answer is marked for confirmation exactly if its dependencies differ from when it was last given or confirmed, and `changed` lists just those. One that's now about another list's item differs, even with the same id and an equal answer. For an answer that was marked when the app erased, less is proved: see Erasing, below.
+- `set_aside()` lists just the keys that have an answer and are off the route. Making a draft and resuming it keeps every answer and what it was based on, even under another form. It only adds the lists that an earlier version didn't record.
 - The result has each answer on the route, and no other. Its `get` and `all` give only the answers to the step and items that you ask for.
 
 **Calls**
@@ -255,7 +257,8 @@ A change that was undone doesn't count, nor does the order of a repeated step's 
 - the order of a list of differences, and how little a change adds to a draft
 - which dependencies a mark names after erasing, that erasing again does nothing more, and that no trace of an erased answer is in a draft's JSON or bytes
 - the forecast of steps to come, and that progress reaches 100%
+- which lists the dependencies in an earlier version's draft are taken to be in, and that it opens with the same marks
 - writing a draft, a page's record or a list of differences as JSON or bytes, and reading it back, including a draft from an earlier version
 - other types of answer, such as floats, where a NaN is refused
 
-Besides examples, the tests compare the package with a plain model, on random forms and random use, including replies from old pages, cancelling from old lists, erasing, and drafts that are resumed under a changed form. test/readme.sh runs the examples on this page.
+Besides examples, the tests compare the package with a plain model, on random forms and random use, including replies from old pages, cancelling from old lists, erasing, and drafts that are resumed under a changed form, or one whose steps have moved to other lists. test/readme.sh runs the examples on this page.

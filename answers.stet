@@ -85,15 +85,3 @@ pub fn Answers.all(self, step: Str, items: [Text] = []) -> List<A> {
 
   @by_key.filter((key, _) => key.is_within(step, items)).values()
 }
-
-// The keys whose answers were changed, added or removed.
-internal fn Answers.changes_since(self, before: Answers<A>) -> List<StepKey> {
-  claim result.is_empty() == (@by_key == before.by_key)
-  claim every key: StepKey {
-    result.has(key) == (@by_key.get(key) != before.by_key.get(key))
-  }
-
-  changed_or_added = @by_key.keys().filter(key => @by_key.get(key) != before.by_key.get(key))
-  removed = before.by_key.keys().filter(key => not @by_key.has(key))
-  changed_or_added + removed
-}

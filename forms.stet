@@ -115,9 +115,14 @@ internal data Index<A: Owned + Copy + Equal> {
   scopes: Map<Text, List<Text>> = Map(),
 }
 
-// Where this form keeps a page's entry. A step that it doesn't have is in no lists.
+// A step that this form doesn't have is in no lists.
+internal fn Index.lists_around(self, step: Text) -> [Text] {
+  if @scopes.get(step) is some(lists) { lists } else { [] }
+}
+
+// Where this form keeps a page's entry.
 internal fn Index.slot(self, key: StepKey) -> Slot {
-  Slot { step: key.step, items: key.items, lists: @scopes.get(key.step) else [] }
+  Slot { step: key.step, items: key.items, lists: @lists_around(key.step) }
 }
 
 fn Index.declare(edit self, parts: [Part<A>], scope: [Text]) fails FormError {

@@ -1,5 +1,6 @@
 // This file is only here for the proofs, and the package's users can't import it.
 import ./answers { Answers, StepKey }
+import ./bases { has_lists_of }
 import ./declared { Filled, Subject, keeps_earlier_parts, keys_of }
 import ./differences { Difference, are_just_the_differences, differences_between }
 import ./forms { Form, Part, Step }
@@ -164,10 +165,23 @@ pub fn answers_do_not_stand_for_someone_else(
 
   var session = Wizard.resume(earlier, draft)
   session.answer(key, answer) catch _ { return true }
+  slot = earlier.index.slot(key)
+  prove session.entry(slot) is some(entry)
+    and has_lists_of(entry.based_on.lists, entry.based_on.by_key, earlier.index)
+  prove session.entry(slot) is some(entry) and not entry.based_on.lacks_lists()
+
   resumed = Wizard.resume(later, session.draft())
   page = resumed.route().get(at) else return true
-  if page.slot() != earlier.index.slot(key) or not page.is_done() { return true }
+  if page.slot() != slot or not page.is_done() { return true }
+  prove later.index.slot(page.key) == slot
+  prove identical(resumed.entry(slot), session.entry(slot))
+  prove resumed.entry(slot) is some(entry) and entry.is_current(page.dependencies, later.index)
   if not page.dependencies.by_key.has(dependency) or dependency.items.is_empty() { return true }
+  prove session.entry(slot)?.based_on.by_key.has(dependency) == true
+  prove session.entry(slot)?.based_on.lists.get(dependency.step)
+    == earlier.index.slot(dependency).lists
+  prove session.entry(slot)?.based_on.lists.get(dependency.step)
+    == later.index.slot(dependency).lists
   later.index.slot(dependency) == earlier.index.slot(dependency)
 }
 

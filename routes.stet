@@ -5,9 +5,10 @@ part proofs/routes
 
 import json { Json }
 import ./answers { Answers, Given, StepKey, answers_among }
+import ./bases { Basis, StepLists, has_lists_of, lists_of }
 import ./conditions { Condition, Verdict, all_of, certain, ignores_other_steps }
 import ./declared { Filled, Subject, keys_are_unique, keys_of, without_repeats }
-import ./forms { Form, Part, Section, Step }
+import ./forms { Form, Index, Part, Section, Step }
 import ./progress { Outlook }
 import ./records { PageRecord }
 import ./slots { Slot }
@@ -18,7 +19,7 @@ pub data Entry<A: Owned + Copy + Equal> {
   answer: A?,  // This is none if the step was skipped.
   // Its dependencies' answers at the time. Keeping these, and not a flag, catches a change that's
   // made while the entry is set aside, and forgives one that's undone.
-  based_on: Answers<A>,
+  based_on: Basis<A>,
   // The dependencies whose answers at the time have been erased. Nothing can tell whether they've
   // been changed back, so they always count as changed.
   erased: List<StepKey> = [],
@@ -26,25 +27,32 @@ pub data Entry<A: Owned + Copy + Equal> {
 
 pub Entry<A: Json> is Json { omits_defaults = true }
 
-internal spec fn Entry.is_current(self, dependencies: Answers<A>) -> Bool {
-  dependencies.by_key == @based_on.by_key and @erased.is_empty()
+internal spec fn Entry.is_current(self, dependencies: Answers<A>, index: Index<A>) -> Bool {
+  @based_on.is_current(dependencies, index) and @erased.is_empty()
 }
 
-internal spec fn Entry.has_changed(self, key: StepKey, dependencies: Answers<A>) -> Bool {
-  dependencies.by_key.get(key) != @based_on.by_key.get(key) or @erased.has(key)
+internal spec fn Entry.has_changed(
+  self,
+  key: StepKey,
+  dependencies: Answers<A>,
+  index: Index<A>,
+) -> Bool {
+  @based_on.has_changed(key, dependencies, index) or @erased.has(key)
 }
 
-// Whether all that it's based on is among these answers.
-internal spec fn Entry.holds_only(self, dependencies: Answers<A>) -> Bool {
-  every key, answer in @based_on.by_key { identical(dependencies.by_key.get(key), some(answer)) }
+// Whether all that it's based on is among these answers, and about the same people.
+internal spec fn Entry.holds_only(self, dependencies: Answers<A>, index: Index<A>) -> Bool {
+  has_lists_of(@based_on.lists, @based_on.by_key, index) and every key, answer in @based_on.by_key {
+    identical(dependencies.by_key.get(key), some(answer))
+  }
 }
 
 // The dependencies that have changed since this was entered.
-fn Entry.changes_in(self, dependencies: Answers<A>) -> List<StepKey> {
-  claim result.is_empty() == @is_current(dependencies)
-  claim every key: StepKey { result.has(key) == @has_changed(key, dependencies) }
+fn Entry.changes_in(self, dependencies: Answers<A>, index: Index<A>) -> List<StepKey> {
+  claim result.is_empty() == @is_current(dependencies, index)
+  claim every key: StepKey { result.has(key) == @has_changed(key, dependencies, index) }
 
-  changed = dependencies.changes_since(@based_on)
+  changed = @based_on.changes_in(dependencies, index)
   if @erased.is_empty() { changed } else { Set.of(changed + @erased).keys() }
 }
 
@@ -52,24 +60,25 @@ fn Entry.changes_in(self, dependencies: Answers<A>) -> List<StepKey> {
 pub fn Entry.without_earlier_values(
   self,
   dependencies: Answers<A>,
+  index: Index<A>,
   on_route: Set<StepKey>,
 ) -> Entry<A> {
   claim identical(result.answer, @answer)
-  claim result.is_current(dependencies) == @is_current(dependencies)
-  claim result.holds_only(dependencies)
+  claim result.is_current(dependencies, index) == @is_current(dependencies, index)
+  claim result.holds_only(dependencies, index)
   claim every key in result.erased { on_route.has(key) or key.items.is_empty() }
 
   earlier = @based_on.by_key
-  present = dependencies.by_key
-  changed = earlier.keys().filter(key => earlier.get(key) != present.get(key)) + @erased
+  kept = dependencies.by_key.filter((key, answer) => {
+    earlier.get(key) == some(answer) and not @based_on.has_moved(key, index)
+  })
+
+  changed = earlier.keys().filter(key => not kept.has(key)) + @erased
 
   // The ids in a key come from lists' answers, so one that's off the route only keeps its step.
   named = changed.map(key => if on_route.has(key) { key } else { StepKey(key.step) })
-  Entry {
-    answer: @answer,
-    based_on: Answers { by_key: present.filter((key, answer) => earlier.get(key) == some(answer)) },
-    erased: Set.of(named).keys(),
-  }
+  lists = lists_of(kept, index)
+  Entry { answer: @answer, based_on: Basis { by_key: kept, lists }, erased: Set.of(named).keys() }
 }
 
 pub type Status<A: Owned + Copy + Equal> =
@@ -92,6 +101,8 @@ pub data Page<A: Owned + Copy + Equal> {
   status: Status<A>,
   // The present answers to the steps that it depends on.
   dependencies: Answers<A>,
+  // For each of those steps that's repeated, the list that each item in its keys is in.
+  dependency_lists: StepLists,
 }
 
 // The answer to fill the page in with.
@@ -106,6 +117,11 @@ pub fn Page.answer(self) -> A? {
 pub fn Page.record(self) -> PageRecord<A> { PageRecord<A>.of(self) }
 
 internal fn Page.slot(self) -> Slot { Slot { step: @key.step, items: @key.items, lists: @lists } }
+
+// What an answer that's given on this page is based on.
+internal fn Page.basis(self) -> Basis<A> {
+  Basis { by_key: @dependencies.by_key, lists: @dependency_lists }
+}
 
 fn Page.given(self) -> Given<A>? { Given { key: @key, answer: try @answer() } }
 
@@ -142,14 +158,16 @@ internal spec fn Page.looks_the_same_as(self, other: Page<A>) -> Bool {
 // Whether a page tells the truth about what was entered for it.
 internal spec fn Page.reflects(self, filled: Filled<A>) -> Bool {
   entry = filled.entry(@key) else return @status is :unanswered
-  is_current = entry.is_current(@dependencies)
+  is_current = entry.is_current(@dependencies, filled.index)
   match @status {
     :unanswered => entry.answer is none and (@is_required or not is_current)
     :skipped => entry.answer is none and is_current and not @is_required
     :answered(answer) | :invalid(answer, _) => identical(entry.answer, some(answer)) and is_current
     :needs_confirmation(answer, changed) => identical(entry.answer, some(answer))
       and not is_current
-      and every key: StepKey { changed.has(key) == entry.has_changed(key, @dependencies) }
+      and every key: StepKey {
+        changed.has(key) == entry.has_changed(key, @dependencies, filled.index)
+      }
   }
 }
 
@@ -376,11 +394,18 @@ fn Walk.page_for(self, step: Step<A>, place: Place) -> Page<A> {
   claim result.key == StepKey { step: step.id, items: place.subject.items }
   claim result.reflects(@filled()) and @filled().explains_page(result, @keys())
 
-  key = StepKey(step.id, place.subject.items)
+  slot = Slot { step: step.id, items: place.subject.items, lists: place.subject.lists }
   dependencies = Answers<A>.of(@answers_to(step.depends_on, place))
-  var slot = @form.index.slot(key)
-  status = status_of(step, @entries.get(slot), dependencies)
-  Page { key, lists: take slot.lists, is_required: step.is_required, status, dependencies }
+  status = status_of(step, @entries.get(slot), dependencies, @form.index)
+  dependency_lists = lists_of(dependencies.by_key, @form.index)
+  Page {
+    key: StepKey { step: take slot.step, items: take slot.items },
+    lists: take slot.lists,
+    is_required: step.is_required,
+    status,
+    dependencies,
+    dependency_lists,
+  }
 }
 
 // Whether a part with this condition is on the route.
@@ -456,9 +481,10 @@ fn status_of<A: Owned + Copy + Equal>(
   step: Step<A>,
   entered: read Entry<A>?,
   dependencies: Answers<A>,
+  index: Index<A>,
 ) -> Status<A> {
   entry = entered else return :unanswered
-  changed = entry.changes_in(dependencies)
+  changed = entry.changes_in(dependencies, index)
   answer = entry.answer else {
     // A step that was skipped is offered again once there may be a reason to answer it.
     return if changed.is_empty() and not step.is_required { :skipped } else { :unanswered }

@@ -1,5 +1,7 @@
 // Names what has been entered, in a way that means the same under any version of a form.
 import ./answers { StepKey }
+import ./bases { Basis, ListsByKey }
+import ./changes { Change }
 import ./forms { Index }
 import ./routes { Entry }
 
@@ -30,6 +32,42 @@ pub fn with_lists<A: Owned + Copy + Equal>(
   })
 }
 
+// Gives lists to the dependencies that a draft has none for, in its entries and in those that its
+// change overwrote.
+pub fn fill_in_lists<A: Owned + Copy + Equal>(
+  edit entries: Map<Slot, Entry<A>>,
+  edit last: Change<A>?,
+  index: Index<A>,
+) {
+  claim every slot: Slot { is_carried_over((old entries).get(slot), entries.get(slot)) }
+  claim carries_over_change(old last, last) and last?.is_under_way == (old last)?.is_under_way
+
+  is_lacking = entries.any((_, entry) => entry.based_on.lacks_lists())
+    or (last is some(change)
+      and change.earlier.any((_, entry) => entry?.based_on.lacks_lists() == true))
+  if not is_lacking { return }
+
+  var saved = ListsByKey()
+  for slot, _ in entries {
+    if not slot.lists.is_empty() { saved.get_or_insert(slot.key(), []).push(slot.lists) }
+  }
+
+  for _, edit entry in entries { entry.based_on.fill_in_lists(saved, index) }
+  if edit last is some(change) {
+    for _, edit earlier in change.earlier {
+      if edit earlier is some(entry) { entry.based_on.fill_in_lists(saved, index) }
+    }
+  }
+}
+
+// Whether an entry is as it was saved, apart from the lists of one that lacked them.
+spec fn is_carried_over<A: Owned + Copy + Equal>(saved: Entry<A>?, now: Entry<A>?) -> Bool {
+  was = saved else return now is none
+  entry = now else return false
+  lists = if was.based_on.lacks_lists() { entry.based_on.lists } else { was.based_on.lists }
+  identical(entry, Entry { ..was, based_on: Basis { ..was.based_on, lists } })
+}
+
 // Whether each saved entry is still there, and no other is. Only one that lacked its lists may
 // move, and only to this form's slot for its page.
 pub spec fn carries_over<A: Owned + Copy + Equal>(
@@ -38,14 +76,30 @@ pub spec fn carries_over<A: Owned + Copy + Equal>(
   index: Index<A>,
 ) -> Bool {
   (every slot, entry in saved {
-    identical(entries.get(slot), some(entry))
+    is_carried_over(some(entry), entries.get(slot))
       or (slot.lists.is_empty()
         and not slot.items.is_empty()
-        and identical(entries.get(index.slot(slot.key())), some(entry)))
+        and is_carried_over(some(entry), entries.get(index.slot(slot.key()))))
   })
     and every slot, entry in entries {
-      identical(saved.get(slot), some(entry))
+      is_carried_over(saved.get(slot), some(entry))
         or (slot == index.slot(slot.key())
-          and identical(saved.get(Slot { ..slot, lists: [] }), some(entry)))
+          and is_carried_over(saved.get(Slot { ..slot, lists: [] }), some(entry)))
     }
+}
+
+// Whether a change still has just what it overwrote.
+pub spec fn carries_over_change<A: Owned + Copy + Equal>(
+  saved: Change<A>?,
+  now: Change<A>?,
+) -> Bool {
+  was = saved else return now is none
+  change = now else return false
+  was.earlier.keys() == change.earlier.keys() and every slot: Slot {
+    if was.earlier.get(slot) is some(earlier) {
+      change.earlier.get(slot) is some(kept) and is_carried_over(earlier, kept)
+    } else {
+      not change.earlier.has(slot)
+    }
+  }
 }

@@ -11,6 +11,7 @@ part proofs/wizard
 import bytes { Bytes }
 import json { Json }
 import ./answers
+import ./bases { has_lists_of }
 import ./changes { Change }
 import ./conditions
 import ./cursors { Cursor, is_done_before }
@@ -20,7 +21,7 @@ import ./forms
 import ./progress
 import ./records
 import ./routes { Entry, Route, live_route }
-import ./slots { Slot, carries_over, with_lists }
+import ./slots { Slot, carries_over, carries_over_change, fill_in_lists, with_lists }
 
 pub type StepKey = answers.StepKey
 pub type Answers<A> = answers.Answers<A>
@@ -137,11 +138,12 @@ pub fn Wizard.resume(take form: Form<A>, draft: Draft<A>) -> Wizard<A> {
   claim identical(result.form, old form)
   claim carries_over(draft.entries, result.entries, result.form.index)
   claim result.cursor.has_seen_review == (draft.has_seen_review or result.current() is none)
-  claim identical(result.change?.earlier, draft.change?.earlier)
+  claim carries_over_change(draft.change, result.change)
   claim result.is_changing()
     == (draft.change?.is_under_way == true and result.current() is not none)
 
-  entries = with_lists(draft.entries, form.index)
+  var entries = with_lists(draft.entries, form.index), change = draft.change
+  fill_in_lists(edit entries, edit change, form.index)
   live = live_route(form, entries)
   on_trail = Set.of(draft.trail)
   var cursor = Cursor { has_seen_review: draft.has_seen_review }
@@ -151,7 +153,6 @@ pub fn Wizard.resume(take form: Form<A>, draft: Draft<A>) -> Wizard<A> {
 
   target = live.pages.find_where(page => page.key == draft.current) else live.pages.size
   cursor.move_toward(target, live.pages)
-  var change = draft.change
   end_on_review(edit change, cursor, live.pages)
   Wizard { form, entries, live, cursor, change }
 }
@@ -494,7 +495,7 @@ fn Wizard.check_shown(self, at: Size, shown: PageRecord<A>?, is_repeat: Bool) fa
   page = @live.pages[at]
   if record.slot != page.slot() { fail :out_of_date(page.key, []) }
 
-  var changed = page.dependencies.changes_since(record.dependencies)
+  var changed = record.based_on.changes_in(page.dependencies, @form.index)
   if not is_repeat and not record.showed(page.answer()) { changed.push(page.key) }
   if not changed.is_empty() { fail :out_of_date(page.key, changed) }
 }
@@ -540,7 +541,7 @@ fn Wizard.enter(edit self, at: Size, take answer: A?) {
   }
 
   claim identical(@answer_to(page.key), old answer)
-  claim identical(filled(@form, @entries).entry(page.key)?.based_on, some(page.dependencies))
+  claim identical(filled(@form, @entries).entry(page.key)?.based_on, some(page.basis()))
   claim keeps_answers(old @entries, @entries, except_for: @form.index.slot(page.key))
   claim at < @live.pages.size
     and @live.pages[at].asks_the_same_as(page)
@@ -550,7 +551,7 @@ fn Wizard.enter(edit self, at: Size, take answer: A?) {
 
   spec pages = @live.pages
   slot = @form.index.slot(@live.pages[at].key)
-  entry = Entry { answer, based_on: @live.pages[at].dependencies }
+  entry = Entry { answer, based_on: @live.pages[at].basis() }
   if @cursor.has_seen_review and @change?.is_under_way != true and @entries.get(slot) != entry {
     @change = Change {}
   }
@@ -642,7 +643,7 @@ fn skip_unanswered<A: Owned + Copy + Equal>(
     if page.status is :unanswered {
       slot = form.index.slot(page.key)
       if edit last is some(change) { change.remember(slot, entries) }
-      entries[slot] = Entry { answer: none, based_on: page.dependencies }
+      entries[slot] = Entry { answer: none, based_on: page.basis() }
     }
   }
 }
@@ -654,7 +655,7 @@ spec fn is_passed<A: Owned + Copy + Equal>(
   after: Filled<A>,
 ) -> Bool {
   if page.status is :unanswered {
-    identical(after.entry(page.key), some(Entry<A> { answer: none, based_on: page.dependencies }))
+    identical(after.entry(page.key), some(Entry<A> { answer: none, based_on: page.basis() }))
   } else {
     identical(after.entry(page.key), before.entry(page.key))
   }
@@ -684,7 +685,7 @@ fn entries_on_route<A: Owned + Copy + Equal>(
 
     slot = form.index.slot(page.key)
     if entries.get(slot) is some(entry) {
-      kept[slot] = entry.without_earlier_values(page.dependencies, on_route)
+      kept[slot] = entry.without_earlier_values(page.dependencies, form.index, on_route)
     }
   }
 
@@ -700,7 +701,7 @@ spec fn holds_only_the_route<A: Owned + Copy + Equal>(
 ) -> Bool {
   every slot, entry in entries {
     (any page in pages {
-      form.index.slot(page.key) == slot and entry.holds_only(page.dependencies)
+      form.index.slot(page.key) == slot and entry.holds_only(page.dependencies, form.index)
     }) and every key in entry.erased { key.items.is_empty() or keys_of(pages).has(key) }
   }
 }
@@ -718,7 +719,8 @@ spec fn is_kept<A: Owned + Copy + Equal>(
   was = before.entry(page.key) else return after.entry(page.key) is none
   after.entry(page.key) is some(entry)
     and identical(entry.answer, was.answer)
-    and entry.is_current(page.dependencies) == was.is_current(page.dependencies)
+    and entry.is_current(page.dependencies, after.index)
+      == was.is_current(page.dependencies, before.index)
 }
 
 // The furthest position that can be reached.
@@ -736,6 +738,8 @@ spec fn can_pass<A: Owned + Copy + Equal>(pages: [Page<A>]) -> Bool {
     page.status is :answered(_) or (not page.is_required and page.status is :unanswered | :skipped)
   }
 }
+
+internal spec fn Wizard.entry(self, slot: Slot) -> Entry<A>? { @entries.get(slot) }
 
 spec fn Wizard.answer_to(self, key: StepKey) -> A? { filled(@form, @entries).answer(key) }
 
@@ -755,7 +759,7 @@ spec fn Wizard.is_out_of_date(self, key: StepKey, shown: PageRecord<A>?, reply: 
     and @page(key) is some(page)
     and shown is some(record)
     and (record.slot != @form.index.slot(key)
-      or page.dependencies.by_key != record.dependencies.by_key
+      or not record.based_on.is_current(page.dependencies, @form.index)
       or touches_unseen(page, record, reply))
 }
 
@@ -785,7 +789,7 @@ spec fn Wizard.differs_in(
   if record.slot != @form.index.slot(key) { return changed.is_empty() }
   every other: StepKey {
     changed.has(other)
-      == (page.dependencies.by_key.get(other) != record.dependencies.by_key.get(other)
+      == (record.based_on.has_changed(other, page.dependencies, @form.index)
         or (other == key and touches_unseen(page, record, reply)))
   }
 }
@@ -794,7 +798,9 @@ spec fn Wizard.differs_in(
 spec fn Wizard.is_based_on(self, key: StepKey, shown: PageRecord<A>?) -> Bool {
   record = shown else return true
   filled(@form, @entries).entry(key) is some(entry)
-    and entry.based_on.by_key == record.dependencies.by_key
+    and entry.based_on.by_key == record.based_on.by_key
+    and has_lists_of(entry.based_on.lists, entry.based_on.by_key, @form.index)
+    and has_lists_of(record.based_on.lists, record.based_on.by_key, @form.index)
 }
 
 spec fn Wizard.page(self, key: StepKey) -> Page<A>? {

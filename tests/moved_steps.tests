@@ -4,7 +4,7 @@ import codec
 import json
 import wizard { Draft, Form, Step, StepKey, Wizard }
 import ./apps { App, Reply, Storage }
-import ./helpers { fill, list, place, repeat, status }
+import ./helpers { earlier_draft, fill, list, place, repeat, status }
 
 const age = StepKey { step: "age", items: ["1"] }
 const eligible = StepKey("eligible")
@@ -134,6 +134,7 @@ test "an earlier draft opens with no mark, and gains one when its dependency mov
   draft = json.decode<Draft<Text>>(earlier_json)
   expect codec.from_hex(earlier_hex) is some(saved)
     and bytes.try_decode<Draft<Text>>(saved) == draft
+  expect earlier_draft(adult_of_17().kept) == draft
   var app = app_from(ages_of("adults"), draft)
   expect place(app.session()) == "review" and app.kept.draft() == adult_of_17().kept.draft()
   expect_child_of_17_to_mark(edit app)
@@ -145,4 +146,34 @@ test "an earlier draft that only has the adult's age means the adult, whichever 
   expect_child_of_17_to_mark(edit app)
   app.change_form(ages_of("adults"))
   expect status(app.session(), "eligible") == :answered("yes")
+}
+
+test "an earlier draft that has both people's ages means those of the form that opens it" {
+  var app = adult_of_17()
+  expect_child_of_17_to_mark(edit app)
+  (first, second) = each(("adults", "children"), ("children", "adults"))
+  app = app_from(ages_of(first), earlier_draft(app.kept))
+  expect status(app.session(), "eligible") == :answered("yes")
+  app.change_form(ages_of(second))
+  expect status(app.session(), "eligible") == :needs_confirmation("yes", [age])
+}
+
+test "an earlier draft means the adults while only some of the children have an age" {
+  var app = app_after(ages_of("adults"), ["1 2", "1 2", "17", "18", "yes"])
+  app.change_form(ages_of("children"))
+  app.session().answer(age, "17")
+  app = app_from(ages_of("children"), earlier_draft(app.kept))
+  app.session().answer(StepKey("age", ["2"]), "18")
+  expect status(app.session(), "eligible")
+    == :needs_confirmation("yes", [age, StepKey("age", ["2"])])
+}
+
+// Apps keep drafts and records, so a change to these formats could let a marked answer through.
+test "the saved formats of a dependency's lists and of a record stay the same" {
+  session = adult_of_17().kept
+  based_on =
+    `"based_on":{"by_key":[[{"step":"age","items":["1"]},"17"]],"lists":{"age":["adults"]}}`
+  expect json.encode(session.draft()).contains(`{"answer":"yes",` + based_on + "}")
+  expect json.encode(session.route()[3].record())
+    == `{"slot":{"step":"eligible","items":[],"lists":[]},"answer":"yes",` + based_on + "}"
 }

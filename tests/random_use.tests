@@ -1,7 +1,7 @@
 import json
 import random { Rng }
 import wizard { Difference, Draft, Form, Page, PageRecord, Progress, Refusal, StepKey, Wizard }
-import ./helpers { route, start }
+import ./helpers { earlier_draft, route, start }
 import ./model { Action, Model, Sheet, State, by_key, compare, obstacle }
 import ./random_forms { random_answer, random_parts, revised, versions_with_moves }
 
@@ -114,6 +114,17 @@ test "saving and resuming between calls makes no difference" (seed: u64) {
     expect act(edit resumed, action) == act(edit kept, action)
     expect resumed.draft() == kept.draft() and resumed.route() == kept.route()
     saved = json.encode(resumed.draft())
+  }
+}
+
+test "a draft that lacks its dependencies' lists gets them all back under its form" (seed: u64) {
+  var rng = random.new(~seed)
+  form =
+    Form.new(if seed % 2 == 0 { random_parts(seed) } else { versions_with_moves(edit rng, 1)[0] })
+  var session = Wizard.new(form)
+  for _ in 0..40 {
+    _ = act(edit session, random_action(edit rng, session))
+    expect Wizard.resume(form, earlier_draft(session)).draft() == session.draft()
   }
 }
 
