@@ -1,7 +1,8 @@
 #!/bin/sh
 # Releases apps that add this package as its users do, and runs them. The package's own release
-# doesn't show whether these can be released.
+# doesn't show whether these can be released. An argument is a claim to add to each app.
 set -eu
+claim=${1:-}
 package=$PWD
 folder=$(mktemp -d)
 trap 'rm -rf "$folder"' EXIT
@@ -14,11 +15,12 @@ stet add "$package" forms/wizard > /dev/null 2>&1
 release() {
   echo "releasing $1"
   cat > src/main.stet
+  if [ -n "$claim" ]; then printf '\n%s\n' "$claim" >> src/main.stet; fi
   stet accept > /dev/null
   stet release
 
-  # An app that had to prove the package's claims might fail to, with some other form or answers.
-  grep -q "^claims: [0-9]*, not proved here" out/main.report
+  # An app with no claims shouldn't have to prove the package's, which is slow and might fail.
+  if [ -z "$claim" ]; then grep -q "^claims: [0-9]*, not proved here" out/main.report; fi
 
   stet run > built.txt
   out/main > released.txt
