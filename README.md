@@ -214,6 +214,13 @@ A change that was undone doesn't count, nor does the order of a repeated step's 
 - **Keep a record for each page that you draw.** One for the whole session would be replaced by the next tab. It holds answers, so keep it as private as the page.
 - **If your app passed `page.dependencies` as `shown`,** pass `page.record()` instead, and keep and read it as a `PageRecord<A>` and not an `Answers<A>`. A record in the earlier form can't be read, so draw its page again. Also expect `changed` to have `key` itself, or to be empty.
 
+## Releasing an app
+An app with no claims of its own can be released with any form and any type of answer, since it doesn't have to prove the package's.
+
+An app that has any claim also proves some of the package's again, for its own types and functions, which takes a minute or two. That goes through for each example on this page, for forms with no list, and for floats, but it isn't certain to for every app. These are known not to be released:
+- An app with a claim that calls `erase_taken_back`, if its answer type both contains itself and holds floats, as `type Reply = amount(F64) | several(List<Reply>)` does. The prover knows too little about `==` on such a type.
+- An app that says `must not panic`, since the package has guards and recursion that are only checked at run time. `must only panic explicitly` is fine.
+
 ## What's proved
 **The route**
 - The route has just the pages that the form asks for, in order: one for each step whose conditions hold, for each item of the lists around it. Conditions only see the answers on earlier pages of the route.
@@ -261,4 +268,4 @@ A change that was undone doesn't count, nor does the order of a repeated step's 
 - writing a draft, a page's record or a list of differences as JSON or bytes, and reading it back, including a draft from an earlier version
 - other types of answer, such as floats, where a NaN is refused
 
-Besides examples, the tests compare the package with a plain model, on random forms and random use, including replies from old pages, cancelling from old lists, erasing, and drafts that are resumed under a changed form, or one whose steps have moved to other lists. test/readme.sh runs the examples on this page.
+Besides examples, the tests compare the package with a plain model, on random forms and random use, including replies from old pages, cancelling from old lists, erasing, and drafts that are resumed under a changed form, or one whose steps have moved to other lists. test/readme.sh runs the examples on this page, and test/release.sh releases them and some other apps. slow/release_with_claim.sh does the same with a claim in each app. Run it by hand after changing a claim or a proof.

@@ -103,10 +103,17 @@ pub type Form<A: Owned + Copy + Equal> {
 pub fn Form.new(take parts: List<Part<A>>) -> Form<A> fails FormError {
   claim if succeeds { identical(result.parts, old parts) }
 
+  // An app with claims proves some of this package's again. Those proofs fail if nothing in the
+  // whole app stores a function for one of these fields, so this does.
+  _ = Step<A> { id: "", validate: no_objection, items: no_items }
+
   var index = Index<A> {}
   index.declare(parts, [])
   Form { parts, index }
 }
+
+fn no_objection<A: Owned + Copy + Equal>(_: A, _: Answers<A>) -> Text? { none }
+fn no_items<A: Owned + Copy + Equal>(_: A) -> List<Text> { [] }
 
 // Finds a form's steps by their ids.
 internal data Index<A: Owned + Copy + Equal> {

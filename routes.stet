@@ -68,9 +68,11 @@ pub fn Entry.without_earlier_values(
   claim result.holds_only(dependencies, index)
   claim every key in result.erased { on_route.has(key) or key.items.is_empty() }
 
+  // The answers are compared the same way round as in `is_current`, since an app's proof may not
+  // see that `==` is symmetric for its type.
   earlier = @based_on.by_key
-  kept = dependencies.by_key.filter((key, answer) => {
-    earlier.get(key) == some(answer) and not @based_on.has_moved(key, index)
+  kept = dependencies.by_key.filter((key, _) => {
+    dependencies.by_key.get(key) == earlier.get(key) and not @based_on.has_moved(key, index)
   })
 
   changed = earlier.keys().filter(key => not kept.has(key)) + @erased

@@ -59,11 +59,13 @@ one_step Text '"Ann"'
 one_step Int 7
 one_step F64 900.5
 
-release "every call, with many types of answer" <<'END'
+# Its argument is a case to add to Reply.
+every_call() {
+  release "every call, with many types of answer, and $1" <<END
 import forms/wizard { Form, Step, Wizard }
 
 data Pay { hours: F32, rates: Map<Text, F64> }
-type Reply = blank | pay(Pay) | several(List<Reply>)
+type Reply = blank | pay(Pay) | $1
 
 fn make_every_call<A: Owned + Copy + Equal>(first: A, second: A) {
   form = Form<A>.new([:step(Step { id: "a", is_required: false })])
@@ -88,6 +90,12 @@ fn make_every_call<A: Owned + Copy + Equal>(first: A, second: A) {
 fn main() {
   make_every_call<Bool>(true, false)
   make_every_call<F64?>(none, 0.5)
-  make_every_call<Reply>(:several([:blank]), :pay(Pay { hours: 1.5, rates: Map() }))
+  make_every_call<Reply>(:blank, :pay(Pay { hours: 1.5, rates: Map() }))
 }
 END
+}
+
+every_call "several(List<Pay>)"
+
+# README.md says that an app with a claim can't be released if it erases answers of such a type.
+if [ -z "$claim" ]; then every_call "several(List<Reply>)"; fi
