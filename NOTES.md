@@ -2,6 +2,7 @@
 
 ## Open questions
 - Which refusal should a reply get if its step has moved to other lists, and its key is now off the route or past an unfinished step? It's refused as that, like any other old page, and not as out of date, since the app couldn't draw the page again.
+- Does rule 8 cover `cancel` and `finish`? It's taken to be about replies. So cancelling from a list can still drop an added page's answer, which the list doesn't show, and `finish` can't be given what an old review page showed.
 
 ## Rules that must always hold
 1. Nobody gets past a required step that they haven't finished.
