@@ -1,24 +1,18 @@
 # Notes
 
-## Open questions
-- Which refusal should a reply get if its step has moved to other lists, and its key is now off the route or past an unfinished step? It's refused as that, like any other old page, and not as out of date, since the app couldn't draw the page again.
-- Does rule 8 cover `cancel` and `finish`? It's taken to be about replies. So cancelling from a list can still drop an added page's answer, which the list doesn't show, and `finish` can't be given what an old review page showed.
-
 ## Rules that must always hold
-1. Nobody gets past a required step that they haven't finished.
+1. Nobody gets past a required step that they haven't finished, and cancelling gets them past no unfinished step at all.
 2. The finished result has every answer on my live route, and nothing else.
-3. An answer that was set aside isn't lost: it comes back when its branch does. There are two exceptions: cancelling a change drops what was entered during it, and erasing drops all that I've taken back.
+3. An answer that was set aside comes back when its branch does. Only cancelling and erasing can drop it.
 4. If something that my answer depended on has changed, or is now about someone else, I have to confirm it before I can finish.
 5. After a change from the review page, I'm only taken to the steps that the change affected.
 6. One person's answers never end up under another person, even from a page that was open when the form changed, if the app hands in its record.
 7. Progress counts only what's really done, and never says 100% while there's something left to do.
-8. When an app hands in what my page showed, my answer, confirmation or skip is never taken as based on anything else, and I never confirm, replace or erase an answer that I didn't see.
+8. When an app hands in what my page showed, my reply (an answer, a confirmation or a skip) is never taken as based on anything else, and never confirms, replaces or erases an answer that I didn't see. This is about replies, and not about `cancel` or `finish`.
 9. A call that's refused as out of date changes nothing, and the same page, drawn afresh, isn't out of date.
 10. Cancelling puts back exactly what I had when the change began, and keeps nothing that I entered since.
 11. The list names every page that cancelling would add, remove or give another answer, and a preview tells the truth about the call.
-12. Cancelling never gets me past a step that I haven't finished.
-13. After erasing, my draft holds no answer that I've taken back, and none of them ever comes back.
-14. Erasing never loses or alters an answer on my live route.
+12. Erasing removes every answer that I've taken back from my draft, for good, and never loses or alters one on my live route.
 
 ## Other rules
 - A dependency has changed if its answer is different, or if it has gained or lost one, as by leaving the route. So has one that's now about another list's item, and a mark names its key once. Changing it back removes the mark, unless its earlier answer has been erased.
@@ -28,6 +22,7 @@
 - An answer that's invalid or waiting to be confirmed still decides the route after it, so later pages don't vanish while it's corrected. An app's `items`, conditions and validators have to cope with any answer.
 - Only cancelling and erasing drop an answer that's set aside. Until then, a removed person's answers stay in the draft, and go to whoever is next given that id. An answer that's changed or skipped may also stay there, as what another was based on.
 - A page is out of date if a later form has added or dropped a dependency that has an answer, even if the page now depends on nothing.
+- A reply whose step has moved to other lists is refused first as off the route, or as past an unfinished step, and only otherwise as out of date.
 - An answer that holds a NaN is refused, since it never equals itself. If a draft brings one, a page that showed it can still replace it.
 - Jumping past an unanswered optional step skips it. A skipped step is offered again if its dependencies change.
 - During a change from the review, Back retraces the steps that the change led through. From the first of them, or from the review itself, it goes to the previous step on the route.
@@ -48,4 +43,3 @@
 - After cancelling, Back goes to the previous step on the route.
 - Erasing removes no mark, and a skipped step that's being offered again still is. If the earlier answer behind either has been erased, it stays until that page is answered, confirmed or skipped.
 - After erasing, a mark names a dependency that's off the route by its step alone, since an item's id is part of a list's earlier answer.
-- Erasing doesn't affect Back, which still retraces the steps that the forgotten change led through.
