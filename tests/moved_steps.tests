@@ -111,6 +111,34 @@ test "an answer that's confirmed about a child doesn't stand for the adult, unle
   expect status(app.session(), "eligible") == :answered("yes")
 }
 
+fn ages_and_note(list_id: Str) -> Form<Text> {
+  Form.new([
+    list("adults"),
+    list("children"),
+    repeat(list_id, [:step(Step { id: "age" })]),
+    :step(Step { id: "note", depends_on: ["age"], is_required: false }),
+  ])
+}
+
+test "a reply about an adult is refused as past an unfinished step before it's out of date" {
+  var app = app_after(ages_and_note("adults"), ["1", "2 1"])
+  tab = app.draw(age)
+  app.change_form(ages_and_note("children"))
+  expect app.send(tab, :answer("40")) == :unfinished(StepKey("age", ["2"]))
+  app.set(StepKey("age", ["2"]), "9")
+  expect app.send(tab, :answer("40")) == :out_of_date(age, [])
+}
+
+test "a skip about an adult doesn't stand for a child with the same id and age" {
+  var app = app_after(ages_and_note("adults"), ["1", "1", "17"])
+  app.session().skip(StepKey("note"))
+  app.change_form(ages_and_note("children"))
+  app.session().answer(age, "17")
+  expect place(app.kept) == "note" and status(app.kept, "note") == :unanswered
+  app.change_form(ages_and_note("adults"))
+  expect status(app.kept, "note") == :skipped
+}
+
 // A draft as the package wrote it before it recorded its dependencies' lists. The adult is 17.
 const earlier_json = `{"entries":[[{"step":"adults","items":[],"lists":[]},`
   + `{"answer":"1","based_on":{"by_key":[]}}],`
