@@ -6,12 +6,19 @@ part proofs/declared
 
 import ./answers { Answers, Given, StepKey, answers_among, as_answers }
 import ./bases { has_lists_of }
-import ./forms { Index, Part, Section, declares, has_unique_ids }
+import ./forms { Form, Index, Part, Section, declares, has_unique_ids }
 import ./routes { Entry, Page }
 import ./slots { Slot }
 
 // A form's steps, and what has been entered for them.
 internal spec data Filled<A: Owned + Copy + Equal> { index: Index<A>, entries: Map<Slot, Entry<A>> }
+
+internal spec fn filled<A: Owned + Copy + Equal>(
+  form: Form<A>,
+  entries: Map<Slot, Entry<A>>,
+) -> Filled<A> {
+  Filled<A> { index: form.index, entries }
+}
 
 internal spec fn Filled.entry(self, key: StepKey) -> Entry<A>? { @entries.get(@index.slot(key)) }
 internal spec fn Filled.answer(self, key: StepKey) -> A? { @entry(key)?.answer }

@@ -3,10 +3,12 @@
 // Declare a Form once, and make a Wizard for each person who fills it in. Show `current()`, pass
 // what they enter to `answer`, and call `finish` from the review page. A call that's refused
 // changes nothing.
+//
+// This file has all that an app can name. The terms in its claims are defined in wizard/terms.stet.
 
 pub module
 
-part proofs/wizard
+part wizard/checks, wizard/moves, wizard/terms, proofs/wizard
 
 import bytes { Bytes }
 import json { Json }
@@ -15,8 +17,9 @@ import ./bases { has_lists_of }
 import ./changes { Change }
 import ./conditions
 import ./cursors { Cursor, is_done_before }
-import ./declared { Filled, Subject, all_pages_stay, earlier_pages_stay, keys_of }
+import ./declared { Filled, Subject, all_pages_stay, earlier_pages_stay, filled, keys_of }
 import ./differences { differences_between }
+import ./erasing { entries_on_route, holds_only_the_route }
 import ./forms
 import ./progress
 import ./records
@@ -472,410 +475,4 @@ pub fn Wizard.finish(self) -> Answers<A> fails Refusal {
   }
 
   Answers { by_key }
-}
-
-// The entries as cancelling would leave them, or none if there's nothing to cancel.
-fn Wizard.entries_before_change(self) -> Map<Slot, Entry<A>>? {
-  if not @can_cancel() { return none }
-  (try @change).undone(@entries)
-}
-
-// The position of a step that may be opened.
-fn Wizard.reach(self, key: StepKey) -> Size fails Refusal {
-  at = @live.pages.find_where(page => page.key == key) else fail :not_on_route(key)
-  @check_way_to(at)
-  at
-}
-
-// Refuses a reply to the page at a position, if that isn't as it was shown. A repeat gives the
-// answer or the blank that the page has now, so it can't confirm or replace one that they didn't
-// see.
-fn Wizard.check_shown(self, at: Size, shown: PageRecord<A>?, is_repeat: Bool) fails Refusal {
-  record = shown else return
-  page = @live.pages[at]
-  if record.slot != page.slot() { fail :out_of_date(page.key, []) }
-
-  var changed = record.based_on.changes_in(page.dependencies, @form.index)
-  if not is_repeat and not record.showed(page.answer()) { changed.push(page.key) }
-  if not changed.is_empty() { fail :out_of_date(page.key, changed) }
-}
-
-fn Wizard.check_way_to(self, target: Size) fails Refusal {
-  if @live.pages[..target].first_where(page => page.is_blocking()) is some(page) {
-    fail :unfinished(page.key)
-  }
-}
-
-fn Wizard.jump(edit self, target: Size) {
-  proved require target <= @live.pages.size and can_pass(@live.pages[..target])
-  claim @cursor.position == target and keys_of(@live.pages) == keys_of(old @live.pages)
-  claim keeps_answers(old @entries, @entries, except_for: none)
-  claim @keeps_change(old self, repeated: none)
-
-  spec pages = @live.pages
-  skip_unanswered(edit @entries, edit @change, @form, @live.pages[..target])
-  @live = live_route(@form, @entries)
-  proof earlier_pages_stay(
-    filled(@form, old @entries),
-    filled(@form, @entries),
-    none,
-    @form.parts,
-    pages,
-    @live.pages,
-    pages.size,
-  )
-  @cursor.move_toward(target, @live.pages)
-  end_on_review(edit @change, @cursor, @live.pages)
-}
-
-// Records what was entered on the page at a position, and moves on from it.
-fn Wizard.enter(edit self, at: Size, take answer: A?) {
-  require at < @live.pages.size
-  spec page = (old @live).pages[at]
-
-  proved require can_pass(@live.pages[..at])
-  proved require if answer is some(given) {
-    @takes(@live.pages[at].key, given)
-  } else {
-    not @live.pages[at].is_required
-  }
-
-  claim identical(@answer_to(page.key), old answer)
-  claim identical(filled(@form, @entries).entry(page.key)?.based_on, some(page.basis()))
-  claim keeps_answers(old @entries, @entries, except_for: @form.index.slot(page.key))
-  claim at < @live.pages.size
-    and @live.pages[at].asks_the_same_as(page)
-    and is_done_before(@live.pages, at + 1)
-  claim @has_moved_on(old self, page.key)
-  claim @tracks_change(old self, page.key)
-
-  spec pages = @live.pages
-  slot = @form.index.slot(@live.pages[at].key)
-  entry = Entry { answer, based_on: @live.pages[at].basis() }
-  if @cursor.has_seen_review and @change?.is_under_way != true and @entries.get(slot) != entry {
-    @change = Change {}
-  }
-
-  skip_unanswered(edit @entries, edit @change, @form, @live.pages[..at])
-  prove identical(@entries.get(slot), (old @entries).get(slot))
-
-  // During a change even an equal entry is remembered, since it may hold a Map in another order.
-  // Once the change is over, giving an equal one is no part of it.
-  if edit @change is some(change) and change.is_under_way { change.remember(slot, @entries) }
-  @entries[slot] = entry
-  @live = live_route(@form, @entries)
-  proof earlier_pages_stay(
-    filled(@form, old @entries),
-    filled(@form, @entries),
-    page.key,
-    @form.parts,
-    pages,
-    @live.pages,
-    at + 1,
-  )
-  proof passed_pages_are_done(
-    filled(@form, old @entries),
-    filled(@form, @entries),
-    pages,
-    @live.pages,
-    at,
-  )
-  @cursor.advance(at, @live.pages)
-  end_on_review(edit @change, @cursor, @live.pages)
-  prove @tracks_change(old self, page.key) by { cases (old self).is_changing() }
-
-  // The next page's entry wasn't touched, so only its dependencies can have changed its status.
-  proof if @cursor.position > at
-      and @current() is some(next)
-      and pages.find_where(each => each.key == next.key) is some(was) {
-    prove next.key != page.key and not (any earlier in pages[..at] { earlier.key == next.key })
-    prove identical(
-      filled(@form, @entries).entry(next.key),
-      filled(@form, old @entries).entry(next.key),
-    )
-    prove filled(@form, @entries).explains_page(next, keys_of(@live.pages)[..@cursor.position])
-    prove filled(@form, old @entries).explains_page(pages[was], keys_of(pages)[..was])
-    prove next.reflects(filled(@form, @entries))
-      and pages[was].reflects(filled(@form, old @entries))
-  }
-}
-
-// A change is only under way until the review is next reached.
-fn end_on_review<A: Owned + Copy + Equal>(edit last: Change<A>?, cursor: Cursor, pages: [Page<A>]) {
-  if cursor.position == pages.size and edit last is some(change) { change.is_under_way = false }
-}
-
-// Records that pages were passed over, so that they count as done and aren't offered again.
-fn skip_unanswered<A: Owned + Copy + Equal>(
-  edit entries: Map<Slot, Entry<A>>,
-  edit last: Change<A>?,
-  form: Form<A>,
-  passed: [Page<A>],
-) {
-  spec before = filled(form, old entries)
-
-  proved require every page in passed { page.reflects(filled(form, entries)) }
-  proved require passed.all_distinct(page => page.key)
-  claim keeps_answers(old entries, entries, except_for: none)
-  claim every page in passed { is_passed(page, before, filled(form, entries)) }
-  claim every key: StepKey {
-    identical(filled(form, entries).entry(key), before.entry(key))
-      or any page in passed { page.key == key }
-  }
-
-  claim last?.is_under_way == (old last)?.is_under_way
-  claim every slot: Slot {
-    identical(last?.began_with(entries, slot), (old last)?.began_with(old entries, slot))
-  }
-
-  for at, page in passed {
-    invariant every earlier in passed[..at] { is_passed(earlier, before, filled(form, entries)) }
-    invariant every slot: Slot {
-      identical(entries.get(slot), (old entries).get(slot))
-        or any earlier in passed[..at] { form.index.slot(earlier.key) == slot }
-    }
-
-    invariant last?.is_under_way == (old last)?.is_under_way
-    invariant every slot: Slot {
-      identical(last?.began_with(entries, slot), (old last)?.began_with(old entries, slot))
-    }
-
-    if page.status is :unanswered {
-      slot = form.index.slot(page.key)
-      if edit last is some(change) { change.remember(slot, entries) }
-      entries[slot] = Entry { answer: none, based_on: page.basis() }
-    }
-  }
-}
-
-// Whether a page has been skipped if it was unanswered, and otherwise left alone.
-spec fn is_passed<A: Owned + Copy + Equal>(
-  page: Page<A>,
-  before: Filled<A>,
-  after: Filled<A>,
-) -> Bool {
-  if page.status is :unanswered {
-    identical(after.entry(page.key), some(Entry<A> { answer: none, based_on: page.basis() }))
-  } else {
-    identical(after.entry(page.key), before.entry(page.key))
-  }
-}
-
-// The entries of just these pages, with no earlier values in them.
-fn entries_on_route<A: Owned + Copy + Equal>(
-  entries: Map<Slot, Entry<A>>,
-  form: Form<A>,
-  pages: [Page<A>],
-) -> Map<Slot, Entry<A>> {
-  proved require pages.all_distinct(page => page.key)
-  claim holds_only_the_route(result, form, pages)
-  claim every page in pages { is_kept(page, filled(form, entries), filled(form, result)) }
-
-  on_route = Set.of(pages.map(page => page.key))
-  var kept = Map<Slot, Entry<A>>()
-  for at, page in pages {
-    invariant holds_only_the_route(kept, form, pages)
-    invariant every slot, _ in kept {
-      any earlier in pages[..at] { form.index.slot(earlier.key) == slot }
-    }
-
-    invariant every earlier in pages[..at] {
-      is_kept(earlier, filled(form, entries), filled(form, kept))
-    }
-
-    slot = form.index.slot(page.key)
-    if entries.get(slot) is some(entry) {
-      kept[slot] = entry.without_earlier_values(page.dependencies, form.index, on_route)
-    }
-  }
-
-  kept
-}
-
-// Whether each entry is one of these pages', holds no answers but its own and that page's present
-// dependencies, and names no item of any other page.
-spec fn holds_only_the_route<A: Owned + Copy + Equal>(
-  entries: Map<Slot, Entry<A>>,
-  form: Form<A>,
-  pages: [Page<A>],
-) -> Bool {
-  every slot, entry in entries {
-    (any page in pages {
-      form.index.slot(page.key) == slot and entry.holds_only(page.dependencies, form.index)
-    }) and every key in entry.erased { key.items.is_empty() or keys_of(pages).has(key) }
-  }
-}
-
-spec fn shows<A: Owned + Copy + Equal>(pages: [Page<A>], key: StepKey, answer: A?) -> Bool {
-  any page in pages { page.key == key and identical(page.answer(), answer) }
-}
-
-// Whether a page has the same answer or skip as before, if any, which is no more or less current.
-spec fn is_kept<A: Owned + Copy + Equal>(
-  page: Page<A>,
-  before: Filled<A>,
-  after: Filled<A>,
-) -> Bool {
-  was = before.entry(page.key) else return after.entry(page.key) is none
-  after.entry(page.key) is some(entry)
-    and identical(entry.answer, was.answer)
-    and entry.is_current(page.dependencies, after.index)
-      == was.is_current(page.dependencies, before.index)
-}
-
-// The furthest position that can be reached.
-fn furthest<A: Owned + Copy + Equal>(pages: [Page<A>]) -> Size {
-  pages.find_where(page => page.is_blocking()) else pages.size
-}
-
-spec fn filled<A: Owned + Copy + Equal>(form: Form<A>, entries: Map<Slot, Entry<A>>) -> Filled<A> {
-  Filled<A> { index: form.index, entries }
-}
-
-// Whether every required page is answered, and no answer is in doubt.
-spec fn can_pass<A: Owned + Copy + Equal>(pages: [Page<A>]) -> Bool {
-  every page in pages {
-    page.status is :answered(_) or (not page.is_required and page.status is :unanswered | :skipped)
-  }
-}
-
-internal spec fn Wizard.entry(self, slot: Slot) -> Entry<A>? { @entries.get(slot) }
-
-spec fn Wizard.answer_to(self, key: StepKey) -> A? { filled(@form, @entries).answer(key) }
-
-spec fn Wizard.can_open(self, key: StepKey) -> Bool {
-  @live.pages.find_where(page => page.key == key) is some(at) and can_pass(@live.pages[..at])
-}
-
-spec type Reply<A: Owned + Copy + Equal> = answer(A) | confirm | skip
-
-spec fn Wizard.can_reply(self, key: StepKey, shown: PageRecord<A>?, reply: Reply<A>) -> Bool {
-  @can_open(key) and not @is_out_of_date(key, shown, reply)
-}
-
-// Whether a page can be opened, but isn't as it was shown.
-spec fn Wizard.is_out_of_date(self, key: StepKey, shown: PageRecord<A>?, reply: Reply<A>) -> Bool {
-  @can_open(key)
-    and @page(key) is some(page)
-    and shown is some(record)
-    and (record.slot != @form.index.slot(key)
-      or not record.based_on.is_current(page.dependencies, @form.index)
-      or touches_unseen(page, record, reply))
-}
-
-// Whether a reply would confirm, replace or erase an answer or a blank that wasn't shown.
-spec fn touches_unseen<A: Owned + Copy + Equal>(
-  page: Page<A>,
-  record: PageRecord<A>,
-  reply: Reply<A>,
-) -> Bool {
-  not record.showed(page.answer()) and match reply {
-    :answer(answer) => page.answer() != some(answer)
-    :confirm => true
-    :skip => page.answer() is not none
-  }
-}
-
-// Whether these are just the answers that make a page out of date. Another page's aren't compared.
-spec fn Wizard.differs_in(
-  self,
-  key: StepKey,
-  shown: PageRecord<A>?,
-  reply: Reply<A>,
-  changed: [StepKey],
-) -> Bool {
-  page = @page(key) else return false
-  record = shown else return false
-  if record.slot != @form.index.slot(key) { return changed.is_empty() }
-  every other: StepKey {
-    changed.has(other)
-      == (record.based_on.has_changed(other, page.dependencies, @form.index)
-        or (other == key and touches_unseen(page, record, reply)))
-  }
-}
-
-// Whether what's kept for a page is based on just what it showed, if that's known.
-spec fn Wizard.is_based_on(self, key: StepKey, shown: PageRecord<A>?) -> Bool {
-  record = shown else return true
-  filled(@form, @entries).entry(key) is some(entry)
-    and entry.based_on.by_key == record.based_on.by_key
-    and has_lists_of(entry.based_on.lists, entry.based_on.by_key, @form.index)
-    and has_lists_of(record.based_on.lists, record.based_on.by_key, @form.index)
-}
-
-spec fn Wizard.page(self, key: StepKey) -> Page<A>? {
-  @live.pages.get(try @live.pages.find_where(page => page.key == key))
-}
-
-// Whether this is where someone should be after doing a page: on the next one, or once they've seen
-// the review, on the first that isn't done. If there's none, that's the review.
-spec fn Wizard.has_moved_on(self, before: Wizard<A>, key: StepKey) -> Bool {
-  at = @live.pages.find_where(page => page.key == key) else return false
-  if before.cursor.has_seen_review {
-    @cursor.position > at
-      and @current()?.status is not some(:answered(_) | :skipped)
-      and @is_here_for_a_reason(before)
-  } else {
-    @cursor.position == at + 1
-  }
-}
-
-// Whether the current page, if any, is new to the route, wasn't done before, or depends on
-// something that has changed.
-spec fn Wizard.is_here_for_a_reason(self, before: Wizard<A>) -> Bool {
-  page = @current() else return true
-  was = before.page(page.key) else return true
-  was.status is not (:answered(_) | :skipped) or not identical(was.dependencies, page.dependencies)
-}
-
-spec fn Wizard.is_changing(self) -> Bool { @change is some(change) and change.is_under_way }
-
-// What a slot held when the change that's remembered began.
-spec fn Wizard.began_with(self, slot: Slot) -> Entry<A>? {
-  (try @change).began_with(@entries, slot)
-}
-
-// Whether a reply to a page has begun a change exactly if it should have, and from just the entries
-// that there were before it.
-spec fn Wizard.tracks_change(self, before: Wizard<A>, key: StepKey) -> Bool {
-  slot = @form.index.slot(key)
-  is_altered = before.entries.get(slot) != @entries.get(slot)
-  if before.is_changing() { return @keeps_change(before, repeated: none) }
-  if not is_altered { return @keeps_change(before, repeated: slot) }
-  if not before.cursor.has_seen_review { return @change is none }
-  @change is not none
-    and @is_changing() == (@current() is not none)
-    and every other: Slot { identical(@began_with(other), before.entries.get(other)) }
-}
-
-// Whether the same change is remembered, if any, and has only ended if this is the review. A slot
-// whose entry has been repeated since the change ended need only go back to an equal one.
-spec fn Wizard.keeps_change(self, before: Wizard<A>, repeated: Slot?) -> Bool {
-  (@change is none) == (before.change is none)
-    and @is_changing() == (before.is_changing() and @current() is not none)
-    and every slot: Slot {
-      identical(@began_with(slot), before.began_with(slot))
-        or (slot == repeated and before.began_with(slot) == @began_with(slot))
-    }
-}
-
-// Whether an answer is valid for a page on the route.
-spec fn Wizard.takes(self, key: StepKey, answer: A) -> Bool {
-  @page(key) is some(page)
-    and @form.index.steps.get(key.step) is some(step)
-    and step.accepts(answer, page.dependencies)
-}
-
-// Whether every answer, on the route or set aside, is still there with what it was based on, and no
-// step has gained one.
-spec fn keeps_answers<A: Owned + Copy + Equal>(
-  before: Map<Slot, Entry<A>>,
-  after: Map<Slot, Entry<A>>,
-  except_for: Slot?,
-) -> Bool {
-  every slot: Slot {
-    slot == except_for
-      or identical(after.get(slot), before.get(slot))
-      or (before.get(slot)?.answer is none and after.get(slot)?.answer is none)
-  }
 }

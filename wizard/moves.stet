@@ -1,0 +1,150 @@
+// What a call does to the entries, the route and the cursor, once it has been allowed.
+part of wizard
+
+fn Wizard.jump(edit self, target: Size) {
+  proved require target <= @live.pages.size and can_pass(@live.pages[..target])
+  claim @cursor.position == target and keys_of(@live.pages) == keys_of(old @live.pages)
+  claim keeps_answers(old @entries, @entries, except_for: none)
+  claim @keeps_change(old self, repeated: none)
+
+  spec pages = @live.pages
+  skip_unanswered(edit @entries, edit @change, @form, @live.pages[..target])
+  @live = live_route(@form, @entries)
+  proof earlier_pages_stay(
+    filled(@form, old @entries),
+    filled(@form, @entries),
+    none,
+    @form.parts,
+    pages,
+    @live.pages,
+    pages.size,
+  )
+  @cursor.move_toward(target, @live.pages)
+  end_on_review(edit @change, @cursor, @live.pages)
+}
+
+// Records what was entered on the page at a position, and moves on from it.
+fn Wizard.enter(edit self, at: Size, take answer: A?) {
+  require at < @live.pages.size
+  spec page = (old @live).pages[at]
+
+  proved require can_pass(@live.pages[..at])
+  proved require if answer is some(given) {
+    @takes(@live.pages[at].key, given)
+  } else {
+    not @live.pages[at].is_required
+  }
+
+  claim identical(@answer_to(page.key), old answer)
+  claim identical(filled(@form, @entries).entry(page.key)?.based_on, some(page.basis()))
+  claim keeps_answers(old @entries, @entries, except_for: @form.index.slot(page.key))
+  claim at < @live.pages.size
+    and @live.pages[at].asks_the_same_as(page)
+    and is_done_before(@live.pages, at + 1)
+  claim @has_moved_on(old self, page.key)
+  claim @tracks_change(old self, page.key)
+
+  spec pages = @live.pages
+  slot = @form.index.slot(@live.pages[at].key)
+  entry = Entry { answer, based_on: @live.pages[at].basis() }
+  if @cursor.has_seen_review and @change?.is_under_way != true and @entries.get(slot) != entry {
+    @change = Change {}
+  }
+
+  skip_unanswered(edit @entries, edit @change, @form, @live.pages[..at])
+  prove identical(@entries.get(slot), (old @entries).get(slot))
+
+  // During a change even an equal entry is remembered, since it may hold a Map in another order.
+  // Once the change is over, giving an equal one is no part of it.
+  if edit @change is some(change) and change.is_under_way { change.remember(slot, @entries) }
+  @entries[slot] = entry
+  @live = live_route(@form, @entries)
+  proof earlier_pages_stay(
+    filled(@form, old @entries),
+    filled(@form, @entries),
+    page.key,
+    @form.parts,
+    pages,
+    @live.pages,
+    at + 1,
+  )
+  proof passed_pages_are_done(
+    filled(@form, old @entries),
+    filled(@form, @entries),
+    pages,
+    @live.pages,
+    at,
+  )
+  @cursor.advance(at, @live.pages)
+  end_on_review(edit @change, @cursor, @live.pages)
+  prove @tracks_change(old self, page.key) by { cases (old self).is_changing() }
+
+  // The next page's entry wasn't touched, so only its dependencies can have changed its status.
+  proof if @cursor.position > at
+      and @current() is some(next)
+      and pages.find_where(each => each.key == next.key) is some(was) {
+    prove next.key != page.key and not (any earlier in pages[..at] { earlier.key == next.key })
+    prove identical(
+      filled(@form, @entries).entry(next.key),
+      filled(@form, old @entries).entry(next.key),
+    )
+    prove filled(@form, @entries).explains_page(next, keys_of(@live.pages)[..@cursor.position])
+    prove filled(@form, old @entries).explains_page(pages[was], keys_of(pages)[..was])
+    prove next.reflects(filled(@form, @entries))
+      and pages[was].reflects(filled(@form, old @entries))
+  }
+}
+
+// A change is only under way until the review is next reached.
+fn end_on_review<A: Owned + Copy + Equal>(edit last: Change<A>?, cursor: Cursor, pages: [Page<A>]) {
+  if cursor.position == pages.size and edit last is some(change) { change.is_under_way = false }
+}
+
+// Records that pages were passed over, so that they count as done and aren't offered again.
+fn skip_unanswered<A: Owned + Copy + Equal>(
+  edit entries: Map<Slot, Entry<A>>,
+  edit last: Change<A>?,
+  form: Form<A>,
+  passed: [Page<A>],
+) {
+  spec before = filled(form, old entries)
+
+  proved require every page in passed { page.reflects(filled(form, entries)) }
+  proved require passed.all_distinct(page => page.key)
+  claim keeps_answers(old entries, entries, except_for: none)
+  claim every page in passed { is_passed(page, before, filled(form, entries)) }
+  claim every key: StepKey {
+    identical(filled(form, entries).entry(key), before.entry(key))
+      or any page in passed { page.key == key }
+  }
+
+  claim last?.is_under_way == (old last)?.is_under_way
+  claim every slot: Slot {
+    identical(last?.began_with(entries, slot), (old last)?.began_with(old entries, slot))
+  }
+
+  for at, page in passed {
+    invariant every earlier in passed[..at] { is_passed(earlier, before, filled(form, entries)) }
+    invariant every slot: Slot {
+      identical(entries.get(slot), (old entries).get(slot))
+        or any earlier in passed[..at] { form.index.slot(earlier.key) == slot }
+    }
+
+    invariant last?.is_under_way == (old last)?.is_under_way
+    invariant every slot: Slot {
+      identical(last?.began_with(entries, slot), (old last)?.began_with(old entries, slot))
+    }
+
+    if page.status is :unanswered {
+      slot = form.index.slot(page.key)
+      if edit last is some(change) { change.remember(slot, entries) }
+      entries[slot] = Entry { answer: none, based_on: page.basis() }
+    }
+  }
+}
+
+// The entries as cancelling would leave them, or none if there's nothing to cancel.
+fn Wizard.entries_before_change(self) -> Map<Slot, Entry<A>>? {
+  if not @can_cancel() { return none }
+  (try @change).undone(@entries)
+}
