@@ -44,55 +44,48 @@ fn Wizard.enter(edit self, at: Size, take answer: A?) {
   claim @has_moved_on(old self, page.key)
   claim @tracks_change(old self, page.key)
 
-  spec pages = @live.pages
   slot = @form.index.slot(@live.pages[at].key)
   entry = Entry { answer, based_on: @live.pages[at].basis() }
-  if @cursor.has_seen_review and @change?.is_under_way != true and @entries.get(slot) != entry {
-    @change = Change {}
-  }
-
+  if @begins_change(slot, entry) { @change = Change {} }
   skip_unanswered(edit @entries, edit @change, @form, @live.pages[..at])
   prove identical(@entries.get(slot), (old @entries).get(slot))
-
-  // During a change even an equal entry is remembered, since it may hold a Map in another order.
-  // Once the change is over, giving an equal one is no part of it.
-  if edit @change is some(change) and change.is_under_way { change.remember(slot, @entries) }
-  @entries[slot] = entry
+  write_entry(edit @entries, edit @change, slot, entry)
   @live = live_route(@form, @entries)
-  proof earlier_pages_stay(
-    filled(@form, old @entries),
-    filled(@form, @entries),
-    page.key,
-    @form.parts,
-    pages,
-    @live.pages,
-    at + 1,
-  )
-  proof passed_pages_are_done(
-    filled(@form, old @entries),
-    filled(@form, @entries),
-    pages,
-    @live.pages,
-    at,
-  )
   @cursor.advance(at, @live.pages)
   end_on_review(edit @change, @cursor, @live.pages)
-  prove @tracks_change(old self, page.key) by { cases (old self).is_changing() }
 
-  // The next page's entry wasn't touched, so only its dependencies can have changed its status.
-  proof if @cursor.position > at
-      and @current() is some(next)
-      and pages.find_where(each => each.key == next.key) is some(was) {
-    prove next.key != page.key and not (any earlier in pages[..at] { earlier.key == next.key })
-    prove identical(
-      filled(@form, @entries).entry(next.key),
-      filled(@form, old @entries).entry(next.key),
-    )
-    prove filled(@form, @entries).explains_page(next, keys_of(@live.pages)[..@cursor.position])
-    prove filled(@form, old @entries).explains_page(pages[was], keys_of(pages)[..was])
-    prove next.reflects(filled(@form, @entries))
-      and pages[was].reflects(filled(@form, old @entries))
+  spec before = filled(@form, old @entries)
+  spec after = filled(@form, @entries)
+  spec pages = (old @live).pages
+  prove @tracks_change(old self, page.key) by { cases (old self).is_changing() }
+  proof passed_pages_are_done(before, after, @form.parts, pages, @live.pages, at)
+  proof later_page_stays_done(before, after, pages, @live.pages, at, @cursor.position)
+}
+
+// Whether writing this entry would begin a change from the review.
+fn Wizard.begins_change(self, slot: Slot, entry: Entry<A>) -> Bool {
+  @cursor.has_seen_review and @change?.is_under_way != true and @entries.get(slot) != entry
+}
+
+// During a change, what's overwritten is remembered even if it's equal, since it may hold a Map in
+// another order. Once the change is over, giving an equal entry is no part of it.
+fn write_entry<A: Owned + Copy + Equal>(
+  edit entries: Map<Slot, Entry<A>>,
+  edit last: Change<A>?,
+  slot: Slot,
+  take entry: Entry<A>,
+) {
+  claim last?.is_under_way == (old last)?.is_under_way
+  claim every other: Slot {
+    identical(last?.began_with(entries, other), (old last)?.began_with(old entries, other))
+      or (other == slot
+        and last?.is_under_way == false
+        and identical((old last)?.began_with(old entries, other), (old entries).get(slot))
+        and identical(last?.began_with(entries, other), some(old entry)))
   }
+
+  if edit last is some(change) and change.is_under_way { change.remember(slot, entries) }
+  entries[slot] = entry
 }
 
 // A change is only under way until the review is next reached.
