@@ -234,23 +234,16 @@ pub fn Wizard.can_finish(self) -> Bool {
 // only the dependencies count if this is the answer that the page has now.
 pub fn Wizard.answer(edit self, key: StepKey, take answer: A, shown: PageRecord<A>? = none)
     fails Refusal {
+  spec reply = Reply<A>.answer(old answer)
+
   // A valid answer from a reachable page that's up to date is always accepted, and no other is.
-  claim succeeds
-    == ((old self).can_reply(key, shown, :answer(old answer)) and (old self).takes(key, old answer))
-  claim (fails :out_of_date(_, _)) == (old self).is_out_of_date(key, shown, :answer(old answer))
-  claim if fails :out_of_date(named, changed) {
-    named == key and (old self).differs_in(key, shown, :answer(old answer), changed)
-  }
-
-  claim if succeeds { @is_based_on(key, shown) }
-  claim if succeeds { identical(@answer_to(key), some(old answer)) }
+  claim succeeds == ((old self).can_reply(key, shown, reply) and (old self).takes(key, old answer))
   claim if succeeds {
-    @page(key)?.status is some(:answered(_)) and @has_moved_on(old self, key)
+    identical(@answer_to(key), some(old answer)) and @page(key)?.status is some(:answered(_))
   }
 
-  claim if fails { identical(self, old self) }
-  claim keeps_answers(old @entries, @entries, except_for: @form.index.slot(key))
-  claim if succeeds { @tracks_change(old self, key) }
+  claim if succeeds { @has_taken_reply(old self, key, shown) }
+  claim if fails refusal { @has_refused_reply(old self, key, shown, reply, refusal) }
 
   at = @reach(key)
   @check_shown(at, shown, is_repeat: @live.pages[at].answer() == some(answer))
@@ -268,20 +261,11 @@ pub fn Wizard.confirm(edit self, key: StepKey, shown: PageRecord<A>? = none) fai
     == ((old self).can_reply(key, shown, :confirm)
       and (old self).answer_to(key) is some(kept)
       and (old self).takes(key, kept))
-  claim (fails :out_of_date(_, _)) == (old self).is_out_of_date(key, shown, :confirm)
-  claim if fails :out_of_date(named, changed) {
-    named == key and (old self).differs_in(key, shown, :confirm, changed)
-  }
-
-  claim if succeeds { @is_based_on(key, shown) }
   claim identical(@answer_to(key), (old self).answer_to(key))
-  claim if succeeds {
-    @page(key)?.status is some(:answered(_)) and @has_moved_on(old self, key)
-  }
+  claim if succeeds { @page(key)?.status is some(:answered(_)) }
 
-  claim if fails { identical(self, old self) }
-  claim keeps_answers(old @entries, @entries, except_for: @form.index.slot(key))
-  claim if succeeds { @tracks_change(old self, key) }
+  claim if succeeds { @has_taken_reply(old self, key, shown) }
+  claim if fails refusal { @has_refused_reply(old self, key, shown, :confirm, refusal) }
 
   at = @reach(key)
   @check_shown(at, shown, is_repeat: false)
@@ -294,20 +278,12 @@ pub fn Wizard.confirm(edit self, key: StepKey, shown: PageRecord<A>? = none) fai
 pub fn Wizard.skip(edit self, key: StepKey, shown: PageRecord<A>? = none) fails Refusal {
   claim succeeds
     == ((old self).can_reply(key, shown, :skip) and (old self).page(key)?.is_required == false)
-  claim (fails :out_of_date(_, _)) == (old self).is_out_of_date(key, shown, :skip)
-  claim if fails :out_of_date(named, changed) {
-    named == key and (old self).differs_in(key, shown, :skip, changed)
-  }
-
-  claim if succeeds { @is_based_on(key, shown) }
-  claim if succeeds { @answer_to(key) is none }
   claim if succeeds {
-    @page(key)?.status is some(:skipped) and @has_moved_on(old self, key)
+    @answer_to(key) is none and @page(key)?.status is some(:skipped)
   }
 
-  claim if fails { identical(self, old self) }
-  claim keeps_answers(old @entries, @entries, except_for: @form.index.slot(key))
-  claim if succeeds { @tracks_change(old self, key) }
+  claim if succeeds { @has_taken_reply(old self, key, shown) }
+  claim if fails refusal { @has_refused_reply(old self, key, shown, :skip, refusal) }
 
   at = @reach(key)
   @check_shown(at, shown, is_repeat: @live.pages[at].answer() is none)

@@ -84,6 +84,36 @@ spec fn Wizard.can_reply(self, key: StepKey, shown: PageRecord<A>?, reply: Reply
   @can_open(key) and not @is_out_of_date(key, shown, reply)
 }
 
+// What every reply that's accepted does, whether it's an answer, a confirmation or a skip.
+spec fn Wizard.has_taken_reply(
+  self,
+  before: Wizard<A>,
+  key: StepKey,
+  shown: PageRecord<A>?,
+) -> Bool {
+  @is_based_on(key, shown)
+    and @has_moved_on(before, key)
+    and keeps_answers(before.entries, @entries, except_for: @form.index.slot(key))
+    and @tracks_change(before, key)
+}
+
+// A reply that's refused changes nothing. It's refused as out of date exactly if its page is, and
+// then the refusal names just what differs.
+spec fn Wizard.has_refused_reply(
+  self,
+  before: Wizard<A>,
+  key: StepKey,
+  shown: PageRecord<A>?,
+  reply: Reply<A>,
+  refusal: Refusal,
+) -> Bool {
+  identical(self, before)
+    and (refusal is :out_of_date(_, _)) == before.is_out_of_date(key, shown, reply)
+    and if refusal is :out_of_date(named, changed) {
+      named == key and before.differs_in(key, shown, reply, changed)
+    }
+}
+
 // Whether an answer is valid for a page on the route.
 spec fn Wizard.takes(self, key: StepKey, answer: A) -> Bool {
   @page(key) is some(page)
