@@ -1,5 +1,5 @@
 // Where someone is on a route, and where they go next.
-import ./routes { Page }
+import ./pages { Page }
 
 pub data Cursor {
   // The index of the current page. The review comes after the last one.

@@ -7,7 +7,8 @@ part proofs/declared
 import ./answers { Answers, Given, StepKey, answers_among, as_answers }
 import ./bases { has_lists_of }
 import ./forms { Form, Index, Part, Section, declares, has_unique_ids }
-import ./routes { Entry, Page }
+import ./pages { Page }
+import ./routes { Entry }
 import ./slots { Slot }
 
 // A form's steps, and what has been entered for them.

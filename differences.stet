@@ -2,7 +2,7 @@
 import bytes { Bytes }
 import json { Json }
 import ./answers { StepKey }
-import ./routes { Page }
+import ./pages { Page }
 
 pub type DifferenceKind =
   // The page has joined the route.

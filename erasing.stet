@@ -1,7 +1,10 @@
 // Works out what's left of the entries once all that has been taken back is erased.
+import ./answers { Answers, StepKey }
+import ./bases { Basis, has_lists_of, lists_of }
 import ./declared { Filled, filled, keys_of }
-import ./forms { Form }
-import ./routes { Entry, Page }
+import ./forms { Form, Index }
+import ./pages { Page }
+import ./routes { Entry }
 import ./slots { Slot }
 
 // The entries of just these pages, with no earlier values in them.
@@ -28,11 +31,42 @@ internal fn entries_on_route<A: Owned + Copy + Equal>(
 
     slot = form.index.slot(page.key)
     if entries.get(slot) is some(entry) {
-      kept[slot] = entry.without_earlier_values(page.dependencies, form.index, on_route)
+      kept[slot] = without_earlier_values(entry, page.dependencies, form.index, on_route)
     }
   }
 
   kept
+}
+
+// The same entry, with no copy of an answer that its page's dependencies no longer have.
+fn without_earlier_values<A: Owned + Copy + Equal>(
+  entry: Entry<A>,
+  dependencies: Answers<A>,
+  index: Index<A>,
+  on_route: Set<StepKey>,
+) -> Entry<A> {
+  claim identical(result.answer, entry.answer)
+  claim result.is_current(dependencies, index) == entry.is_current(dependencies, index)
+  claim holds_only(result, dependencies, index)
+  claim every key in result.erased { on_route.has(key) or key.items.is_empty() }
+
+  // The answers are compared the same way round as in `is_current`, since an app's proof may not
+  // see that `==` is symmetric for its type.
+  earlier = entry.based_on.by_key
+  kept = dependencies.by_key.filter((key, _) => {
+    dependencies.by_key.get(key) == earlier.get(key) and not entry.based_on.has_moved(key, index)
+  })
+
+  changed = earlier.keys().filter(key => not kept.has(key)) + entry.erased
+
+  // The ids in a key come from lists' answers, so one that's off the route only keeps its step.
+  named = changed.map(key => if on_route.has(key) { key } else { StepKey(key.step) })
+  lists = lists_of(kept, index)
+  Entry {
+    answer: entry.answer,
+    based_on: Basis { by_key: kept, lists },
+    erased: Set.of(named).keys(),
+  }
 }
 
 // Whether each entry is one of these pages', holds no answers but its own and that page's present
@@ -44,9 +78,21 @@ internal spec fn holds_only_the_route<A: Owned + Copy + Equal>(
 ) -> Bool {
   every slot, entry in entries {
     (any page in pages {
-      form.index.slot(page.key) == slot and entry.holds_only(page.dependencies, form.index)
+      form.index.slot(page.key) == slot and holds_only(entry, page.dependencies, form.index)
     }) and every key in entry.erased { key.items.is_empty() or keys_of(pages).has(key) }
   }
+}
+
+// Whether all that an entry is based on is among these answers, and about the same people.
+spec fn holds_only<A: Owned + Copy + Equal>(
+  entry: Entry<A>,
+  dependencies: Answers<A>,
+  index: Index<A>,
+) -> Bool {
+  has_lists_of(entry.based_on.lists, entry.based_on.by_key, index)
+    and every key, answer in entry.based_on.by_key {
+      identical(dependencies.by_key.get(key), some(answer))
+    }
 }
 
 // Whether a page has the same answer or skip as before, if any, which is no more or less current.

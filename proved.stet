@@ -4,7 +4,8 @@ import ./bases { has_lists_of }
 import ./declared { Filled, Subject, keeps_earlier_parts, keys_of }
 import ./differences { Difference, are_just_the_differences, differences_between }
 import ./forms { Form, Part, Step }
-import ./routes { Entry, Page, live_route }
+import ./pages { Page }
+import ./routes { Entry, live_route }
 import ./slots { Slot }
 import ./wizard { Draft, PageRecord, Refusal, Wizard }
 

@@ -2,7 +2,7 @@
 import bytes { Bytes }
 import json { Json }
 import ./bases { Basis }
-import ./routes { Page }
+import ./pages { Page }
 import ./slots { Slot }
 
 pub type PageRecord<A: Owned + Copy + Equal> {

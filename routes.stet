@@ -1,177 +1,18 @@
 // Works out the live route from a form and what has been entered. The route depends on nothing
 // else, so it can't matter in which order the answers were given.
 
-part proofs/routes
+part entries, proofs/routes
 
 import json { Json }
 import ./answers { Answers, Given, StepKey, answers_among }
-import ./bases { Basis, StepLists, has_lists_of, lists_of }
+import ./bases { Basis, lists_of }
 import ./conditions { Condition, Verdict, all_of, certain, ignores_other_steps }
 import ./declared { Filled, Subject, keys_are_unique, keys_of, without_repeats }
 import ./forms { Form, Index, Part, Section, Step }
+import ./pages { Page, Status }
 import ./progress { Outlook }
-import ./records { PageRecord }
 import ./slots { Slot }
 import ./visits { Visit, Visits }
-
-// What was last entered for a step, whether or not that step is on the live route now.
-pub data Entry<A: Owned + Copy + Equal> {
-  answer: A?,  // This is none if the step was skipped.
-  // Its dependencies' answers at the time. Keeping these, and not a flag, catches a change that's
-  // made while the entry is set aside, and forgives one that's undone.
-  based_on: Basis<A>,
-  // The dependencies whose answers at the time have been erased. Nothing can tell whether they've
-  // been changed back, so they always count as changed.
-  erased: List<StepKey> = [],
-}
-
-pub Entry<A: Json> is Json { omits_defaults = true }
-
-internal spec fn Entry.is_current(self, dependencies: Answers<A>, index: Index<A>) -> Bool {
-  @based_on.is_current(dependencies, index) and @erased.is_empty()
-}
-
-internal spec fn Entry.has_changed(
-  self,
-  key: StepKey,
-  dependencies: Answers<A>,
-  index: Index<A>,
-) -> Bool {
-  @based_on.has_changed(key, dependencies, index) or @erased.has(key)
-}
-
-// Whether all that it's based on is among these answers, and about the same people.
-internal spec fn Entry.holds_only(self, dependencies: Answers<A>, index: Index<A>) -> Bool {
-  has_lists_of(@based_on.lists, @based_on.by_key, index) and every key, answer in @based_on.by_key {
-    identical(dependencies.by_key.get(key), some(answer))
-  }
-}
-
-// The dependencies that have changed since this was entered.
-fn Entry.changes_in(self, dependencies: Answers<A>, index: Index<A>) -> List<StepKey> {
-  claim result.is_empty() == @is_current(dependencies, index)
-  claim every key: StepKey { result.has(key) == @has_changed(key, dependencies, index) }
-
-  changed = @based_on.changes_in(dependencies, index)
-  if @erased.is_empty() { changed } else { Set.of(changed + @erased).keys() }
-}
-
-// The same entry, with no copy of an answer that its page's dependencies no longer have.
-pub fn Entry.without_earlier_values(
-  self,
-  dependencies: Answers<A>,
-  index: Index<A>,
-  on_route: Set<StepKey>,
-) -> Entry<A> {
-  claim identical(result.answer, @answer)
-  claim result.is_current(dependencies, index) == @is_current(dependencies, index)
-  claim result.holds_only(dependencies, index)
-  claim every key in result.erased { on_route.has(key) or key.items.is_empty() }
-
-  // The answers are compared the same way round as in `is_current`, since an app's proof may not
-  // see that `==` is symmetric for its type.
-  earlier = @based_on.by_key
-  kept = dependencies.by_key.filter((key, _) => {
-    dependencies.by_key.get(key) == earlier.get(key) and not @based_on.has_moved(key, index)
-  })
-
-  changed = earlier.keys().filter(key => not kept.has(key)) + @erased
-
-  // The ids in a key come from lists' answers, so one that's off the route only keeps its step.
-  named = changed.map(key => if on_route.has(key) { key } else { StepKey(key.step) })
-  lists = lists_of(kept, index)
-  Entry { answer: @answer, based_on: Basis { by_key: kept, lists }, erased: Set.of(named).keys() }
-}
-
-pub type Status<A: Owned + Copy + Equal> =
-  | unanswered
-  | answered(A)
-  | skipped
-  // It was answered before these dependencies changed. Erasing takes the items out of the key of
-  // one that's off the route.
-  | needs_confirmation(answer: A, changed: List<StepKey>)
-  // The form no longer takes the answer. It came from a draft, or its validator goes by the order
-  // of a list that has been reordered.
-  | invalid(answer: A, reason: Text)
-
-// A step on the live route.
-pub data Page<A: Owned + Copy + Equal> {
-  key: StepKey,
-  // The list that each of the key's items is in.
-  lists: List<Text>,
-  is_required: Bool,
-  status: Status<A>,
-  // The present answers to the steps that it depends on.
-  dependencies: Answers<A>,
-  // For each of those steps that's repeated, the list that each item in its keys is in.
-  dependency_lists: StepLists,
-}
-
-// The answer to fill the page in with.
-pub fn Page.answer(self) -> A? {
-  match @status {
-    :answered(answer) | :needs_confirmation(answer, _) | :invalid(answer, _) => answer
-    :unanswered | :skipped => none
-  }
-}
-
-// What the page shows. Keep it when you draw the page, and hand it in with the reply.
-pub fn Page.record(self) -> PageRecord<A> { PageRecord<A>.of(self) }
-
-internal fn Page.slot(self) -> Slot { Slot { step: @key.step, items: @key.items, lists: @lists } }
-
-// What an answer that's given on this page is based on.
-internal fn Page.basis(self) -> Basis<A> {
-  Basis { by_key: @dependencies.by_key, lists: @dependency_lists }
-}
-
-fn Page.given(self) -> Given<A>? { Given { key: @key, answer: try @answer() } }
-
-pub fn Page.is_done(self) -> Bool { @status is :answered(_) | :skipped }
-
-// Whether this page has to be dealt with before any later one can be reached.
-pub fn Page.is_blocking(self) -> Bool {
-  match @status {
-    :unanswered => @is_required
-    // Passing even an optional one would either keep a doubtful answer or lose it.
-    :needs_confirmation(_, _) | :invalid(_, _) => true
-    :answered(_) | :skipped => false
-  }
-}
-
-// Whether two pages are the same, apart from what has been entered on them.
-internal spec fn Page.asks_the_same_as(self, other: Page<A>) -> Bool {
-  @key == other.key
-    and @is_required == other.is_required
-    and identical(@dependencies, other.dependencies)
-}
-
-// Whether two pages are the same, apart from the details of a mark or an objection.
-internal spec fn Page.looks_the_same_as(self, other: Page<A>) -> Bool {
-  @asks_the_same_as(other) and identical(@answer(), other.answer()) and match @status {
-    :unanswered => other.status is :unanswered
-    :answered(_) => other.status is :answered(_)
-    :skipped => other.status is :skipped
-    :needs_confirmation(_, _) => other.status is :needs_confirmation(_, _)
-    :invalid(_, _) => other.status is :invalid(_, _)
-  }
-}
-
-// Whether a page tells the truth about what was entered for it.
-internal spec fn Page.reflects(self, filled: Filled<A>) -> Bool {
-  entry = filled.entry(@key) else return @status is :unanswered
-  is_current = entry.is_current(@dependencies, filled.index)
-  match @status {
-    :unanswered => entry.answer is none and (@is_required or not is_current)
-    :skipped => entry.answer is none and is_current and not @is_required
-    :answered(answer) | :invalid(answer, _) => identical(entry.answer, some(answer)) and is_current
-    :needs_confirmation(answer, changed) => identical(entry.answer, some(answer))
-      and not is_current
-      and every key: StepKey {
-        changed.has(key) == entry.has_changed(key, @dependencies, filled.index)
-      }
-  }
-}
 
 pub data Route<A: Owned + Copy + Equal> {
   pages: List<Page<A>> = [],

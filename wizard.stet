@@ -21,6 +21,7 @@ import ./declared { Filled, Subject, all_pages_stay, earlier_pages_stay, filled,
 import ./differences { differences_between }
 import ./erasing { entries_on_route, holds_only_the_route }
 import ./forms
+import ./pages
 import ./progress
 import ./records
 import ./routes { Entry, Route, live_route }
@@ -36,9 +37,9 @@ pub type Step<A> = forms.Step<A>
 pub type Section<A> = forms.Section<A>
 pub type Condition<A> = conditions.Condition<A>
 
-pub type Page<A> = routes.Page<A>
+pub type Page<A> = pages.Page<A>
 pub type PageRecord<A> = records.PageRecord<A>
-pub type Status<A> = routes.Status<A>
+pub type Status<A> = pages.Status<A>
 pub type Progress = progress.Progress
 pub type Outlook = progress.Outlook
 pub type Difference<A> = differences.Difference<A>
