@@ -1,7 +1,9 @@
 // What an answer is based on, in a way that means the same under any version of a form.
+// A basis comes from `Page.basis`, and is later compared with the page as it is then.
 import json { Json }
 import ./answers { Answers, StepKey }
 import ./forms { Index }
+import ./pages { Page }
 
 // For some repeated steps, the lists that each repeats over, outermost first.
 pub type StepLists = Map<Text, List<Text>>
@@ -16,83 +18,75 @@ pub data Basis<A: Owned + Copy + Equal> {
 
 pub Basis<A: Json> is Json { omits_defaults = true }
 
-// The lists that a form has these answers' items in.
-pub fn lists_of<A: Owned + Copy + Equal>(by_key: Map<StepKey, A>, index: Index<A>) -> StepLists {
-  claim has_lists_of(result, by_key, index)
+// Picks out the lists that these answers' items are in.
+pub fn lists_of<A: Owned + Copy + Equal>(by_key: Map<StepKey, A>, known: StepLists) -> StepLists {
+  claim has_lists_of(result, by_key, known)
 
   var lists = StepLists()
   for key, _ in by_key {
-    invariant every step, own in lists { own == index.lists_around(step) }
+    invariant every step, own in lists { known.get(step) == some(own) }
     invariant every other, _ in by_key {
       _rest.has(other) or other.items.is_empty() or lists.has(other.step)
     }
 
     if not key.items.is_empty() and not lists.has(key.step) {
-      lists[key.step] = copy index.lists_around(key.step)
+      lists[key.step] = copy known[key.step]
     }
   }
 
   lists
 }
 
+// Whether each of these answers is about the same person by both sets of lists.
 pub spec fn has_lists_of<A: Owned + Copy + Equal>(
   lists: StepLists,
   by_key: Map<StepKey, A>,
-  index: Index<A>,
+  other: StepLists,
 ) -> Bool {
-  every key, _ in by_key { means_the_same(key, lists, index) }
+  every key, _ in by_key { means_the_same(key, lists, other) }
 }
 
-// Whether a key is about the same person under a form as it is with these lists.
-spec fn means_the_same<A: Owned + Copy + Equal>(
-  key: StepKey,
-  lists: StepLists,
-  index: Index<A>,
-) -> Bool {
-  key.items.is_empty() or lists.get(key.step) == some(index.slot(key).lists)
+spec fn means_the_same(key: StepKey, lists: StepLists, other: StepLists) -> Bool {
+  key.items.is_empty() or (lists.has(key.step) and lists.get(key.step) == other.get(key.step))
 }
 
 // Whether a page has just these dependencies, about the same people.
-pub spec fn Basis.is_current(self, dependencies: Answers<A>, index: Index<A>) -> Bool {
-  dependencies.by_key == @by_key and has_lists_of(@lists, @by_key, index)
+pub spec fn Basis.is_current(self, page: Page<A>) -> Bool {
+  page.dependencies.by_key == @by_key and has_lists_of(@lists, @by_key, page.dependency_lists)
 }
 
 // Whether an answer is different, gained or lost, or is now about an item of another list.
-pub spec fn Basis.has_changed(
-  self,
-  key: StepKey,
-  dependencies: Answers<A>,
-  index: Index<A>,
-) -> Bool {
-  dependencies.by_key.get(key) != @by_key.get(key)
-    or (@by_key.has(key) and not means_the_same(key, @lists, index))
+pub spec fn Basis.has_changed(self, key: StepKey, page: Page<A>) -> Bool {
+  page.dependencies.by_key.get(key) != @by_key.get(key)
+    or (@by_key.has(key) and not means_the_same(key, @lists, page.dependency_lists))
 }
 
-// Whether a key means someone else under this form than it did here.
-pub fn Basis.has_moved(self, key: StepKey, index: Index<A>) -> Bool {
-  claim result == not means_the_same(key, @lists, index)
+// Whether one of a page's dependencies is about someone else than it was here.
+pub fn Basis.has_moved(self, key: StepKey, page: Page<A>) -> Bool {
+  claim result == not means_the_same(key, @lists, page.dependency_lists)
 
   if key.items.is_empty() { return false }
   own = @lists.get(key.step) else return true
-  own != index.lists_around(key.step)
+  present = page.dependency_lists.get(key.step) else return true
+  own != present
 }
 
-// The keys of the dependencies that have changed.
-pub fn Basis.changes_in(self, dependencies: Answers<A>, index: Index<A>) -> List<StepKey> {
-  claim result.is_empty() == @is_current(dependencies, index)
-  claim every key: StepKey { result.has(key) == @has_changed(key, dependencies, index) }
+// The keys of a page's dependencies that have changed.
+pub fn Basis.changes_in(self, page: Page<A>) -> List<StepKey> {
+  claim result.is_empty() == @is_current(page)
+  claim every key: StepKey { result.has(key) == @has_changed(key, page) }
 
-  present = dependencies.by_key
+  present = page.dependencies.by_key
   changed_or_added =
-    present.keys().filter(key => present.get(key) != @by_key.get(key) or @has_moved(key, index))
+    present.keys().filter(key => present.get(key) != @by_key.get(key) or @has_moved(key, page))
   removed = @by_key.keys().filter(key => not present.has(key))
   prove every key, _ in present { present.keys().has(key) }
   prove every key, _ in present {
-    if @has_moved(key, index) { changed_or_added.has(key) }
+    if @has_moved(key, page) { changed_or_added.has(key) }
   }
 
   prove every key, _ in present {
-    changed_or_added.has(key) or means_the_same(key, @lists, index)
+    changed_or_added.has(key) or means_the_same(key, @lists, page.dependency_lists)
   }
 
   changed_or_added + removed

@@ -5,7 +5,7 @@
 part proofs/declared
 
 import ./answers { Answers, Given, StepKey, answers_among, as_answers }
-import ./bases { has_lists_of }
+import ./bases { has_lists_of, lists_of }
 import ./forms { Form, Index, Part, Section, declares, has_unique_ids }
 import ./pages { Page }
 import ./routes { Entry }
@@ -137,7 +137,8 @@ internal spec fn Filled.explains_page(self, page: Page<A>, before: [StepKey]) ->
     and page.is_required == step.is_required
     and page.dependencies.are_just(inputs)
     and identical(page.dependencies, as_answers(inputs))
-    and has_lists_of(page.dependency_lists, page.dependencies.by_key, @index)
+    and identical(page.dependency_lists, lists_of(page.dependencies.by_key, @index.scopes))
+    and has_lists_of(page.dependency_lists, page.dependencies.by_key, @index.scopes)
     and (if page.status is :answered(answer) { step.accepts(answer, page.dependencies) })
     and (if page.status is :invalid(answer, _) { not step.accepts(answer, page.dependencies) })
 }

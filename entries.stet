@@ -17,24 +17,19 @@ pub data Entry<A: Owned + Copy + Equal> {
 
 pub Entry<A: Json> is Json { omits_defaults = true }
 
-internal spec fn Entry.is_current(self, dependencies: Answers<A>, index: Index<A>) -> Bool {
-  @based_on.is_current(dependencies, index) and @erased.is_empty()
+internal spec fn Entry.is_current(self, page: Page<A>) -> Bool {
+  @based_on.is_current(page) and @erased.is_empty()
 }
 
-internal spec fn Entry.has_changed(
-  self,
-  key: StepKey,
-  dependencies: Answers<A>,
-  index: Index<A>,
-) -> Bool {
-  @based_on.has_changed(key, dependencies, index) or @erased.has(key)
+internal spec fn Entry.has_changed(self, key: StepKey, page: Page<A>) -> Bool {
+  @based_on.has_changed(key, page) or @erased.has(key)
 }
 
-// The dependencies that have changed since this was entered.
-fn Entry.changes_in(self, dependencies: Answers<A>, index: Index<A>) -> List<StepKey> {
-  claim result.is_empty() == @is_current(dependencies, index)
-  claim every key: StepKey { result.has(key) == @has_changed(key, dependencies, index) }
+// The dependencies of its page that have changed since this was entered.
+fn Entry.changes_in(self, page: Page<A>) -> List<StepKey> {
+  claim result.is_empty() == @is_current(page)
+  claim every key: StepKey { result.has(key) == @has_changed(key, page) }
 
-  changed = @based_on.changes_in(dependencies, index)
+  changed = @based_on.changes_in(page)
   if @erased.is_empty() { changed } else { Set.of(changed + @erased).keys() }
 }

@@ -1,8 +1,8 @@
 // Works out what's left of the entries once all that has been taken back is erased.
-import ./answers { Answers, StepKey }
+import ./answers { StepKey }
 import ./bases { Basis, has_lists_of, lists_of }
 import ./declared { Filled, filled, keys_of }
-import ./forms { Form, Index }
+import ./forms { Form }
 import ./pages { Page }
 import ./routes { Entry }
 import ./slots { Slot }
@@ -31,7 +31,7 @@ internal fn entries_on_route<A: Owned + Copy + Equal>(
 
     slot = form.index.slot(page.key)
     if entries.get(slot) is some(entry) {
-      kept[slot] = without_earlier_values(entry, page.dependencies, form.index, on_route)
+      kept[slot] = without_earlier_values(entry, page, on_route)
     }
   }
 
@@ -41,27 +41,27 @@ internal fn entries_on_route<A: Owned + Copy + Equal>(
 // The same entry, with no copy of an answer that its page's dependencies no longer have.
 fn without_earlier_values<A: Owned + Copy + Equal>(
   entry: Entry<A>,
-  dependencies: Answers<A>,
-  index: Index<A>,
+  page: Page<A>,
   on_route: Set<StepKey>,
 ) -> Entry<A> {
   claim identical(result.answer, entry.answer)
-  claim result.is_current(dependencies, index) == entry.is_current(dependencies, index)
-  claim holds_only(result, dependencies, index)
+  claim result.is_current(page) == entry.is_current(page)
+  claim holds_only(result, page)
   claim every key in result.erased { on_route.has(key) or key.items.is_empty() }
 
   // The answers are compared the same way round as in `is_current`, since an app's proof may not
   // see that `==` is symmetric for its type.
   earlier = entry.based_on.by_key
-  kept = dependencies.by_key.filter((key, _) => {
-    dependencies.by_key.get(key) == earlier.get(key) and not entry.based_on.has_moved(key, index)
+  present = page.dependencies.by_key
+  kept = present.filter((key, _) => {
+    present.get(key) == earlier.get(key) and not entry.based_on.has_moved(key, page)
   })
 
   changed = earlier.keys().filter(key => not kept.has(key)) + entry.erased
 
   // The ids in a key come from lists' answers, so one that's off the route only keeps its step.
   named = changed.map(key => if on_route.has(key) { key } else { StepKey(key.step) })
-  lists = lists_of(kept, index)
+  lists = lists_of(kept, page.dependency_lists)
   Entry {
     answer: entry.answer,
     based_on: Basis { by_key: kept, lists },
@@ -78,20 +78,16 @@ internal spec fn holds_only_the_route<A: Owned + Copy + Equal>(
 ) -> Bool {
   every slot, entry in entries {
     (any page in pages {
-      form.index.slot(page.key) == slot and holds_only(entry, page.dependencies, form.index)
+      form.index.slot(page.key) == slot and holds_only(entry, page)
     }) and every key in entry.erased { key.items.is_empty() or keys_of(pages).has(key) }
   }
 }
 
-// Whether all that an entry is based on is among these answers, and about the same people.
-spec fn holds_only<A: Owned + Copy + Equal>(
-  entry: Entry<A>,
-  dependencies: Answers<A>,
-  index: Index<A>,
-) -> Bool {
-  has_lists_of(entry.based_on.lists, entry.based_on.by_key, index)
+// Whether all that an entry is based on is among a page's dependencies, and about the same people.
+spec fn holds_only<A: Owned + Copy + Equal>(entry: Entry<A>, page: Page<A>) -> Bool {
+  has_lists_of(entry.based_on.lists, entry.based_on.by_key, page.dependency_lists)
     and every key, answer in entry.based_on.by_key {
-      identical(dependencies.by_key.get(key), some(answer))
+      identical(page.dependencies.by_key.get(key), some(answer))
     }
 }
 
@@ -104,6 +100,5 @@ spec fn is_kept<A: Owned + Copy + Equal>(
   was = before.entry(page.key) else return after.entry(page.key) is none
   after.entry(page.key) is some(entry)
     and identical(entry.answer, was.answer)
-    and entry.is_current(page.dependencies, after.index)
-      == was.is_current(page.dependencies, before.index)
+    and entry.is_current(page) == was.is_current(page)
 }

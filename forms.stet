@@ -1,5 +1,6 @@
 // What a developer declares, and the checks that make it a Form.
 import ./answers { Answers, StepKey }
+import ./bases { StepLists }
 import ./conditions { Condition }
 import ./slots { Slot }
 
@@ -119,7 +120,7 @@ fn no_items<A: Owned + Copy + Equal>(_: A) -> List<Text> { [] }
 internal data Index<A: Owned + Copy + Equal> {
   steps: Map<Text, Step<A>> = Map(),
   // For each step, the lists that the sections around it repeat over, outermost first.
-  scopes: Map<Text, List<Text>> = Map(),
+  scopes: StepLists = Map(),
 }
 
 // A step that this form doesn't have is in no lists.

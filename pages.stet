@@ -66,6 +66,7 @@ internal spec fn Page.asks_the_same_as(self, other: Page<A>) -> Bool {
   @key == other.key
     and @is_required == other.is_required
     and identical(@dependencies, other.dependencies)
+    and identical(@dependency_lists, other.dependency_lists)
 }
 
 // Whether two pages are the same, apart from the details of a mark or an objection.
@@ -82,15 +83,13 @@ internal spec fn Page.looks_the_same_as(self, other: Page<A>) -> Bool {
 // Whether a page tells the truth about what was entered for it.
 internal spec fn Page.reflects(self, filled: Filled<A>) -> Bool {
   entry = filled.entry(@key) else return @status is :unanswered
-  is_current = entry.is_current(@dependencies, filled.index)
+  is_current = entry.is_current(self)
   match @status {
     :unanswered => entry.answer is none and (@is_required or not is_current)
     :skipped => entry.answer is none and is_current and not @is_required
     :answered(answer) | :invalid(answer, _) => identical(entry.answer, some(answer)) and is_current
     :needs_confirmation(answer, changed) => identical(entry.answer, some(answer))
       and not is_current
-      and every key: StepKey {
-        changed.has(key) == entry.has_changed(key, @dependencies, filled.index)
-      }
+      and every key: StepKey { changed.has(key) == entry.has_changed(key, self) }
   }
 }

@@ -168,7 +168,7 @@ pub fn answers_do_not_stand_for_someone_else(
   session.answer(key, answer) catch _ { return true }
   slot = earlier.index.slot(key)
   prove session.entry(slot) is some(entry)
-    and has_lists_of(entry.based_on.lists, entry.based_on.by_key, earlier.index)
+    and has_lists_of(entry.based_on.lists, entry.based_on.by_key, earlier.index.scopes)
   prove session.entry(slot) is some(entry) and not entry.based_on.lacks_lists()
 
   resumed = Wizard.resume(later, session.draft())
@@ -176,9 +176,10 @@ pub fn answers_do_not_stand_for_someone_else(
   if page.slot() != slot or not page.is_done() { return true }
   prove later.index.slot(page.key) == slot
   prove identical(resumed.entry(slot), session.entry(slot))
-  prove resumed.entry(slot) is some(entry) and entry.is_current(page.dependencies, later.index)
+  prove resumed.entry(slot) is some(entry) and entry.is_current(page)
   if not page.dependencies.by_key.has(dependency) or dependency.items.is_empty() { return true }
   prove session.entry(slot)?.based_on.by_key.has(dependency) == true
+  prove has_lists_of(page.dependency_lists, page.dependencies.by_key, later.index.scopes)
   prove session.entry(slot)?.based_on.lists.get(dependency.step)
     == earlier.index.slot(dependency).lists
   prove session.entry(slot)?.based_on.lists.get(dependency.step)

@@ -8,7 +8,7 @@ import ./answers { Answers, Given, StepKey, answers_among }
 import ./bases { Basis, lists_of }
 import ./conditions { Condition, Verdict, all_of, certain, ignores_other_steps }
 import ./declared { Filled, Subject, keys_are_unique, keys_of, without_repeats }
-import ./forms { Form, Index, Part, Section, Step }
+import ./forms { Form, Part, Section, Step }
 import ./pages { Page, Status }
 import ./progress { Outlook }
 import ./slots { Slot }
@@ -237,18 +237,19 @@ fn Walk.page_for(self, step: Step<A>, place: Place) -> Page<A> {
   claim result.key == StepKey { step: step.id, items: place.subject.items }
   claim result.reflects(@filled()) and @filled().explains_page(result, @keys())
 
-  slot = Slot { step: step.id, items: place.subject.items, lists: place.subject.lists }
   dependencies = Answers<A>.of(@answers_to(step.depends_on, place))
-  status = status_of(step, @entries.get(slot), dependencies, @form.index)
-  dependency_lists = lists_of(dependencies.by_key, @form.index)
-  Page {
-    key: StepKey { step: take slot.step, items: take slot.items },
-    lists: take slot.lists,
+  dependency_lists = lists_of(dependencies.by_key, @form.index.scopes)
+  var page = Page<A> {
+    key: StepKey { step: step.id, items: place.subject.items },
+    lists: place.subject.lists,
     is_required: step.is_required,
-    status,
+    status: :unanswered,
     dependencies,
     dependency_lists,
   }
+
+  if @entries.get(page.slot()) is some(entry) { page.status = status_of(page, step, entry) }
+  page
 }
 
 // Whether a part with this condition is on the route.
@@ -320,20 +321,14 @@ fn Walk.resolve(self, id: Text, place: Place) -> List<Visit> {
   @found.find(id, @form.index.scopes[id].map(list => place.item_of(list)))
 }
 
-fn status_of<A: Owned + Copy + Equal>(
-  step: Step<A>,
-  entered: read Entry<A>?,
-  dependencies: Answers<A>,
-  index: Index<A>,
-) -> Status<A> {
-  entry = entered else return :unanswered
-  changed = entry.changes_in(dependencies, index)
+fn status_of<A: Owned + Copy + Equal>(page: Page<A>, step: Step<A>, entry: Entry<A>) -> Status<A> {
+  changed = entry.changes_in(page)
   answer = entry.answer else {
     // A step that was skipped is offered again once there may be a reason to answer it.
     return if changed.is_empty() and not step.is_required { :skipped } else { :unanswered }
   }
 
   if not changed.is_empty() { return :needs_confirmation(answer, changed) }
-  if step.objection(answer, dependencies) is some(reason) { return :invalid(answer, reason) }
+  if step.objection(answer, page.dependencies) is some(reason) { return :invalid(answer, reason) }
   :answered(answer)
 }

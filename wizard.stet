@@ -13,7 +13,6 @@ part wizard/checks, wizard/moves, wizard/terms, proofs/wizard
 import bytes { Bytes }
 import json { Json }
 import ./answers
-import ./bases { has_lists_of }
 import ./changes { Change }
 import ./conditions
 import ./cursors { Cursor, is_done_before }

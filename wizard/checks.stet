@@ -27,7 +27,7 @@ fn Wizard.check_shown(self, at: Size, shown: PageRecord<A>?, is_repeat: Bool) fa
   page = @live.pages[at]
   if record.slot != page.slot() { fail :out_of_date(page.key, []) }
 
-  var changed = record.based_on.changes_in(page.dependencies, @form.index)
+  var changed = record.based_on.changes_in(page)
   if not is_repeat and not record.showed(page.answer()) { changed.push(page.key) }
   if not changed.is_empty() { fail :out_of_date(page.key, changed) }
 }

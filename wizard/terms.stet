@@ -91,7 +91,8 @@ spec fn Wizard.has_taken_reply(
   key: StepKey,
   shown: PageRecord<A>?,
 ) -> Bool {
-  @is_based_on(key, shown)
+  before.page(key) is some(page)
+    and @is_based_on(page, shown)
     and @has_moved_on(before, key)
     and keeps_answers(before.entries, @entries, except_for: @form.index.slot(key))
     and @tracks_change(before, key)
@@ -127,7 +128,7 @@ spec fn Wizard.is_out_of_date(self, key: StepKey, shown: PageRecord<A>?, reply: 
     and @page(key) is some(page)
     and shown is some(record)
     and (record.slot != @form.index.slot(key)
-      or not record.based_on.is_current(page.dependencies, @form.index)
+      or not record.based_on.is_current(page)
       or touches_unseen(page, record, reply))
 }
 
@@ -157,18 +158,16 @@ spec fn Wizard.differs_in(
   if record.slot != @form.index.slot(key) { return changed.is_empty() }
   every other: StepKey {
     changed.has(other)
-      == (record.based_on.has_changed(other, page.dependencies, @form.index)
+      == (record.based_on.has_changed(other, page)
         or (other == key and touches_unseen(page, record, reply)))
   }
 }
 
-// Whether what's kept for a page is based on just what it showed, if that's known.
-spec fn Wizard.is_based_on(self, key: StepKey, shown: PageRecord<A>?) -> Bool {
-  record = shown else return true
-  filled(@form, @entries).entry(key) is some(entry)
-    and entry.based_on.by_key == record.based_on.by_key
-    and has_lists_of(entry.based_on.lists, entry.based_on.by_key, @form.index)
-    and has_lists_of(record.based_on.lists, record.based_on.by_key, @form.index)
+// Whether what's kept for a page is based on just that page's dependencies, about the same people,
+// and those are the ones that were shown, if that's known.
+spec fn Wizard.is_based_on(self, page: Page<A>, shown: PageRecord<A>?) -> Bool {
+  identical(filled(@form, @entries).entry(page.key)?.based_on, some(page.basis()))
+    and if shown is some(record) { record.based_on.is_current(page) }
 }
 
 // Changes from the review
