@@ -1,8 +1,7 @@
 // Works out what's left of the entries once all that has been taken back is erased.
 import ./answers { StepKey }
 import ./bases { Basis, has_lists_of, lists_of }
-import ./declared { Filled, filled, keys_of }
-import ./forms { Form }
+import ./declared { keys_of }
 import ./pages { Page }
 import ./routes { Entry }
 import ./slots { Slot }
@@ -10,26 +9,23 @@ import ./slots { Slot }
 // The entries of just these pages, with no earlier values in them.
 internal fn entries_on_route<A: Owned + Copy + Equal>(
   entries: Map<Slot, Entry<A>>,
-  form: Form<A>,
   pages: [Page<A>],
 ) -> Map<Slot, Entry<A>> {
   proved require pages.all_distinct(page => page.key)
-  claim holds_only_the_route(result, form, pages)
-  claim every page in pages { is_kept(page, filled(form, entries), filled(form, result)) }
+  claim holds_only_the_route(result, pages)
+  claim every page in pages { is_kept(page, entries, result) }
 
   on_route = Set.of(pages.map(page => page.key))
   var kept = Map<Slot, Entry<A>>()
   for at, page in pages {
-    invariant holds_only_the_route(kept, form, pages)
+    invariant holds_only_the_route(kept, pages)
     invariant every slot, _ in kept {
-      any earlier in pages[..at] { form.index.slot(earlier.key) == slot }
+      any earlier in pages[..at] { earlier.slot() == slot }
     }
 
-    invariant every earlier in pages[..at] {
-      is_kept(earlier, filled(form, entries), filled(form, kept))
-    }
+    invariant every earlier in pages[..at] { is_kept(earlier, entries, kept) }
 
-    slot = form.index.slot(page.key)
+    slot = page.slot()
     if entries.get(slot) is some(entry) {
       kept[slot] = without_earlier_values(entry, page, on_route)
     }
@@ -73,13 +69,11 @@ fn without_earlier_values<A: Owned + Copy + Equal>(
 // dependencies, and names no item of any other page.
 internal spec fn holds_only_the_route<A: Owned + Copy + Equal>(
   entries: Map<Slot, Entry<A>>,
-  form: Form<A>,
   pages: [Page<A>],
 ) -> Bool {
   every slot, entry in entries {
-    (any page in pages {
-      form.index.slot(page.key) == slot and holds_only(entry, page)
-    }) and every key in entry.erased { key.items.is_empty() or keys_of(pages).has(key) }
+    (any page in pages { page.slot() == slot and holds_only(entry, page) })
+      and every key in entry.erased { key.items.is_empty() or keys_of(pages).has(key) }
   }
 }
 
@@ -94,11 +88,11 @@ spec fn holds_only<A: Owned + Copy + Equal>(entry: Entry<A>, page: Page<A>) -> B
 // Whether a page has the same answer or skip as before, if any, which is no more or less current.
 spec fn is_kept<A: Owned + Copy + Equal>(
   page: Page<A>,
-  before: Filled<A>,
-  after: Filled<A>,
+  before: Map<Slot, Entry<A>>,
+  after: Map<Slot, Entry<A>>,
 ) -> Bool {
-  was = before.entry(page.key) else return after.entry(page.key) is none
-  after.entry(page.key) is some(entry)
+  was = before.get(page.slot()) else return after.get(page.slot()) is none
+  after.get(page.slot()) is some(entry)
     and identical(entry.answer, was.answer)
     and entry.is_current(page) == was.is_current(page)
 }

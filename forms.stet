@@ -128,8 +128,8 @@ internal fn Index.lists_around(self, step: Text) -> [Text] {
   if @scopes.get(step) is some(lists) { lists } else { [] }
 }
 
-// Where this form keeps a page's entry.
-internal fn Index.slot(self, key: StepKey) -> Slot {
+// The slot that this form gives a key. The claims hold `Page.slot`, which the code uses, to this.
+internal spec fn Index.slot(self, key: StepKey) -> Slot {
   Slot { step: key.step, items: key.items, lists: @lists_around(key.step) }
 }
 

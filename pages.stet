@@ -1,4 +1,7 @@
 // A step on the live route, as an app is given it to draw.
+//
+// A page is where the code learns whom something is about. Apps read its fields, and the package
+// uses `slot()` and `basis()`, which give the same facts in the shapes that are saved.
 import ./answers { Answers, Given, StepKey }
 import ./bases { Basis, StepLists }
 import ./declared { Filled }
@@ -40,6 +43,7 @@ pub fn Page.answer(self) -> A? {
 // What the page shows. Keep it when you draw the page, and hand it in with the reply.
 pub fn Page.record(self) -> PageRecord<A> { PageRecord<A>.of(self) }
 
+// Which page this is, and whom it's about. What's entered on it is kept under this.
 internal fn Page.slot(self) -> Slot { Slot { step: @key.step, items: @key.items, lists: @lists } }
 
 // What an answer that's given on this page is based on.
@@ -80,8 +84,9 @@ internal spec fn Page.looks_the_same_as(self, other: Page<A>) -> Bool {
   }
 }
 
-// Whether a page tells the truth about what was entered for it.
+// Whether a page has the slot that the form gives it, and tells the truth about what's in that.
 internal spec fn Page.reflects(self, filled: Filled<A>) -> Bool {
+  if @slot() != filled.index.slot(@key) { return false }
   entry = filled.entry(@key) else return @status is :unanswered
   is_current = entry.is_current(self)
   match @status {

@@ -142,13 +142,13 @@ pub fn replies_stay_with_their_lists(
   later: Form<Int>,
   draft: Draft<Int>,
   reply: Reply,
-) -> Bool {
+) -> ProofOnly<Bool> {
   claim result
 
   pages = live_route(earlier, entries).pages
-  drawn = pages.get(at) else return true
-  not is_accepted(Wizard.resume(later, draft), drawn, reply)
-    or later.index.slot(drawn.key) == earlier.index.slot(drawn.key)
+  drawn = pages.get(at) else return proof_only(true)
+  if not is_accepted(Wizard.resume(later, draft), drawn, reply) { return proof_only(true) }
+  proof_only(later.index.slot(drawn.key) == earlier.index.slot(drawn.key))
 }
 
 // An answer that's given under one form only counts as done under another if what it depends on is
@@ -161,30 +161,36 @@ pub fn answers_do_not_stand_for_someone_else(
   later: Form<Int>,
   at: Size,
   dependency: StepKey,
-) -> Bool {
+) -> ProofOnly<Bool> {
   claim result
 
   var session = Wizard.resume(earlier, draft)
-  session.answer(key, answer) catch _ { return true }
-  slot = earlier.index.slot(key)
+  session.answer(key, answer) catch _ { return proof_only(true) }
+  spec slot = earlier.index.slot(key)
   prove session.entry(slot) is some(entry)
     and has_lists_of(entry.based_on.lists, entry.based_on.by_key, earlier.index.scopes)
   prove session.entry(slot) is some(entry) and not entry.based_on.lacks_lists()
 
   resumed = Wizard.resume(later, session.draft())
-  page = resumed.route().get(at) else return true
-  if page.slot() != slot or not page.is_done() { return true }
+  page = resumed.route().get(at) else return proof_only(true)
+  if page.key != key or page.lists != earlier.index.lists_around(key.step) or not page.is_done() {
+    return proof_only(true)
+  }
+
   prove later.index.slot(page.key) == slot
   prove identical(resumed.entry(slot), session.entry(slot))
   prove resumed.entry(slot) is some(entry) and entry.is_current(page)
-  if not page.dependencies.by_key.has(dependency) or dependency.items.is_empty() { return true }
+  if not page.dependencies.by_key.has(dependency) or dependency.items.is_empty() {
+    return proof_only(true)
+  }
+
   prove session.entry(slot)?.based_on.by_key.has(dependency) == true
   prove has_lists_of(page.dependency_lists, page.dependencies.by_key, later.index.scopes)
   prove session.entry(slot)?.based_on.lists.get(dependency.step)
     == earlier.index.slot(dependency).lists
   prove session.entry(slot)?.based_on.lists.get(dependency.step)
     == later.index.slot(dependency).lists
-  later.index.slot(dependency) == earlier.index.slot(dependency)
+  proof_only(later.index.slot(dependency) == earlier.index.slot(dependency))
 }
 
 // The list tells just what cancelling then does, and is never out of date when it's fresh.

@@ -26,7 +26,7 @@ pub fn with_lists<A: Owned + Copy + Equal>(
   claim carries_over(saved, result, index)
 
   Map.of(saved.entry_list(), each => {
-    own = index.slot(each.key.key())
+    own = Slot { ..each.key, lists: index.lists_around(each.key.step) }
     can_move = each.key.lacks_lists() and own.lists.size == own.items.size and not saved.has(own)
     (if can_move { own } else { each.key }, each.value)
   })

@@ -365,7 +365,7 @@ pub fn Wizard.erase_taken_back(edit self) {
   claim @change is none and identical(@cursor, old @cursor)
   claim keys_of(@live.pages) == keys_of(pages)
   claim every at, page in pages { @live.pages[at].looks_the_same_as(page) }
-  claim holds_only_the_route(@entries, @form, pages)
+  claim holds_only_the_route(@entries, pages)
 
   // Wherever an answer is kept, it's one that the route shows.
   claim every slot, entry in @entries {
@@ -374,7 +374,7 @@ pub fn Wizard.erase_taken_back(edit self) {
   }
 
   proof dependencies_are_shown(filled(@form, @entries), pages)
-  @entries = entries_on_route(@entries, @form, @live.pages)
+  @entries = entries_on_route(@entries, @live.pages)
   @change = none
   @live = live_route(@form, @entries)
   proof all_pages_stay(

@@ -1,28 +1,22 @@
 part of wizard
 
-// A reply leaves the route as it was up to its own page. The pages that someone was allowed to pass
-// on the way are all done, once the unanswered ones are skipped.
+// The pages that someone was allowed to pass are all done, once the unanswered ones are skipped.
 proof fn passed_pages_are_done<A: Owned + Copy + Equal>(
   before: Filled<A>,
   after: Filled<A>,
-  parts: [Part<A>],
   pages: [Page<A>],
   new_pages: [Page<A>],
-  replied: Int,
+  count: Int,
 ) {
-  require 0 <= replied < pages.size, can_pass(pages[..replied])
-  require before.differs_only_at(after, pages[replied].key)
-  require keys_of(pages) == before.route(parts), keys_of(new_pages) == after.route(parts)
+  require 0 <= count <= min(pages.size, new_pages.size), can_pass(pages[..count])
+  require identical(before.index, after.index)
   require is_true_to(pages, before), is_true_to(new_pages, after)
-  require every page in pages[..replied] {
-    page.key != pages[replied].key and is_passed(page, before, after)
+  require every at in 0..count {
+    new_pages[at].asks_the_same_as(pages[at])
+      and is_passed(pages[at], before.entries, after.entries)
   }
 
-  claim replied < new_pages.size and new_pages[replied].asks_the_same_as(pages[replied])
-  claim every at in 0..replied { new_pages[at].key == pages[at].key }
-  claim is_done_before(new_pages, replied)
-
-  earlier_pages_stay(before, after, pages[replied].key, parts, pages, new_pages, replied + 1)
+  claim is_done_before(new_pages, count)
 }
 
 // A reply doesn't touch a later page's entry, so only its dependencies can have reopened it.

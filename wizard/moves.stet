@@ -1,26 +1,23 @@
 // What a call does to the entries, the route and the cursor, once it has been allowed.
 part of wizard
 
+// Opens the page at a position, or the review, and skips the unanswered pages before it.
 fn Wizard.jump(edit self, target: Size) {
   proved require target <= @live.pages.size and can_pass(@live.pages[..target])
   claim @cursor.position == target and keys_of(@live.pages) == keys_of(old @live.pages)
   claim keeps_answers(old @entries, @entries, except_for: none)
   claim @keeps_change(old self, repeated: none)
 
-  spec pages = @live.pages
-  skip_unanswered(edit @entries, edit @change, @form, @live.pages[..target])
+  skip_unanswered(edit @entries, edit @change, @live.pages[..target])
   @live = live_route(@form, @entries)
-  proof earlier_pages_stay(
-    filled(@form, old @entries),
-    filled(@form, @entries),
-    none,
-    @form.parts,
-    pages,
-    @live.pages,
-    pages.size,
-  )
   @cursor.move_toward(target, @live.pages)
   end_on_review(edit @change, @cursor, @live.pages)
+
+  spec before = filled(@form, old @entries)
+  spec after = filled(@form, @entries)
+  spec pages = (old @live).pages
+  proof earlier_pages_stay(before, after, none, @form.parts, pages, @live.pages, pages.size)
+  proof passed_pages_are_done(before, after, pages, @live.pages, target)
 }
 
 // Records what was entered on the page at a position, and moves on from it.
@@ -44,10 +41,10 @@ fn Wizard.enter(edit self, at: Size, take answer: A?) {
   claim @has_moved_on(old self, page.key)
   claim @tracks_change(old self, page.key)
 
-  slot = @form.index.slot(@live.pages[at].key)
+  slot = @live.pages[at].slot()
   entry = Entry { answer, based_on: @live.pages[at].basis() }
   if @begins_change(slot, entry) { @change = Change {} }
-  skip_unanswered(edit @entries, edit @change, @form, @live.pages[..at])
+  skip_unanswered(edit @entries, edit @change, @live.pages[..at])
   prove identical(@entries.get(slot), (old @entries).get(slot))
   write_entry(edit @entries, edit @change, slot, entry)
   @live = live_route(@form, @entries)
@@ -58,7 +55,8 @@ fn Wizard.enter(edit self, at: Size, take answer: A?) {
   spec after = filled(@form, @entries)
   spec pages = (old @live).pages
   prove @tracks_change(old self, page.key) by { cases (old self).is_changing() }
-  proof passed_pages_are_done(before, after, @form.parts, pages, @live.pages, at)
+  proof earlier_pages_stay(before, after, page.key, @form.parts, pages, @live.pages, at + 1)
+  proof passed_pages_are_done(before, after, pages, @live.pages, at)
   proof later_page_stays_done(before, after, pages, @live.pages, at, @cursor.position)
 }
 
@@ -97,18 +95,18 @@ fn end_on_review<A: Owned + Copy + Equal>(edit last: Change<A>?, cursor: Cursor,
 fn skip_unanswered<A: Owned + Copy + Equal>(
   edit entries: Map<Slot, Entry<A>>,
   edit last: Change<A>?,
-  form: Form<A>,
   passed: [Page<A>],
 ) {
-  spec before = filled(form, old entries)
+  proved require every page in passed {
+    if page.status is :unanswered { entries.get(page.slot())?.answer is none }
+  }
 
-  proved require every page in passed { page.reflects(filled(form, entries)) }
   proved require passed.all_distinct(page => page.key)
   claim keeps_answers(old entries, entries, except_for: none)
-  claim every page in passed { is_passed(page, before, filled(form, entries)) }
-  claim every key: StepKey {
-    identical(filled(form, entries).entry(key), before.entry(key))
-      or any page in passed { page.key == key }
+  claim every page in passed { is_passed(page, old entries, entries) }
+  claim every slot: Slot {
+    identical(entries.get(slot), (old entries).get(slot))
+      or any page in passed { page.slot() == slot }
   }
 
   claim last?.is_under_way == (old last)?.is_under_way
@@ -117,10 +115,10 @@ fn skip_unanswered<A: Owned + Copy + Equal>(
   }
 
   for at, page in passed {
-    invariant every earlier in passed[..at] { is_passed(earlier, before, filled(form, entries)) }
+    invariant every earlier in passed[..at] { is_passed(earlier, old entries, entries) }
     invariant every slot: Slot {
       identical(entries.get(slot), (old entries).get(slot))
-        or any earlier in passed[..at] { form.index.slot(earlier.key) == slot }
+        or any earlier in passed[..at] { earlier.slot() == slot }
     }
 
     invariant last?.is_under_way == (old last)?.is_under_way
@@ -129,7 +127,7 @@ fn skip_unanswered<A: Owned + Copy + Equal>(
     }
 
     if page.status is :unanswered {
-      slot = form.index.slot(page.key)
+      slot = page.slot()
       if edit last is some(change) { change.remember(slot, entries) }
       entries[slot] = Entry { answer: none, based_on: page.basis() }
     }

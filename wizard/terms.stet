@@ -45,13 +45,13 @@ spec fn Wizard.can_open(self, key: StepKey) -> Bool {
 // Whether a page has been skipped if it was unanswered, and otherwise left alone.
 spec fn is_passed<A: Owned + Copy + Equal>(
   page: Page<A>,
-  before: Filled<A>,
-  after: Filled<A>,
+  before: Map<Slot, Entry<A>>,
+  after: Map<Slot, Entry<A>>,
 ) -> Bool {
   if page.status is :unanswered {
-    identical(after.entry(page.key), some(Entry<A> { answer: none, based_on: page.basis() }))
+    identical(after.get(page.slot()), some(Entry<A> { answer: none, based_on: page.basis() }))
   } else {
-    identical(after.entry(page.key), before.entry(page.key))
+    identical(after.get(page.slot()), before.get(page.slot()))
   }
 }
 
