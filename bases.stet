@@ -2,7 +2,6 @@
 // A basis comes from `Page.basis`, and is later compared with the page as it is then.
 import json { Json }
 import ./answers { Answers, StepKey }
-import ./forms { Index }
 import ./pages { Page }
 
 // For some repeated steps, the lists that each repeats over, outermost first.
@@ -12,7 +11,7 @@ pub type StepLists = Map<Text, List<Text>>
 pub data Basis<A: Owned + Copy + Equal> {
   by_key: Map<StepKey, A>,
   // The lists that those keys' items are in. They're given once for each step, since a page may
-  // depend on hundreds of its answers. This is empty in a draft from before they were recorded.
+  // depend on hundreds of its answers. An earlier draft lacks them: see upgrades.stet.
   lists: StepLists = Map(),
 }
 
@@ -90,31 +89,4 @@ pub fn Basis.changes_in(self, page: Page<A>) -> List<StepKey> {
   }
 
   changed_or_added + removed
-}
-
-pub fn Basis.lacks_lists(self) -> Bool { @by_key.any((key, _) => @lacks_lists_for(key)) }
-
-fn Basis.lacks_lists_for(self, key: StepKey) -> Bool {
-  not key.items.is_empty() and not @lists.has(key.step)
-}
-
-// For each key in a draft, the lists that it has an entry under. It has more than one if its step
-// has moved, and was then answered again.
-pub type ListsByKey = Map<StepKey, List<List<Text>>>
-
-// Where a draft doesn't say which lists a step's answers were about, they're those that it has all
-// of the same pages under. If that leaves a choice, this form's come first, so as to add no mark.
-pub fn Basis.fill_in_lists(edit self, saved: ListsByKey, index: Index<A>) {
-  claim identical(@by_key, old @by_key)
-  claim (old self).lacks_lists() or identical(@lists, old @lists)
-
-  if not @lacks_lists() { return }
-  lacking = @by_key.keys().filter(key => @lacks_lists_for(key))
-  for step, keys in lacking.group_by(key => key.step) {
-    candidates = saved.get(keys[0]) else continue
-    fitting = candidates.filter(each => keys.all(key => saved.get(key)?.has(each) == true))
-    @lists[step] = fitting.first_where(each => each == index.lists_around(step))
-      else fitting.first()
-      else continue
-  }
 }

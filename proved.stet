@@ -7,6 +7,7 @@ import ./forms { Form, Part, Step }
 import ./pages { Page }
 import ./routes { Entry, live_route }
 import ./slots { Slot }
+import ./upgrades { predates_basis_lists }
 import ./wizard { Draft, PageRecord, Refusal, Wizard }
 
 // A step that has no condition is always asked, and is required if the form says so.
@@ -169,7 +170,7 @@ pub fn answers_do_not_stand_for_someone_else(
   spec slot = earlier.index.slot(key)
   prove session.entry(slot) is some(entry)
     and has_lists_of(entry.based_on.lists, entry.based_on.by_key, earlier.index.scopes)
-  prove session.entry(slot) is some(entry) and not entry.based_on.lacks_lists()
+  prove session.entry(slot) is some(entry) and not predates_basis_lists(entry.based_on)
 
   resumed = Wizard.resume(later, session.draft())
   page = resumed.route().get(at) else return proof_only(true)

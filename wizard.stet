@@ -24,7 +24,8 @@ import ./pages
 import ./progress
 import ./records
 import ./routes { Entry, Route, live_route }
-import ./slots { Slot, carries_over, carries_over_change, fill_in_lists, with_lists }
+import ./slots { Slot }
+import ./upgrades { carries_over, carries_over_change, upgrade }
 
 pub type StepKey = answers.StepKey
 pub type Answers<A> = answers.Answers<A>
@@ -112,6 +113,7 @@ pub type Wizard<A: Owned + Copy + Equal> {
 
 // All that a wizard knows apart from its form, for saving. It includes the answers that are set
 // aside, and those that the last change overwrote, so it's never the thing to submit.
+// upgrades.stet lists its earlier formats.
 pub type Draft<A: Owned + Copy + Equal> {
   entries: Map<Slot, Entry<A>>,
   current: StepKey?,
@@ -145,8 +147,8 @@ pub fn Wizard.resume(take form: Form<A>, draft: Draft<A>) -> Wizard<A> {
   claim result.is_changing()
     == (draft.change?.is_under_way == true and result.current() is not none)
 
-  var entries = with_lists(draft.entries, form.index), change = draft.change
-  fill_in_lists(edit entries, edit change, form.index)
+  var change = draft.change
+  entries = upgrade(draft.entries, edit change, form.index)
   live = live_route(form, entries)
   on_trail = Set.of(draft.trail)
   var cursor = Cursor { has_seen_review: draft.has_seen_review }
