@@ -1,4 +1,11 @@
-// This file is only here for the proofs, and the package's users can't import it.
+// The laws that the package's users rely on, where a law takes more than one call or form to state.
+// They cover the route, whom an answer is about, replies from old pages, lists of differences and
+// erasing. What one call guarantees is claimed on that call, in wizard.stet.
+//
+// This file is only proved. It's never run, and an app can't import it.
+
+part proofs/scaffolding
+
 import ./answers { Answers, StepKey }
 import ./bases { has_lists_of }
 import ./declared { Filled, Subject, keeps_earlier_parts, keys_of }
@@ -8,7 +15,9 @@ import ./pages { Page }
 import ./routes { Entry, live_route }
 import ./slots { Slot }
 import ./upgrades { predates_basis_lists }
-import ./wizard { Draft, PageRecord, Refusal, Wizard }
+import ./wizard { Draft, PageRecord, Refusal, Reply, Wizard }
+
+// The route
 
 // A step that has no condition is always asked, and is required if the form says so.
 pub proof fn no_plain_step_is_left_out(
@@ -29,6 +38,8 @@ pub proof fn no_plain_step_is_left_out(
   prove filled.route(form.parts[..at + 1])
     == filled.route(form.parts[..at]) + [StepKey { step: step.id }]
 }
+
+// Whom an answer is about
 
 // A page never depends on an answer that's set aside, or on one about another person.
 pub proof fn answers_are_kept_apart(
@@ -80,78 +91,6 @@ pub proof fn answers_stay_with_their_lists(
     })?.answer
 }
 
-// A page that has just been drawn is never out of date, whichever call replies to it.
-pub fn takes_a_fresh_page(session: Wizard<Int>, at: Size, answer: Int) -> Bool {
-  require at < session.route().size
-  claim result
-
-  page = session.route()[at]
-  var answered = copy session, confirmed = copy session, skipped = copy session
-  answered.answer(page.key, answer, page.record()) catch refusal {
-    if refusal is :out_of_date(_, _) { return false }
-  }
-
-  confirmed.confirm(page.key, page.record()) catch refusal {
-    if refusal is :out_of_date(_, _) { return false }
-  }
-
-  skipped.skip(page.key, page.record()) catch refusal {
-    if refusal is :out_of_date(_, _) { return false }
-  }
-
-  true
-}
-
-pub type Reply = answer(Int) | confirm | skip
-
-// Whether a reply is accepted, when the app hands in the record of the page that it came from.
-fn is_accepted(session: Wizard<Int>, drawn: Page<Int>, reply: Reply) -> Bool {
-  var after = copy session
-  {
-    match reply {
-      :answer(answer) => after.answer(drawn.key, answer, drawn.record())
-      :confirm => after.confirm(drawn.key, drawn.record())
-      :skip => after.skip(drawn.key, drawn.record())
-    }
-  } catch _ {
-    return false
-  }
-
-  true
-}
-
-// However old a page is, a reply from it never confirms, replaces or erases an answer that it
-// didn't show.
-pub proof fn unseen_answers_are_spared(
-  session: Wizard<Int>,
-  at: Size,
-  drawn: Page<Int>,
-  reply: Reply,
-) {
-  require at < session.route().size and session.route()[at].key == drawn.key
-  claim if is_accepted(session, drawn, reply) and session.route()[at].answer() is some(present) {
-    drawn.answer() == present or reply == :answer(present)
-  }
-}
-
-// Whichever form a page was drawn under, a reply from it is only accepted about the same items of
-// the same lists.
-pub fn replies_stay_with_their_lists(
-  earlier: Form<Int>,
-  entries: Map<Slot, Entry<Int>>,
-  at: Size,
-  later: Form<Int>,
-  draft: Draft<Int>,
-  reply: Reply,
-) -> ProofOnly<Bool> {
-  claim result
-
-  pages = live_route(earlier, entries).pages
-  drawn = pages.get(at) else return proof_only(true)
-  if not is_accepted(Wizard.resume(later, draft), drawn, reply) { return proof_only(true) }
-  proof_only(later.index.slot(drawn.key) == earlier.index.slot(drawn.key))
-}
-
 // An answer that's given under one form only counts as done under another if what it depends on is
 // still about the same items of the same lists. The draft may hold any answers about the others.
 pub fn answers_do_not_stand_for_someone_else(
@@ -193,6 +132,68 @@ pub fn answers_do_not_stand_for_someone_else(
     == later.index.slot(dependency).lists
   proof_only(later.index.slot(dependency) == earlier.index.slot(dependency))
 }
+
+// Replies from old pages
+
+// A page that has just been drawn is never out of date, whichever call replies to it.
+pub fn takes_a_fresh_page(session: Wizard<Int>, at: Size, reply: Reply<Int>) -> Bool {
+  require at < session.route().size
+  claim result
+
+  refusal_of(session, session.route()[at], reply) is not some(:out_of_date(_, _))
+}
+
+// However old a page is, a reply from it never confirms, replaces or erases an answer that it
+// didn't show.
+pub proof fn unseen_answers_are_spared(
+  session: Wizard<Int>,
+  at: Size,
+  drawn: Page<Int>,
+  reply: Reply<Int>,
+) {
+  require at < session.route().size and session.route()[at].key == drawn.key
+  claim if refusal_of(session, drawn, reply) returns refusal {
+    if refusal is none and session.route()[at].answer() is some(present) {
+      drawn.answer() == present or reply == :answer(present)
+    }
+  }
+}
+
+// Whichever form a page was drawn under, a reply from it is only accepted about the same items of
+// the same lists.
+pub fn replies_stay_with_their_lists(
+  earlier: Form<Int>,
+  entries: Map<Slot, Entry<Int>>,
+  at: Size,
+  later: Form<Int>,
+  draft: Draft<Int>,
+  reply: Reply<Int>,
+) -> ProofOnly<Bool> {
+  claim result
+
+  pages = live_route(earlier, entries).pages
+  drawn = pages.get(at) else return proof_only(true)
+  if refusal_of(Wizard.resume(later, draft), drawn, reply) is not none { return proof_only(true) }
+  proof_only(later.index.slot(drawn.key) == earlier.index.slot(drawn.key))
+}
+
+// Replies from a page, as an app that hands in its record does, and returns any refusal.
+fn refusal_of(session: Wizard<Int>, drawn: Page<Int>, reply: Reply<Int>) -> Refusal? {
+  var after = copy session
+  {
+    match reply {
+      :answer(answer) => after.answer(drawn.key, answer, drawn.record())
+      :confirm => after.confirm(drawn.key, drawn.record())
+      :skip => after.skip(drawn.key, drawn.record())
+    }
+  } catch refusal {
+    return refusal
+  }
+
+  none
+}
+
+// Lists of differences
 
 // The list tells just what cancelling then does, and is never out of date when it's fresh.
 pub fn lists_what_cancelling_does(session: Wizard<Int>) -> ProofOnly<Bool> {
@@ -240,6 +241,8 @@ pub fn previews_a_skip(
   proof_only(refused is none and are_just_the_differences(list, session.route(), after.route()))
 }
 
+// Erasing
+
 // Erasing leaves nothing to come back, and neither lets anyone past a page nor stops them.
 pub fn erases_just_what_was_taken_back(session: Wizard<Int>) -> Bool {
   claim result
@@ -251,62 +254,4 @@ pub fn erases_just_what_was_taken_back(session: Wizard<Int>) -> Bool {
     and erased.current()?.key == session.current()?.key
     and erased.reachable().size == session.reachable().size
     and erased.can_finish() == session.can_finish()
-}
-
-// What a function can see of some answers, which includes their order.
-pub type Seen = List<MapEntry<StepKey, Int>>
-
-// A claim is proved for the functions that the package stores in a form. These look up all of their
-// input in a table, so they can return anything, and the claims can't rely on how an app's
-// validators, lists or conditions come out.
-pub fn arbitrary_step(
-  objections: Map<Int, Map<Seen, Text>>,
-  lists: Map<Int, List<Text>>,
-  matching: Set<Int>,
-  passing: Set<Seen>,
-) -> Step<Int> {
-  Step {
-    id: "step",
-    when: :any_of([
-      :matches("earlier", is_among(_, matching)),
-      :computed(["earlier"], are_among(_, passing)),
-    ]),
-    validate: objection_in(_, _, objections),
-    items: items_in(_, lists),
-  }
-}
-
-fn is_among(answer: Int, matching: Set<Int>) -> Bool { matching.has(answer) }
-
-fn are_among(given: Answers<Int>, passing: Set<Seen>) -> Bool {
-  passing.has(given.by_key.entry_list())
-}
-
-fn objection_in(answer: Int, given: Answers<Int>, objections: Map<Int, Map<Seen, Text>>) -> Text? {
-  (try objections.get(answer)).get(given.by_key.entry_list())
-}
-
-fn items_in(answer: Int, lists: Map<Int, List<Text>>) -> List<Text> { lists.get(answer) else [] }
-
-// A generic function is proved for the types that it's called with. This has each of them proved
-// here, where the functions above are among those that a form may hold.
-pub fn make_every_call(
-  take parts: List<Part<Int>>,
-  key: StepKey,
-  answer: Int,
-  shown: PageRecord<Int>?,
-  list: List<Difference<Int>>?,
-) -> Int? {
-  form = Form.new(parts)
-  var session = Wizard.resume(form, Wizard.new(form).draft())
-  session.answer(key, answer, shown)
-  session.confirm(key, shown)
-  session.skip(key, shown)
-  session.cancel(list)
-  session.erase_taken_back()
-  session.go_to(key)
-  session.back()
-  session.go_to_review()
-  _ = (session.reachable(), session.set_aside(), session.progress(), session.can_finish())
-  session.finish().get(key.step, key.items)
 }

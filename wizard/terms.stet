@@ -78,7 +78,8 @@ spec fn Wizard.is_here_for_a_reason(self, before: Wizard<A>) -> Bool {
 
 // Replies
 
-spec type Reply<A: Owned + Copy + Equal> = answer(A) | confirm | skip
+// One of the three calls that reply to a page. The laws in proved.stet are about these too.
+internal type Reply<A: Owned + Copy + Equal> = answer(A) | confirm | skip
 
 spec fn Wizard.can_reply(self, key: StepKey, shown: PageRecord<A>?, reply: Reply<A>) -> Bool {
   @can_open(key) and not @is_out_of_date(key, shown, reply)
