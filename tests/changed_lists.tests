@@ -1,9 +1,8 @@
 // Resumes one draft under many forms, which repeat the same steps over different lists. The lists
 // all use the same ids, and each answer says whom it's about.
-import bytes
-import json
 import random { Rng }
-import wizard { Draft, Form, Part, Status, Step, StepKey, Wizard }
+import wizard { Form, Part, Status, Step, StepKey, Wizard }
+import ./apps { Storage }
 import ./helpers { list, repeat }
 
 const list_ids: List<Text> = ["adults", "children", "cars"]
@@ -17,7 +16,8 @@ test "a page has just what was entered about its own items, however the form cha
   var draft = Wizard.new(Form<Text>.new([])).draft()
   for _ in 0..12 {
     layout = random_layout(edit rng)
-    var session = Wizard.resume(form_for(layout), reread(edit rng, draft))
+    storage: Storage = if rng.below(2) == 0 { :as_json } else { :as_bytes }
+    var session = Wizard.resume(form_for(layout), storage.round_trip(draft))
     for id in list_ids {
       session.answer(StepKey(id), item_ids[rng.below(item_ids.size)])
     }
@@ -67,9 +67,4 @@ fn topic_of(key: StepKey, layout: Layout) -> Text {
   var topic = copy key.step
   for at, id in layout[key.step] { topic.add(" of {id} {key.items[at]}") }
   topic
-}
-
-fn reread(edit rng: Rng, draft: Draft<Text>) -> Draft<Text> {
-  if rng.below(2) == 0 { return json.decode<Draft<Text>>(json.encode(draft)) }
-  bytes.try_decode<Draft<Text>>(bytes.encode(draft)) else panic("a draft reads back")
 }

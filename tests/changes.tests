@@ -2,29 +2,14 @@
 import bytes
 import json
 import wizard { Difference, Draft, Form, Step, StepKey, Wizard }
-import ./apps { App, Storage }
+import ./apps { App }
 import ./helpers { finished, place, plain, set_aside, status }
 import ./household { currency, household, note, on_review, pay, people, rent, rents, told }
 
-fn household_app() -> App {
-  App { storage: each(Storage.all), form: Form.new(household()), kept: on_review() }
-}
-
-// The list, as the next request finds it.
-fn App.list(edit self) -> List<Difference<Text>> {
-  list = @session().changes()
-  saved: List<Difference<Text>>? = match @storage {
-    :in_memory => list
-    :as_json => json.try_decode<List<Difference<Text>>>(json.encode(list))
-    :as_bytes => bytes.try_decode<List<Difference<Text>>>(bytes.encode(list))
-  }
-
-  expect saved == list
-  saved else panic("a list reads back")
-}
+fn app_on_review() -> App { App.resume(Form.new(household()), on_review().draft()) }
 
 test "the list follows a change of currency, and cancelling takes it all back" {
-  var app = household_app()
+  var app = app_on_review()
   app.session().answer(currency, "EUR")
   app.session().answer(rent, "950")
   both = "currency changed from GBP to EUR, rent changed from 800 to 950"
@@ -39,7 +24,7 @@ test "the list follows a change of currency, and cancelling takes it all back" {
 }
 
 test "the list is what the preview said, and a new person's pay goes with the change" {
-  var app = household_app()
+  var app = app_on_review()
   preview = app.session().preview_answer(people, "p2 p3")
   expect app.kept.draft() == on_review().draft()
   app.session().answer(people, "p2 p3")
@@ -54,7 +39,7 @@ test "the list is what the preview said, and a new person's pay goes with the ch
 }
 
 test "only the last change is cancelled, and what was set aside gets its mark back" {
-  var app = household_app()
+  var app = app_on_review()
   app.session().answer(rents, "no")
   app.session().answer(currency, "EUR")
   for person in ["p1", "p2"] { app.session().confirm(pay(person)) }
@@ -67,7 +52,7 @@ test "only the last change is cancelled, and what was set aside gets its mark ba
 }
 
 test "the last change can only be cancelled on the review, and outlasts a repeated answer" {
-  var app = household_app()
+  var app = app_on_review()
   app.session().skip(note)
   expect place(app.kept) == "review"
   app.session().go_to(currency)
@@ -85,7 +70,7 @@ test "the last change can only be cancelled on the review, and outlasts a repeat
 }
 
 test "cancelling from a list that's out of date is refused, and puts a page out of date" {
-  var app = household_app()
+  var app = app_on_review()
   app.session().answer(currency, "EUR")
   shown = app.list()
   in_euros = app.kept.route()[2].record()
@@ -103,7 +88,7 @@ test "cancelling from a list that's out of date is refused, and puts a page out 
 }
 
 test "a step that a later form adds isn't part of the change, and still has to be done" {
-  var app = household_app()
+  var app = app_on_review()
   app.session().answer(currency, "EUR")
   var session = Wizard.resume(Form.new(household() + [plain("phone")]), app.session().draft())
   expect told(session.changes())

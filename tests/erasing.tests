@@ -3,7 +3,7 @@ import bytes
 import codec
 import json
 import wizard { Draft, Form, Part, Section, Step, StepKey, Wizard }
-import ./apps { App, Storage }
+import ./apps { App }
 import ./helpers { fill, finished, list, place, plain, repeat, set_aside, start, status }
 import ./household { currency, note, pay, people, rent, rents }
 
@@ -24,16 +24,11 @@ fn application() -> List<Part<Text>> {
   ]
 }
 
-fn app_with(take kept: Wizard<Text>) -> App {
-  App { storage: each(Storage.all), form: Form.new(application()), kept }
-}
-
 fn on_review() -> App {
-  var session = start(application())
-  fill(edit session, ["GBP", "yes", "800"])
-  session.skip(StepKey("landlord"))
-  fill(edit session, ["secret", "p1 p2", "Ann", "900", "Bob", "700"])
-  app_with(session)
+  var app = App(Form.new(application()), ["GBP", "yes", "800"])
+  app.kept.skip(StepKey("landlord"))
+  fill(edit app.kept, ["secret", "p1 p2", "Ann", "900", "Bob", "700"])
+  app
 }
 
 // Those of the words that are anywhere in the draft's JSON.
@@ -107,7 +102,7 @@ test "back still retraces a change that erasing has forgotten" {
 }
 
 test "answers can be erased before the review has been seen" {
-  var app = app_with(start(application()))
+  var app = App(Form.new(application()))
   fill(edit app.session(), ["GBP", "yes", "800"])
   app.session().answer(rents, "no")
   app.session().erase_taken_back()
@@ -271,7 +266,7 @@ test "a draft from before there was erasing can be erased" {
   expect codec.from_hex(earlier_hex) is some(saved)
     and bytes.try_decode<Draft<Text>>(saved) == draft
   expect json.encode(draft) == earlier_json
-  expect_p1_to_be_erased(app_with(Wizard.resume(Form.new(application()), draft)))
+  expect_p1_to_be_erased(App.resume(Form.new(application()), draft))
 }
 
 // Apps keep drafts, so a change to this format could let a marked answer through.

@@ -10,7 +10,7 @@ pub const people = StepKey("people")
 
 pub fn pay(person: Str) -> StepKey { StepKey("pay", [person]) }
 
-fn not_negative(amount: Text, _: Answers<Text>) -> Text? {
+pub fn not_negative(amount: Text, _: Answers<Text>) -> Text? {
   if amount.starts_with("-") { "it's negative" } else { none }
 }
 

@@ -3,7 +3,7 @@ import bytes
 import codec
 import json
 import wizard { Draft, Form, Step, StepKey, Wizard }
-import ./apps { App, Reply, Storage }
+import ./apps { App, Reply }
 import ./helpers { earlier_draft, fill, list, place, repeat, status }
 
 const age = StepKey { step: "age", items: ["1"] }
@@ -18,14 +18,8 @@ fn ages_of(list_id: Str) -> Form<Text> {
   ])
 }
 
-fn app_after(take form: Form<Text>, answers: [Str]) -> App {
-  var kept = Wizard.new(form)
-  fill(edit kept, answers)
-  App { storage: each(Storage.all), form, kept }
-}
-
 test "a reply about an adult isn't taken as a child's" {
-  var app = app_after(ages_of("adults"), ["1", "1"])
+  var app = App(ages_of("adults"), ["1", "1"])
   tab = app.draw(age)
   app.change_form(ages_of("children"))
   for reply in [Reply.answer("40"), :confirm, :skip] {
@@ -40,7 +34,7 @@ test "a reply about an adult isn't taken as a child's" {
 }
 
 test "a reply about an adult isn't a double click on a child's equal answer" {
-  var app = app_after(ages_of("adults"), ["1", "1", "17"])
+  var app = App(ages_of("adults"), ["1", "1", "17"])
   tab = app.draw(age)
   app.change_form(ages_of("children"))
   app.set(age, "17")
@@ -53,20 +47,20 @@ fn mileage(outer: Str, inner: Str) -> Form<Text> {
 }
 
 test "a reply is refused once its lists are nested the other way round" {
-  var app = app_after(mileage("cars", "people"), ["1", "1"])
+  var app = App(mileage("cars", "people"), ["1", "1"])
   tab = app.draw(StepKey("miles", ["1", "1"]))
   app.change_form(mileage("people", "cars"))
   expect app.send(tab, :answer("9000")) == :out_of_date(tab.key, [])
 }
 
 test "a reply about an adult is off the route if no child has that id" {
-  var app = app_after(ages_of("adults"), ["1", "2"])
+  var app = App(ages_of("adults"), ["1", "2"])
   tab = app.draw(age)
   app.change_form(ages_of("children"))
   expect app.send(tab, :answer("40")) == :not_on_route(age)
 }
 
-fn adult_of_17() -> App { app_after(ages_of("adults"), ["1", "1", "17", "yes"]) }
+fn adult_of_17() -> App { App(ages_of("adults"), ["1", "1", "17", "yes"]) }
 
 // The later form asks for the child's age, which is the same as the adult's.
 fn expect_child_of_17_to_mark(edit app: App) {
@@ -121,7 +115,7 @@ fn ages_and_note(list_id: Str) -> Form<Text> {
 }
 
 test "a reply about an adult is refused as past an unfinished step before it's out of date" {
-  var app = app_after(ages_and_note("adults"), ["1", "2 1"])
+  var app = App(ages_and_note("adults"), ["1", "2 1"])
   tab = app.draw(age)
   app.change_form(ages_and_note("children"))
   expect app.send(tab, :answer("40")) == :unfinished(StepKey("age", ["2"]))
@@ -130,7 +124,7 @@ test "a reply about an adult is refused as past an unfinished step before it's o
 }
 
 test "a skip about an adult doesn't stand for a child with the same id and age" {
-  var app = app_after(ages_and_note("adults"), ["1", "1", "17"])
+  var app = App(ages_and_note("adults"), ["1", "1", "17"])
   app.session().skip(StepKey("note"))
   app.change_form(ages_and_note("children"))
   app.session().answer(age, "17")
@@ -154,23 +148,19 @@ const earlier_hex =
     + "61466164756c747343616765830c715f9dc9ea6042313781afd86083f6095b654bdd606048656c696769626c"
     + "65830c715f9dc9ea604379657381afd86282f6094bdd61413143616765423137"
 
-fn app_from(take form: Form<Text>, draft: Draft<Text>) -> App {
-  App { storage: each(Storage.all), kept: Wizard.resume(form, draft), form }
-}
-
 test "an earlier draft opens with no mark, and gains one when its dependency moves" {
   draft = json.decode<Draft<Text>>(earlier_json)
   expect codec.from_hex(earlier_hex) is some(saved)
     and bytes.try_decode<Draft<Text>>(saved) == draft
   expect earlier_draft(adult_of_17().kept) == draft
-  var app = app_from(ages_of("adults"), draft)
+  var app = App.resume(ages_of("adults"), draft)
   expect place(app.session()) == "review" and app.kept.draft() == adult_of_17().kept.draft()
   expect_child_of_17_to_mark(edit app)
 }
 
 test "an earlier draft that only has the adult's age means the adult, whichever form opens it" {
   first = each(ages_of("children"), Form<Text>.new([]))
-  var app = app_from(first, json.decode<Draft<Text>>(earlier_json))
+  var app = App.resume(first, json.decode<Draft<Text>>(earlier_json))
   expect_child_of_17_to_mark(edit app)
   app.change_form(ages_of("adults"))
   expect status(app.session(), "eligible") == :answered("yes")
@@ -180,17 +170,17 @@ test "an earlier draft that has both people's ages means those of the form that 
   var app = adult_of_17()
   expect_child_of_17_to_mark(edit app)
   (first, second) = each(("adults", "children"), ("children", "adults"))
-  app = app_from(ages_of(first), earlier_draft(app.kept))
+  app = App.resume(ages_of(first), earlier_draft(app.kept))
   expect status(app.session(), "eligible") == :answered("yes")
   app.change_form(ages_of(second))
   expect status(app.session(), "eligible") == :needs_confirmation("yes", [age])
 }
 
 test "an earlier draft means the adults while only some of the children have an age" {
-  var app = app_after(ages_of("adults"), ["1 2", "1 2", "17", "18", "yes"])
+  var app = App(ages_of("adults"), ["1 2", "1 2", "17", "18", "yes"])
   app.change_form(ages_of("children"))
   app.session().answer(age, "17")
-  app = app_from(ages_of("children"), earlier_draft(app.kept))
+  app = App.resume(ages_of("children"), earlier_draft(app.kept))
   app.session().answer(StepKey("age", ["2"]), "18")
   expect status(app.session(), "eligible")
     == :needs_confirmation("yes", [age, StepKey("age", ["2"])])

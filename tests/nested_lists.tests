@@ -1,7 +1,7 @@
 // Follows one form with a list inside a list through progress, a change, erasing and a later form.
 import json
 import wizard { Form, Part, Section, Step, StepKey, Wizard }
-import ./apps { App, Storage }
+import ./apps { App }
 import ./helpers { fill, list, place, plain, repeat, set_aside, status }
 import ./household { told }
 
@@ -21,10 +21,9 @@ fn with_total(take for_each_person: List<Part<Text>>) -> Form<Text> {
 }
 
 fn filled_in(take form: Form<Text>) -> App {
-  var kept = Wizard.new(form)
-  fill(edit kept, ["p1 p2", "j1 j2", "900", "300", ""])
-  if place(kept) == "total" { fill(edit kept, ["1200"]) }
-  App { storage: each(Storage.all), form, kept }
+  var app = App(form, ["p1 p2", "j1 j2", "900", "300", ""])
+  if place(app.kept) == "total" { fill(edit app.kept, ["1200"]) }
+  app
 }
 
 test "progress is an estimate until the last inner list is given" {

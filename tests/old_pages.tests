@@ -1,9 +1,8 @@
 // Replies that come from a page that was drawn earlier, as in an old tab.
-import bytes
-import json
-import wizard { Answers, Form, PageRecord, Step, StepKey, Wizard }
+import wizard { Form, Step, StepKey, Wizard }
 import ./apps { App, Reply, Storage, Tab }
 import ./helpers { fill, list, plain, repeat, start, status }
+import ./household { currency, not_negative, note, pay, people }
 
 test "an amount that was typed in pounds isn't sent in as euros" {
   var session = start([plain("currency"), :step(Step { id: "pay", depends_on: ["currency"] })])
@@ -14,16 +13,7 @@ test "an amount that was typed in pounds isn't sent in as euros" {
   expect not session.can_finish()
 }
 
-const currency = StepKey("currency")
-const people = StepKey("people")
 const total = StepKey("total")
-const note = StepKey("note")
-
-fn pay(person: Str) -> StepKey { StepKey("pay", [person]) }
-
-fn not_negative(amount: Text, _: Answers<Text>) -> Text? {
-  if amount.starts_with("-") { "it's negative" } else { none }
-}
 
 fn payroll() -> Form<Text> {
   Form.new([
@@ -36,15 +26,14 @@ fn payroll() -> Form<Text> {
 }
 
 // Answers GBP, p1 and p2, and then the pages that follow.
-fn app_after(amounts: [Str]) -> App {
-  var kept = Wizard.new(payroll())
-  fill(edit kept, ["GBP", "p1 p2"])
-  fill(edit kept, amounts)
-  App { storage: each(Storage.all), form: payroll(), kept }
+fn payroll_after(amounts: [Str]) -> App {
+  var app = App(payroll(), ["GBP", "p1 p2"])
+  fill(edit app.kept, amounts)
+  app
 }
 
 test "any reply from a page that's out of date is refused as that, until it's drawn again" {
-  var app = app_after([])
+  var app = payroll_after([])
   tab = app.draw(pay("p1"))
   app.set(currency, "EUR")
   for reply in [Reply.answer("900"), :answer("-5"), :confirm, :skip] {
@@ -57,7 +46,7 @@ test "any reply from a page that's out of date is refused as that, until it's dr
 }
 
 test "a change that was undone doesn't count" {
-  var app = app_after([])
+  var app = payroll_after([])
   tab = app.draw(pay("p1"))
   app.set(currency, "EUR")
   app.set(currency, "GBP")
@@ -67,7 +56,7 @@ test "a change that was undone doesn't count" {
 }
 
 test "a marked answer can't be confirmed under a currency that wasn't shown" {
-  var app = app_after(["900"])
+  var app = payroll_after(["900"])
   app.set(currency, "EUR")
   tab = app.draw(pay("p1"))
   app.set(currency, "USD")
@@ -76,21 +65,21 @@ test "a marked answer can't be confirmed under a currency that wasn't shown" {
 }
 
 test "the order of a repeated step's answers doesn't count" {
-  var app = app_after(["900", "800"])
+  var app = payroll_after(["900", "800"])
   tab = app.draw(total)
   app.set(people, "p2 p1")
   expect app.send(tab, :answer("1700")) is none
 }
 
 test "a dependency that's lost counts, and is the only one that's named" {
-  var app = app_after(["900", "800"])
+  var app = payroll_after(["900", "800"])
   tab = app.draw(total)
   app.set(people, "p1")
   expect app.send(tab, :answer("1700")) == :out_of_date(total, [pay("p2")])
 }
 
 test "a dependency that's gained counts, once it's no longer in the way" {
-  var app = app_after(["900", "800"])
+  var app = payroll_after(["900", "800"])
   tab = app.draw(total)
   app.set(people, "p1 p2 p3")
   expect app.send(tab, :answer("1700")) == :unfinished(pay("p3"))
@@ -101,7 +90,7 @@ test "a dependency that's gained counts, once it's no longer in the way" {
 }
 
 test "a skip from a page that's out of date is refused, unless it has no record" {
-  var app = app_after(["900", "800", "1700"])
+  var app = payroll_after(["900", "800", "1700"])
   tab = app.draw(note)
   app.set(currency, "EUR")
   for person in ["p1", "p2"] { expect app.send(app.draw(pay(person)), :confirm) is none }
@@ -111,7 +100,7 @@ test "a skip from a page that's out of date is refused, unless it has no record"
 }
 
 test "a page that's off the route or can't be reached is refused as that first" {
-  var app = app_after(["900"])
+  var app = payroll_after(["900"])
   tab = app.draw(pay("p2"))
   app.set(currency, "EUR")
   reply = each(Reply.answer("800"), :confirm, :skip)
@@ -121,7 +110,7 @@ test "a page that's off the route or can't be reached is refused as that first" 
 }
 
 test "a page that depends on nothing is only out of date by its own answer" {
-  var app = app_after([])
+  var app = payroll_after([])
   tab = app.draw(people)
   app.set(currency, "EUR")
   app.set(people, "p3")
@@ -131,7 +120,7 @@ test "a page that depends on nothing is only out of date by its own answer" {
 }
 
 test "one person's record doesn't do for another's page" {
-  var app = app_after(["900"])
+  var app = payroll_after(["900"])
   tab = Tab { key: pay("p2"), shown: app.draw(pay("p1")).shown }
   expect app.send(tab, :answer("900")) == :out_of_date(pay("p2"), [])
 }
@@ -156,13 +145,7 @@ test "a record of floats or blanks reads back as what was shown" {
   ]))
   rates: List<F64?> = [none, 0.1 + 0.2, -0.0, 5e-324, F64.max_value(), F64.infinity()]
   session.answer(StepKey("rate"), rates[each(0..rates.size)])
-  record = session.route()[1].record()
-  shown = if each(true, false) {
-    json.decode<PageRecord<F64?>>(json.encode(record))
-  } else {
-    bytes.try_decode<PageRecord<F64?>>(bytes.encode(record)) else panic("a record reads back")
-  }
-
+  shown = each(Storage.as_json, :as_bytes).round_trip(session.route()[1].record())
   session.answer(total, 900.0, shown)
   session.answer(StepKey("rate"), 2.0)
   expect session.confirm(total, shown) fails :out_of_date(_, _)

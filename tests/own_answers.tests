@@ -2,27 +2,23 @@
 import bytes
 import json
 import wizard { Answers, Draft, Form, PageRecord, Step, StepKey, Wizard }
-import ./apps { App, Reply, Storage, Tab }
-import ./helpers { fill, list, place, plain, repeat, status }
+import ./apps { App, Reply, Tab }
+import ./helpers { list, place, plain, repeat, status }
 import ./household { currency, note, people, rent }
 
 fn name(person: Str) -> StepKey { StepKey("name", [person]) }
 
-fn app_after(answers: [Str]) -> App {
-  form = Form.new([
+fn tenancy() -> Form<Text> {
+  Form.new([
     plain("currency"),
     :step(Step { id: "rent", depends_on: ["currency"] }),
     :step(Step { id: "note", is_required: false }),
     list("people"),
     repeat("people", [plain("name")]),
   ])
-
-  var kept = Wizard.new(form)
-  fill(edit kept, answers)
-  App { storage: each(Storage.all), form, kept }
 }
 
-fn on_review() -> App { app_after(["GBP", "800", "secret", "p1", "Ann"]) }
+fn on_review() -> App { App(tenancy(), ["GBP", "800", "secret", "p1", "Ann"]) }
 
 test "a page that said 950 euros can't confirm 800" {
   var app = on_review()
@@ -37,7 +33,7 @@ test "a page that said 950 euros can't confirm 800" {
 }
 
 test "a blank page can't replace or erase the answer that was given since, but can repeat it" {
-  var app = app_after(["GBP", "800"])
+  var app = App(tenancy(), ["GBP", "800"])
   blank = app.draw(note)
   for _ in 0..2 { expect app.send(blank, :answer("secret")) is none }
   for reply in [Reply.answer("other"), :skip, :confirm] {
@@ -69,7 +65,7 @@ test "an old list of people doesn't drop someone who was added since" {
 }
 
 test "unanswered and skipped are the same blank" {
-  var app = app_after(["GBP", "800"])
+  var app = App(tenancy(), ["GBP", "800"])
   tab = app.draw(note)
   app.session().skip(note)
   expect app.send(tab, :confirm) == :nothing_to_confirm(note)
@@ -77,7 +73,7 @@ test "unanswered and skipped are the same blank" {
 }
 
 test "giving the answer that a page has now is still refused if a dependency has changed" {
-  var app = app_after(["GBP"])
+  var app = App(tenancy(), ["GBP"])
   tab = app.draw(rent)
   app.session().answer(currency, "EUR")
   app.session().answer(rent, "950")
