@@ -1,11 +1,12 @@
+// Saving a draft, and resuming it under a form that may have changed. Steps that move to other
+// lists are in moved_steps.tests.
 import bytes
 import codec
 import json
 import wizard { Answers, Draft, Form, Part, Step, StepKey, Wizard }
-import ./helpers { fill, finished, list, place, plain, repeat, route, set_aside, start, status }
-
-fn reloaded(session: Wizard<Text>, take parts: List<Part<Text>>) -> Wizard<Text> {
-  Wizard.resume(Form.new(parts), json.decode<Draft<Text>>(json.encode(session.draft())))
+import ./ages { ages_of }
+import ./helpers {
+  fill, finished, list, place, plain, reloaded, repeat, route, set_aside, start, status,
 }
 
 fn employment() -> List<Part<Text>> {
@@ -22,7 +23,7 @@ test "a draft keeps what's set aside, and a change that's under way" {
   fill(edit session, ["UK", "yes", "chess", "900"])
   for (id, answer) in [("works", "no"), ("country", "Peru"), ("works", "yes")] {
     session.answer(StepKey(id), answer)
-    session = reloaded(session, employment())
+    session = reloaded(session, Form.new(employment()))
   }
 
   expect place(session) == "pay"
@@ -55,14 +56,14 @@ test "a draft can't get past a step that has been added to the form" {
   var session = start([plain("name"), plain("fax"), plain("town")])
   fill(edit session, ["Ann", "0113"])
   if each(true, false) { fill(edit session, ["Leeds"]) }
-  session = reloaded(session, [plain("name"), plain("email"), plain("town")])
+  session = reloaded(session, Form.new([plain("name"), plain("email"), plain("town")]))
   expect place(session) == "email" and set_aside(session) == "fax"
 }
 
 test "a skip doesn't count once its step is required" {
   var session = start([:step(Step { id: "phone", is_required: false })])
   session.skip(StepKey("phone"))
-  expect reloaded(session, [plain("phone")]).finish() fails :unfinished(_)
+  expect reloaded(session, Form.new([plain("phone")])).finish() fails :unfinished(_)
 }
 
 fn full_name(name: Text, _: Answers<Text>) -> Text? {
@@ -72,7 +73,7 @@ fn full_name(name: Text, _: Answers<Text>) -> Text? {
 test "an answer that the form no longer takes has to be given again" {
   var session = start([plain("name")])
   fill(edit session, ["Ann"])
-  session = reloaded(session, [:step(Step { id: "name", validate: full_name })])
+  session = reloaded(session, Form.new([:step(Step { id: "name", validate: full_name })]))
   expect status(session, "name") == :invalid("Ann", "give a full name")
   expect session.finish() fails :unfinished(_)
   fill(edit session, ["Ann Lee"])
@@ -82,36 +83,8 @@ test "an answer that the form no longer takes has to be given again" {
 test "a draft that lists an id twice doesn't put a page on the route twice" {
   var session = start([plain("people")])
   fill(edit session, ["ann ann"])
-  session = reloaded(session, [list("people"), repeat("people", [plain("age")])])
+  session = reloaded(session, Form.new([list("people"), repeat("people", [plain("age")])]))
   expect place(session) == "people" and route(session) == "people age[ann]"
-}
-
-fn ages_of(list_id: Str) -> List<Part<Text>> {
-  [list("adults"), list("children"), repeat(list_id, [plain("age")])]
-}
-
-test "a step that moves to another list doesn't give an adult's answer to a child" {
-  var session = start(ages_of("adults"))
-  fill(edit session, ["1", "1", "40"])
-  session = reloaded(session, ages_of("children"))
-  expect place(session) == "age[1]" and status(session, "age[1]") == :unanswered
-
-  // Both answers are kept.
-  fill(edit session, ["9"])
-  session = reloaded(session, ages_of("adults"))
-  expect status(session, "age[1]") == :answered("40")
-  expect status(reloaded(session, ages_of("children")), "age[1]") == :answered("9")
-}
-
-fn mileage(outer: Str, inner: Str) -> List<Part<Text>> {
-  [list("cars"), list("people"), repeat(outer, [repeat(inner, [plain("miles")])])]
-}
-
-test "nesting two sections the other way round doesn't swap people's answers" {
-  var session = start(mileage("cars", "people"))
-  fill(edit session, ["1 2", "1 2", "0", "9000", "50", "0"])
-  session = reloaded(session, mileage("people", "cars"))
-  expect status(session, "miles[1][2]") == :unanswered and not session.can_finish()
 }
 
 // One draft, as the package wrote it before it recorded lists. Adult 1 is 40.
@@ -129,7 +102,8 @@ test "a draft that has no lists takes those of the first form to repeat its step
   expect codec.from_hex(first_hex) is some(saved) and bytes.try_decode<Draft<Text>>(saved) == draft
 
   // It may be resumed first under a form that has no such step, or doesn't repeat it.
-  var session = Wizard.resume(Form.new(each(ages_of("adults"), [], [plain("age")])), draft)
+  first = each(ages_of("adults"), Form<Text>.new([]), Form.new([plain("age")]))
+  var session = Wizard.resume(first, draft)
   session = reloaded(session, ages_of("adults"))
   expect finished(session) == "adults=1 children=1 age[1]=40"
   expect status(reloaded(session, ages_of("children")), "age[1]") == :unanswered

@@ -124,20 +124,6 @@ test "the answer to a step that a later form dropped is erased" {
     == app.kept.route().filter(page => page.key != note)
 }
 
-fn ages_of(list_id: Str) -> Form<Text> {
-  Form.new([list("adults"), list("children"), repeat(list_id, [plain("age")])])
-}
-
-test "the answer to a step that moved is erased, though a page on the route has its key" {
-  var session = Wizard.new(ages_of("adults"))
-  fill(edit session, ["1", "1", "forty"])
-  session = Wizard.resume(ages_of("children"), session.draft())
-  fill(edit session, ["nine"])
-  session.erase_taken_back()
-  expect traces(session, "forty nine") == "nine"
-  expect status(Wizard.resume(ages_of("adults"), session.draft()), "age[1]") == :unanswered
-}
-
 test "a marked answer loses the earlier value, and keeps its mark until it's confirmed" {
   var app = on_review()
   first = app.kept.draft()

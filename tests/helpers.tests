@@ -14,6 +14,11 @@ pub fn fill(edit session: Wizard<Text>, answers: [Str]) {
   }
 }
 
+// Saves a session as JSON, and carries on from that under a form.
+pub fn reloaded(session: Wizard<Text>, take form: Form<Text>) -> Wizard<Text> {
+  Wizard.resume(form, json.decode<Draft<Text>>(json.encode(session.draft())))
+}
+
 pub fn place(session: Wizard<Text>) -> Text {
   if session.current() is some(page) { "{page.key}" } else { "review" }
 }

@@ -2,26 +2,51 @@
 import bytes
 import codec
 import json
-import wizard { Draft, Form, Step, StepKey, Wizard }
-import ./apps { App, Reply }
-import ./helpers { earlier_draft, fill, list, place, repeat, status }
+import random { Rng }
+import wizard { Draft, Form, Part, Status, Step, StepKey, Wizard }
+import ./ages { adult_of_17, age, ages_of, eligibility_of, eligible, expect_child_of_17_to_mark }
+import ./apps { App, Reply, Storage }
+import ./helpers { earlier_draft, fill, list, place, plain, reloaded, repeat, status }
 
-const age = StepKey { step: "age", items: ["1"] }
-const eligible = StepKey("eligible")
+fn mileage(outer: Str, inner: Str) -> Form<Text> {
+  Form.new([list("cars"), list("people"), repeat(outer, [repeat(inner, [plain("miles")])])])
+}
 
-fn ages_of(list_id: Str) -> Form<Text> {
-  Form.new([
-    list("adults"),
-    list("children"),
-    repeat(list_id, [:step(Step { id: "age" })]),
-    :step(Step { id: "eligible", depends_on: ["age"] }),
-  ])
+test "a step that moves to another list doesn't give an adult's answer to a child" {
+  var session = Wizard.new(ages_of("adults"))
+  fill(edit session, ["1", "1", "40"])
+  session = reloaded(session, ages_of("children"))
+  expect place(session) == "age[1]" and status(session, "age[1]") == :unanswered
+
+  // Both answers are kept.
+  fill(edit session, ["9"])
+  session = reloaded(session, ages_of("adults"))
+  expect status(session, "age[1]") == :answered("40")
+  expect status(reloaded(session, ages_of("children")), "age[1]") == :answered("9")
+}
+
+test "nesting two sections the other way round doesn't swap people's answers" {
+  var session = Wizard.new(mileage("cars", "people"))
+  fill(edit session, ["1 2", "1 2", "0", "9000", "50", "0"])
+  session = reloaded(session, mileage("people", "cars"))
+  expect status(session, "miles[1][2]") == :unanswered and not session.can_finish()
+}
+
+test "the answer to a step that moved is erased, though a page on the route has its key" {
+  var session = Wizard.new(ages_of("adults"))
+  fill(edit session, ["1", "1", "forty"])
+  session = Wizard.resume(ages_of("children"), session.draft())
+  fill(edit session, ["nine"])
+  session.erase_taken_back()
+  saved = json.encode(session.draft())
+  expect saved.contains("nine") and not saved.contains("forty")
+  expect status(Wizard.resume(ages_of("adults"), session.draft()), "age[1]") == :unanswered
 }
 
 test "a reply about an adult isn't taken as a child's" {
-  var app = App(ages_of("adults"), ["1", "1"])
+  var app = App(eligibility_of("adults"), ["1", "1"])
   tab = app.draw(age)
-  app.change_form(ages_of("children"))
+  app.change_form(eligibility_of("children"))
   for reply in [Reply.answer("40"), :confirm, :skip] {
     expect app.send(tab, reply) == :out_of_date(age, [])
   }
@@ -29,21 +54,16 @@ test "a reply about an adult isn't taken as a child's" {
   expect app.session().preview_answer(age, "40", tab.shown) fails :out_of_date(_, _)
   expect status(app.kept, "age[1]") == :unanswered
 
-  app.change_form(ages_of("adults"))
+  app.change_form(eligibility_of("adults"))
   expect app.send(tab, :answer("40")) is none
 }
 
 test "a reply about an adult isn't a double click on a child's equal answer" {
-  var app = App(ages_of("adults"), ["1", "1", "17"])
+  var app = App(eligibility_of("adults"), ["1", "1", "17"])
   tab = app.draw(age)
-  app.change_form(ages_of("children"))
+  app.change_form(eligibility_of("children"))
   app.set(age, "17")
   expect app.send(tab, each(Reply.answer("17"), :confirm)) == :out_of_date(age, [])
-}
-
-fn mileage(outer: Str, inner: Str) -> Form<Text> {
-  miles = repeat(inner, [:step(Step { id: "miles" })])
-  Form.new([list("cars"), list("people"), repeat(outer, [miles])])
 }
 
 test "a reply is refused once its lists are nested the other way round" {
@@ -54,21 +74,10 @@ test "a reply is refused once its lists are nested the other way round" {
 }
 
 test "a reply about an adult is off the route if no child has that id" {
-  var app = App(ages_of("adults"), ["1", "2"])
+  var app = App(eligibility_of("adults"), ["1", "2"])
   tab = app.draw(age)
-  app.change_form(ages_of("children"))
+  app.change_form(eligibility_of("children"))
   expect app.send(tab, :answer("40")) == :not_on_route(age)
-}
-
-fn adult_of_17() -> App { App(ages_of("adults"), ["1", "1", "17", "yes"]) }
-
-// The later form asks for the child's age, which is the same as the adult's.
-fn expect_child_of_17_to_mark(edit app: App) {
-  app.change_form(ages_of("children"))
-  app.session().answer(age, "17")
-  expect place(app.session()) == "eligible"
-  expect status(app.kept, "eligible") == :needs_confirmation("yes", [age])
-  expect app.session().finish() fails :unfinished(key) and key == eligible
 }
 
 test "an answer about an adult doesn't stand for a child with the same id and age" {
@@ -77,7 +86,7 @@ test "an answer about an adult doesn't stand for a child with the same id and ag
   expect_child_of_17_to_mark(edit app)
   expect app.send(tab, each(Reply.confirm, :answer("yes"))) == :out_of_date(eligible, [age])
 
-  app.change_form(ages_of("adults"))
+  app.change_form(eligibility_of("adults"))
   expect status(app.session(), "eligible") == :answered("yes")
   expect app.send(tab, :confirm) is none
 }
@@ -97,21 +106,16 @@ test "an answer that's confirmed about a child doesn't stand for the adult, unle
   var app = adult_of_17()
   expect_child_of_17_to_mark(edit app)
   app.session().confirm(eligible)
-  expect status(Wizard.resume(ages_of("adults"), app.session().draft()), "eligible")
+  expect status(Wizard.resume(eligibility_of("adults"), app.session().draft()), "eligible")
     == :needs_confirmation("yes", [age])
 
   app.session().cancel()
-  app.change_form(ages_of("adults"))
+  app.change_form(eligibility_of("adults"))
   expect status(app.session(), "eligible") == :answered("yes")
 }
 
 fn ages_and_note(list_id: Str) -> Form<Text> {
-  Form.new([
-    list("adults"),
-    list("children"),
-    repeat(list_id, [:step(Step { id: "age" })]),
-    :step(Step { id: "note", depends_on: ["age"], is_required: false }),
-  ])
+  ages_of(list_id, then: [:step(Step { id: "note", depends_on: ["age"], is_required: false })])
 }
 
 test "a reply about an adult is refused as past an unfinished step before it's out of date" {
@@ -153,16 +157,16 @@ test "an earlier draft opens with no mark, and gains one when its dependency mov
   expect codec.from_hex(earlier_hex) is some(saved)
     and bytes.try_decode<Draft<Text>>(saved) == draft
   expect earlier_draft(adult_of_17().kept) == draft
-  var app = App.resume(ages_of("adults"), draft)
+  var app = App.resume(eligibility_of("adults"), draft)
   expect place(app.session()) == "review" and app.kept.draft() == adult_of_17().kept.draft()
   expect_child_of_17_to_mark(edit app)
 }
 
 test "an earlier draft that only has the adult's age means the adult, whichever form opens it" {
-  first = each(ages_of("children"), Form<Text>.new([]))
+  first = each(eligibility_of("children"), Form<Text>.new([]))
   var app = App.resume(first, json.decode<Draft<Text>>(earlier_json))
   expect_child_of_17_to_mark(edit app)
-  app.change_form(ages_of("adults"))
+  app.change_form(eligibility_of("adults"))
   expect status(app.session(), "eligible") == :answered("yes")
 }
 
@@ -170,17 +174,17 @@ test "an earlier draft that has both people's ages means those of the form that 
   var app = adult_of_17()
   expect_child_of_17_to_mark(edit app)
   (first, second) = each(("adults", "children"), ("children", "adults"))
-  app = App.resume(ages_of(first), earlier_draft(app.kept))
+  app = App.resume(eligibility_of(first), earlier_draft(app.kept))
   expect status(app.session(), "eligible") == :answered("yes")
-  app.change_form(ages_of(second))
+  app.change_form(eligibility_of(second))
   expect status(app.session(), "eligible") == :needs_confirmation("yes", [age])
 }
 
 test "an earlier draft means the adults while only some of the children have an age" {
-  var app = App(ages_of("adults"), ["1 2", "1 2", "17", "18", "yes"])
-  app.change_form(ages_of("children"))
+  var app = App(eligibility_of("adults"), ["1 2", "1 2", "17", "18", "yes"])
+  app.change_form(eligibility_of("children"))
   app.session().answer(age, "17")
-  app = App.resume(ages_of("children"), earlier_draft(app.kept))
+  app = App.resume(eligibility_of("children"), earlier_draft(app.kept))
   app.session().answer(StepKey("age", ["2"]), "18")
   expect status(app.session(), "eligible")
     == :needs_confirmation("yes", [age, StepKey("age", ["2"])])
@@ -194,4 +198,70 @@ test "the saved formats of a dependency's lists and of a record stay the same" {
   expect json.encode(session.draft()).contains(`{"answer":"yes",` + based_on + "}")
   expect json.encode(session.route()[3].record())
     == `{"slot":{"step":"eligible","items":[],"lists":[]},"answer":"yes",` + based_on + "}"
+}
+
+const list_ids: List<Text> = ["adults", "children", "cars"]
+const item_ids: List<Text> = ["1", "2", "1 2", "2 1"]
+
+// A version of the form: each step that it has, with the lists around it, outermost first.
+type Layout = Map<Text, List<Text>>
+
+// Resumes one draft under many forms, which repeat the same steps over different lists. The lists
+// all use the same ids, and each answer says whom it's about.
+test "a page has just what was entered about its own items, however the form changes" (seed: u64) {
+  var rng = random.new(seed), entered = Map<Text, Status<Text>>()
+  var draft = Wizard.new(Form<Text>.new([])).draft()
+  for _ in 0..12 {
+    layout = random_layout(edit rng)
+    storage: Storage = if rng.below(2) == 0 { :as_json } else { :as_bytes }
+    var session = Wizard.resume(form_for(layout), storage.round_trip(draft))
+    for id in list_ids {
+      session.answer(StepKey(id), item_ids[rng.below(item_ids.size)])
+    }
+
+    for page in copy session.route()[list_ids.size..] {
+      topic = topic_of(page.key, layout)
+      expect page.status == (entered.get(topic) else :unanswered)
+      if rng.below(4) == 0 {
+        session.skip(page.key)
+        entered[topic] = :skipped
+      } else {
+        session.answer(page.key, topic)
+        entered[topic] = :answered(topic)
+      }
+    }
+
+    draft = session.draft()
+  }
+}
+
+fn random_layout(edit rng: Rng) -> Layout {
+  var layout = Layout()
+  for step in ["name", "age"] {
+    if rng.below(5) == 0 { continue }
+    var lists = copy list_ids
+    rng.shuffle(edit lists)
+    lists.truncate(rng.below(3))
+    layout[step] = lists
+  }
+
+  layout
+}
+
+fn form_for(layout: Layout) -> Form<Text> {
+  var parts = list_ids.map(id => list(id))
+  for id, lists in layout {
+    var part = Part<Text>.step(Step { id, is_required: false })
+    for around in reverse lists { part = repeat(around, [part]) }
+    parts.push(part)
+  }
+
+  Form.new(parts)
+}
+
+// Such as "age of adults 2 of cars 1".
+fn topic_of(key: StepKey, layout: Layout) -> Text {
+  var topic = copy key.step
+  for at, id in layout[key.step] { topic.add(" of {id} {key.items[at]}") }
+  topic
 }
