@@ -1,28 +1,10 @@
 // Erasing what has been taken back, in an app that may save and resume between any two calls.
-import bytes
-import codec
 import json
-import wizard { Draft, Form, Part, Section, Step, StepKey, Wizard }
+import wizard { Form, Step, StepKey, Wizard }
+import ./application { application, expect_p1_to_be_erased, traces }
 import ./apps { App }
-import ./helpers { fill, finished, list, place, plain, repeat, set_aside, start, status }
+import ./helpers { fill, place, set_aside, status }
 import ./household { currency, note, pay, people, rent, rents }
-
-fn application() -> List<Part<Text>> {
-  [
-    plain("currency"),
-    plain("rents"),
-    :section(Section {
-      when: :equals("rents", "yes"),
-      parts: [
-        :step(Step { id: "rent", depends_on: ["currency"] }),
-        :step(Step { id: "landlord", is_required: false }),
-      ],
-    }),
-    :step(Step { id: "note", is_required: false }),
-    list("people"),
-    repeat("people", [plain("name"), :step(Step { id: "pay", depends_on: ["currency"] })]),
-  ]
-}
 
 fn on_review() -> App {
   var app = App(Form.new(application()), ["GBP", "yes", "800"])
@@ -31,27 +13,10 @@ fn on_review() -> App {
   app
 }
 
-// Those of the words that are anywhere in the draft's JSON.
-fn traces(session: Wizard<Text>, words: Str) -> Text {
-  saved = json.encode(session.draft())
-  words.words().filter(word => saved.contains(word)).join(" ")
-}
-
 test "a removed person's answers are erased, and don't come back with their id" {
   var app = on_review()
   app.session().answer(people, "p2")
   expect_p1_to_be_erased(app)
-}
-
-fn expect_p1_to_be_erased(take app: App) {
-  result = finished(app.kept)
-  expect place(app.kept) == "review" and traces(app.kept, "Ann 900 p1") == "Ann 900 p1"
-
-  app.session().erase_taken_back()
-  expect place(app.session()) == "review" and set_aside(app.kept) == ""
-  expect finished(app.kept) == result and traces(app.kept, "Ann 900 p1") == ""
-  app.session().answer(people, "p1 p2")
-  expect status(app.kept, "name[p1]") == :unanswered and status(app.kept, "pay[p1]") == :unanswered
 }
 
 test "a closed branch's answer and skip are erased, with what they were based on" {
@@ -211,56 +176,4 @@ test "a mark with no earlier value behind it still goes when the change is undon
   app.session().erase_taken_back()
   app.session().skip(StepKey("landlord"))
   expect status(app.session(), "total") == :answered("1600")
-}
-
-// A draft as the package wrote it before it could erase, just after p1 was removed.
-const earlier_json = `{"entries":[[{"step":"currency","items":[],"lists":[]},`
-  + `{"answer":"GBP","based_on":{"by_key":[]}}],`
-  + `[{"step":"rents","items":[],"lists":[]},{"answer":"yes","based_on":{"by_key":[]}}],`
-  + `[{"step":"rent","items":[],"lists":[]},`
-  + `{"answer":"800","based_on":{"by_key":[[{"step":"currency","items":[]},"GBP"]]}}],`
-  + `[{"step":"landlord","items":[],"lists":[]},{"based_on":{"by_key":[]}}],`
-  + `[{"step":"note","items":[],"lists":[]},{"answer":"secret","based_on":{"by_key":[]}}],`
-  + `[{"step":"people","items":[],"lists":[]},{"answer":"p2","based_on":{"by_key":[]}}],`
-  + `[{"step":"name","items":["p1"],"lists":["people"]},`
-  + `{"answer":"Ann","based_on":{"by_key":[]}}],`
-  + `[{"step":"pay","items":["p1"],"lists":["people"]},`
-  + `{"answer":"900","based_on":{"by_key":[[{"step":"currency","items":[]},"GBP"]]}}],`
-  + `[{"step":"name","items":["p2"],"lists":["people"]},`
-  + `{"answer":"Bob","based_on":{"by_key":[]}}],`
-  + `[{"step":"pay","items":["p2"],"lists":["people"]},`
-  + `{"answer":"700","based_on":{"by_key":[[{"step":"currency","items":[]},"GBP"]]}}]],`
-  + `"has_seen_review":true,"trail":[],`
-  + `"change":{"earlier":[[{"step":"people","items":[],"lists":[]},`
-  + `{"answer":"p1 p2","based_on":{"by_key":[]}}]],`
-  + `"is_under_way":false}}`
-
-const earlier_hex =
-  "85161fbf62207389a8abed60e082eaa022d56283f6095b654bdd60604670656f706c65825f9dc9ea45703120"
-    + "703281afd86000017483f6095b654bdd60604863757272656e6379825f9dc9ea4347425081afd86083f6095b"
-    + "654bdd60604572656e7473825f9dc9ea4379657381afd86083f6095b654bdd60604472656e74825f9dc9ea43"
-    + "38303081afd86282f6094bdd604863757272656e63794347425083f6095b654bdd6060486c616e646c6f7264"
-    + "825f9dc9eae081afd86083f6095b654bdd6060446e6f7465825f9dc9ea4673656372657481afd86083f6095b"
-    + "654bdd60604670656f706c65825f9dc9ea42703281afd86083f6095b654bdd61427031614670656f706c6544"
-    + "6e616d65825f9dc9ea43416e6e81afd86083f6095b654bdd61427031614670656f706c6543706179825f9dc9"
-    + "ea4339303081afd86282f6094bdd604863757272656e63794347425083f6095b654bdd61427032614670656f"
-    + "706c65446e616d65825f9dc9ea43426f6281afd86083f6095b654bdd61427032614670656f706c6543706179"
-    + "825f9dc9ea4337303081afd86282f6094bdd604863757272656e637943474250"
-
-test "a draft from before there was erasing can be erased" {
-  draft = json.decode<Draft<Text>>(earlier_json)
-  expect codec.from_hex(earlier_hex) is some(saved)
-    and bytes.try_decode<Draft<Text>>(saved) == draft
-  expect json.encode(draft) == earlier_json
-  expect_p1_to_be_erased(App.resume(Form.new(application()), draft))
-}
-
-// Apps keep drafts, so a change to this format could let a marked answer through.
-test "the saved format of a mark whose earlier value is erased stays the same" {
-  var session = start([plain("a"), :step(Step { id: "b", depends_on: ["a"] })])
-  fill(edit session, ["1", "2"])
-  session.answer(StepKey("a"), "3")
-  session.erase_taken_back()
-  expect json.encode(session.draft())
-    .contains(`{"answer":"2","based_on":{"by_key":[]},"erased":[{"step":"a","items":[]}]}`)
 }

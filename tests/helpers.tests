@@ -51,13 +51,3 @@ pub fn list(id: Str) -> Part<Text> { :step(Step { id, items: words }) }
 pub fn repeat(list_id: Str, take parts: List<Part<Text>>) -> Part<Text> {
   :section(Section { for_each: list_id, parts })
 }
-
-// The draft as the package wrote it before it recorded its dependencies' lists.
-pub fn earlier_draft(session: Wizard<Text>) -> Draft<Text> {
-  var saved = json.encode(session.draft())
-  while saved.cut_text(`,"lists":{`) is (before, some(rest)) {
-    saved = before + (rest.cut('}').1 else panic("an object ends"))
-  }
-
-  json.decode<Draft<Text>>(saved)
-}

@@ -1,12 +1,10 @@
 // A later form moves a step to another list, whose items have the same ids.
-import bytes
-import codec
 import json
 import random { Rng }
-import wizard { Draft, Form, Part, Status, Step, StepKey, Wizard }
+import wizard { Form, Part, Status, Step, StepKey, Wizard }
 import ./ages { adult_of_17, age, ages_of, eligibility_of, eligible, expect_child_of_17_to_mark }
 import ./apps { App, Reply, Storage }
-import ./helpers { earlier_draft, fill, list, place, plain, reloaded, repeat, status }
+import ./helpers { fill, list, place, plain, reloaded, repeat, status }
 
 fn mileage(outer: Str, inner: Str) -> Form<Text> {
   Form.new([list("cars"), list("people"), repeat(outer, [repeat(inner, [plain("miles")])])])
@@ -135,69 +133,6 @@ test "a skip about an adult doesn't stand for a child with the same id and age" 
   expect place(app.kept) == "note" and status(app.kept, "note") == :unanswered
   app.change_form(ages_and_note("adults"))
   expect status(app.kept, "note") == :skipped
-}
-
-// A draft as the package wrote it before it recorded its dependencies' lists. The adult is 17.
-const earlier_json = `{"entries":[[{"step":"adults","items":[],"lists":[]},`
-  + `{"answer":"1","based_on":{"by_key":[]}}],`
-  + `[{"step":"children","items":[],"lists":[]},{"answer":"1","based_on":{"by_key":[]}}],`
-  + `[{"step":"age","items":["1"],"lists":["adults"]},{"answer":"17","based_on":{"by_key":[]}}],`
-  + `[{"step":"eligible","items":[],"lists":[]},`
-  + `{"answer":"yes","based_on":{"by_key":[[{"step":"age","items":["1"]},"17"]]}}]],`
-  + `"has_seen_review":true,"trail":[]}`
-
-const earlier_hex =
-  "85161fbf62207389a8abed60e0e0016883f6095b654bdd6060466164756c7473830c715f9dc9ea60413181af"
-    + "d86083f6095b654bdd6060486368696c6472656e830c715f9dc9ea60413181afd86083f6095b654bdd614131"
-    + "61466164756c747343616765830c715f9dc9ea6042313781afd86083f6095b654bdd606048656c696769626c"
-    + "65830c715f9dc9ea604379657381afd86282f6094bdd61413143616765423137"
-
-test "an earlier draft opens with no mark, and gains one when its dependency moves" {
-  draft = json.decode<Draft<Text>>(earlier_json)
-  expect codec.from_hex(earlier_hex) is some(saved)
-    and bytes.try_decode<Draft<Text>>(saved) == draft
-  expect earlier_draft(adult_of_17().kept) == draft
-  var app = App.resume(eligibility_of("adults"), draft)
-  expect place(app.session()) == "review" and app.kept.draft() == adult_of_17().kept.draft()
-  expect_child_of_17_to_mark(edit app)
-}
-
-test "an earlier draft that only has the adult's age means the adult, whichever form opens it" {
-  first = each(eligibility_of("children"), Form<Text>.new([]))
-  var app = App.resume(first, json.decode<Draft<Text>>(earlier_json))
-  expect_child_of_17_to_mark(edit app)
-  app.change_form(eligibility_of("adults"))
-  expect status(app.session(), "eligible") == :answered("yes")
-}
-
-test "an earlier draft that has both people's ages means those of the form that opens it" {
-  var app = adult_of_17()
-  expect_child_of_17_to_mark(edit app)
-  (first, second) = each(("adults", "children"), ("children", "adults"))
-  app = App.resume(eligibility_of(first), earlier_draft(app.kept))
-  expect status(app.session(), "eligible") == :answered("yes")
-  app.change_form(eligibility_of(second))
-  expect status(app.session(), "eligible") == :needs_confirmation("yes", [age])
-}
-
-test "an earlier draft means the adults while only some of the children have an age" {
-  var app = App(eligibility_of("adults"), ["1 2", "1 2", "17", "18", "yes"])
-  app.change_form(eligibility_of("children"))
-  app.session().answer(age, "17")
-  app = App.resume(eligibility_of("children"), earlier_draft(app.kept))
-  app.session().answer(StepKey("age", ["2"]), "18")
-  expect status(app.session(), "eligible")
-    == :needs_confirmation("yes", [age, StepKey("age", ["2"])])
-}
-
-// Apps keep drafts and records, so a change to these formats could let a marked answer through.
-test "the saved formats of a dependency's lists and of a record stay the same" {
-  session = adult_of_17().kept
-  based_on =
-    `"based_on":{"by_key":[[{"step":"age","items":["1"]},"17"]],"lists":{"age":["adults"]}}`
-  expect json.encode(session.draft()).contains(`{"answer":"yes",` + based_on + "}")
-  expect json.encode(session.route()[3].record())
-    == `{"slot":{"step":"eligible","items":[],"lists":[]},"answer":"yes",` + based_on + "}"
 }
 
 const list_ids: List<Text> = ["adults", "children", "cars"]

@@ -1,7 +1,7 @@
 // Replies from a page whose own answer has changed since it was drawn.
 import bytes
 import json
-import wizard { Answers, Draft, Form, PageRecord, Step, StepKey, Wizard }
+import wizard { Draft, Form, PageRecord, Step, StepKey, Wizard }
 import ./apps { App, Reply, Tab }
 import ./helpers { list, place, plain, repeat, status }
 import ./household { currency, note, people, rent }
@@ -109,11 +109,4 @@ test "a NaN from a draft can be replaced from the page that shows it" {
   expect session.confirm(rent, shown) fails :invalid(_, _)
   session.answer(rent, 800.0, shown)
   expect session.answer(rent, 950.0, shown) fails :out_of_date(_, _)
-}
-
-// It would be taken for a blank page's.
-test "a record from when it was just the dependencies can't be read" {
-  earlier = Answers<Text> { by_key: each(Map(), Map.of_pairs([(currency, "GBP")])) }
-  expect json.try_decode<PageRecord<Text>>(json.encode(earlier)) is none
-  expect bytes.try_decode<PageRecord<Text>>(bytes.encode(earlier)) is none
 }

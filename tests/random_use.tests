@@ -1,9 +1,10 @@
 import json
 import random { Rng }
 import wizard { Difference, Draft, Form, Page, PageRecord, Progress, Refusal, StepKey, Wizard }
-import ./helpers { earlier_draft, route, start }
+import ./helpers { route, start }
 import ./model { Action, Model, Sheet, State, by_key, compare, obstacle }
 import ./random_forms { random_answer, random_parts, revised, versions_with_moves }
+import ./samples { without_basis_lists }
 
 type Outcome = taken | at_first_page | refused(Refusal)
 type Preview = listed(List<Difference<Text>>) | refused(Refusal)
@@ -124,7 +125,7 @@ test "a draft that lacks its dependencies' lists gets them all back under its fo
   var session = Wizard.new(form)
   for _ in 0..40 {
     _ = act(edit session, random_action(edit rng, session))
-    expect Wizard.resume(form, earlier_draft(session)).draft() == session.draft()
+    expect Wizard.resume(form, without_basis_lists(session)).draft() == session.draft()
   }
 }
 

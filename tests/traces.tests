@@ -3,7 +3,7 @@
 import bytes
 import json
 import random { Rng }
-import wizard { Form, Part, Step, StepKey, Wizard }
+import wizard { Form, Part, Step, Wizard }
 import ./helpers { repeat, words }
 
 // Every step is optional, and a later version drops the note and moves the pay to another list.
