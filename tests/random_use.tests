@@ -14,15 +14,15 @@ type Tab { page: Page<Text>, sheet: Sheet }
 
 test "a wizard agrees with the model, whatever is done to it" (seed: u64) {
   parts = random_parts(seed)
-  var rng = random.new(~seed), session = start(parts), plain = Model { parts }
-  for _ in 0..80 { act_on_both(edit rng, edit session, edit plain) }
+  var rng = random.new(~seed), session = start(parts), model = Model { parts }
+  for _ in 0..80 { act_on_both(edit rng, edit session, edit model) }
 }
 
 test "a wizard agrees with the model when it's resumed under a changed form" (seed: u64) {
   var parts = random_parts(seed)
-  var rng = random.new(~seed), session = start(parts), plain = Model { parts }
+  var rng = random.new(~seed), session = start(parts), model = Model { parts }
   for _ in 0..5 {
-    for _ in 0..20 { act_on_both(edit rng, edit session, edit plain) }
+    for _ in 0..20 { act_on_both(edit rng, edit session, edit model) }
 
     // An unrelated form uses the same ids, so its steps get answers that were meant for others.
     parts = if rng.below(4) == 0 {
@@ -32,50 +32,50 @@ test "a wizard agrees with the model when it's resumed under a changed form" (se
     }
 
     session = Wizard.resume(Form.new(parts), session.draft())
-    plain.change_form(parts)
-    expect_same(session, plain)
+    model.change_form(parts)
+    expect_same(session, model)
   }
 }
 
 test "a wizard agrees with the model when replies come from pages drawn earlier" (seed: u64) {
   var parts = random_parts(seed), tabs = List<Tab>()
-  var rng = random.new(~seed), session = start(parts), plain = Model { parts }
+  var rng = random.new(~seed), session = start(parts), model = Model { parts }
   for _ in 0..3 {
-    for _ in 0..25 { act_with_tabs(edit rng, edit session, edit plain, edit tabs) }
+    for _ in 0..25 { act_with_tabs(edit rng, edit session, edit model, edit tabs) }
 
     // The tabs stay open while the form changes.
     parts = revised(edit rng, parts)
     session = Wizard.resume(Form.new(parts), session.draft())
-    plain.change_form(parts)
+    model.change_form(parts)
   }
 }
 
 test "a wizard agrees with the model when steps move to other lists" (seed: u64) {
   var rng = random.new(seed), tabs = List<Tab>()
   versions = versions_with_moves(edit rng, 6)
-  var session = start(versions[0]), plain = Model { parts: versions[0] }
+  var session = start(versions[0]), model = Model { parts: versions[0] }
   for parts in versions {
     session = Wizard.resume(Form.new(parts), session.draft())
-    plain.change_form(parts)
-    expect_same(session, plain)
-    for _ in 0..12 { act_with_tabs(edit rng, edit session, edit plain, edit tabs) }
+    model.change_form(parts)
+    expect_same(session, model)
+    for _ in 0..12 { act_with_tabs(edit rng, edit session, edit model, edit tabs) }
   }
 }
 
 test "a wizard agrees with the model when it's cancelled from a list shown earlier" (seed: u64) {
   var parts = random_parts(seed)
-  var rng = random.new(~seed), session = start(parts), plain = Model { parts }
+  var rng = random.new(~seed), session = start(parts), model = Model { parts }
   for _ in 0..3 {
     for _ in 0..8 {
       shown = session.changes()
-      for _ in 0..rng.below(3) { act_on_both(edit rng, edit session, edit plain) }
-      expect_same_outcome(edit session, edit plain, :cancel(shown), none)
-      for _ in 0..3 { act_on_both(edit rng, edit session, edit plain) }
+      for _ in 0..rng.below(3) { act_on_both(edit rng, edit session, edit model) }
+      expect_same_outcome(edit session, edit model, :cancel(shown), none)
+      for _ in 0..3 { act_on_both(edit rng, edit session, edit model) }
     }
 
     parts = revised(edit rng, parts)
     session = Wizard.resume(Form.new(parts), session.draft())
-    plain.change_form(parts)
+    model.change_form(parts)
   }
 }
 
@@ -172,52 +172,52 @@ fn complete(edit rng: Rng, edit session: Wizard<Text>) {
   expect session.can_finish()
 }
 
-fn act_on_both(edit rng: Rng, edit session: Wizard<Text>, edit plain: Model) {
+fn act_on_both(edit rng: Rng, edit session: Wizard<Text>, edit model: Model) {
   action = random_action(edit rng, session)
-  expect_same_outcome(edit session, edit plain, action, none)
+  expect_same_outcome(edit session, edit model, action, none)
 }
 
 // Also opens a page in a new tab, and replies from one of the tabs.
 fn act_with_tabs(
   edit rng: Rng,
   edit session: Wizard<Text>,
-  edit plain: Model,
+  edit model: Model,
   edit tabs: List<Tab>,
 ) {
-  act_on_both(edit rng, edit session, edit plain)
-  if rng.choice(plain.sheets()) is some(sheet) {
+  act_on_both(edit rng, edit session, edit model)
+  if rng.choice(model.sheets()) is some(sheet) {
     page = session.route().first_where(each => each.key == sheet.key) else panic("they agree")
     tabs.push(Tab { page, sheet })
   }
 
   if rng.choice(tabs) is some(tab) {
-    expect_same_outcome(edit session, edit plain, random_entry(edit rng, tab.page.key), tab)
+    expect_same_outcome(edit session, edit model, random_entry(edit rng, tab.page.key), tab)
   }
 }
 
 fn expect_same_outcome(
   edit session: Wizard<Text>,
-  edit plain: Model,
+  edit model: Model,
   action: Action,
   tab: read Tab?,
 ) {
   shown: PageRecord<Text>? = tab?.page.record()
   before = session.draft()
-  sheets = plain.sheets()
+  sheets = model.sheets()
   foreseen = preview(session, action, shown)
   outcome = act(edit session, action, shown)
-  expect outcome == act_on_model(edit plain, action, tab?.sheet)
+  expect outcome == act_on_model(edit model, action, tab?.sheet)
   expect outcome == :taken or session.draft() == before
-  expect_same(session, plain)
+  expect_same(session, model)
   match foreseen {
-    some(:listed(list)) => expect outcome == :taken and list == compare(sheets, plain.sheets())
+    some(:listed(list)) => expect outcome == :taken and list == compare(sheets, model.sheets())
     some(:refused(refusal)) => expect outcome == :refused(refusal)
     none => {}
   }
 }
 
-fn expect_same(session: Wizard<Text>, plain: Model) {
-  sheets = plain.sheets()
+fn expect_same(session: Wizard<Text>, model: Model) {
+  sheets = model.sheets()
   expect session.route().size == sheets.size
   for at, page in session.route() {
     expect page.key == sheets[at].key and state_of(page) == sheets[at].state
@@ -227,12 +227,12 @@ fn expect_same(session: Wizard<Text>, plain: Model) {
     expect (at < session.reachable().size) == (obstacle(sheets, at) is none)
   }
 
-  expect session.current()?.key == sheets.get(plain.position)?.key
-  expect session.can_cancel() == (plain.cancelled() is not none)
-  expect session.changes() == plain.changes()
+  expect session.current()?.key == sheets.get(model.position)?.key
+  expect session.can_cancel() == (model.cancelled() is not none)
+  expect session.changes() == model.changes()
   expect session.progress().done == sheets.count(sheet => sheet.state is :given | :skipped)
 
-  kept = Set.of(plain.answers.keys().map(topic => topic.key))
+  kept = Set.of(model.answers.keys().map(topic => topic.key))
   aside = kept.difference(Set.of(sheets.map(sheet => sheet.key)))
   expect Set.of(session.set_aside()) == aside and session.set_aside().size == aside.size
 
@@ -300,8 +300,8 @@ fn in_model_order(refusal: Refusal) -> Refusal {
   :out_of_date(key, changed.sorted_by(other => "{other}"))
 }
 
-fn act_on_model(edit plain: Model, action: Action, shown: Sheet?) -> Outcome {
-  is_taken = plain.act(action, shown) catch refusal { return :refused(refusal) }
+fn act_on_model(edit model: Model, action: Action, shown: Sheet?) -> Outcome {
+  is_taken = model.act(action, shown) catch refusal { return :refused(refusal) }
   if is_taken { :taken } else { :at_first_page }
 }
 
