@@ -1,5 +1,5 @@
 import wizard { Answers, Condition, Section, Step, StepKey, Wizard }
-import ./helpers { fill, finished, plain, route, set_aside, start }
+import ./support/helpers { fill, finished, plain, route, set_aside, start }
 
 fn employment() -> Wizard<Text> {
   start([

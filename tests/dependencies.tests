@@ -1,5 +1,5 @@
 import wizard { Step, StepKey, Wizard }
-import ./helpers { fill, finished, plain, reachable, start, status }
+import ./support/helpers { fill, finished, plain, reachable, start, status }
 
 fn filled_in() -> Wizard<Text> {
   var session = start([

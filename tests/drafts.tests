@@ -3,7 +3,7 @@
 import bytes
 import json
 import wizard { Answers, Draft, Form, Part, Step, StepKey }
-import ./helpers {
+import ./support/helpers {
   fill, finished, list, place, plain, reloaded, repeat, route, set_aside, start, status,
 }
 

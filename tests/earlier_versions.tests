@@ -2,12 +2,12 @@
 import bytes
 import json
 import wizard { Answers, Form, PageRecord, StepKey, Wizard }
-import ./ages { adult_of_17, age, ages_of, eligibility_of, expect_child_of_17_to_mark }
-import ./application { application, expect_p1_to_be_erased }
-import ./apps { App }
-import ./helpers { finished, place, plain, reloaded, status }
-import ./household { currency, household, rent }
-import ./samples {
+import ./support/ages { adult_of_17, age, ages_of, eligibility_of, expect_child_of_17_to_mark }
+import ./support/application { application, expect_p1_to_be_erased }
+import ./support/apps { App }
+import ./support/helpers { finished, place, plain, reloaded, status }
+import ./support/household { currency, household, rent }
+import ./support/samples {
   before_basis_lists, before_changes, before_erasing, before_slot_lists, without_basis_lists,
 }
 

@@ -1,10 +1,10 @@
 // Erasing what has been taken back, in an app that may save and resume between any two calls.
 import json
 import wizard { Form, Step, StepKey, Wizard }
-import ./application { application, expect_p1_to_be_erased, traces }
-import ./apps { App }
-import ./helpers { fill, place, set_aside, status }
-import ./household { currency, note, pay, people, rent, rents }
+import ./support/application { application, expect_p1_to_be_erased, traces }
+import ./support/apps { App }
+import ./support/helpers { fill, place, set_aside, status }
+import ./support/household { currency, note, pay, people, rent, rents }
 
 fn on_review() -> App {
   var app = App(Form.new(application()), ["GBP", "yes", "800"])

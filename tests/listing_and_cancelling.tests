@@ -2,9 +2,9 @@
 import bytes
 import json
 import wizard { Difference, Draft, Form, Step, StepKey, Wizard }
-import ./apps { App }
-import ./helpers { fill, finished, place, plain, set_aside, start, status }
-import ./household { currency, household, note, on_review, pay, people, rent, rents, told }
+import ./support/apps { App }
+import ./support/helpers { fill, finished, place, plain, set_aside, start, status }
+import ./support/household { currency, household, note, on_review, pay, people, rent, rents, told }
 
 fn app_on_review() -> App { App.resume(Form.new(household()), on_review().draft()) }
 

@@ -2,9 +2,11 @@
 import json
 import random { Rng }
 import wizard { Form, Part, Status, Step, StepKey, Wizard }
-import ./ages { adult_of_17, age, ages_of, eligibility_of, eligible, expect_child_of_17_to_mark }
-import ./apps { App, Reply, Storage }
-import ./helpers { fill, list, place, plain, reloaded, repeat, status }
+import ./support/ages {
+  adult_of_17, age, ages_of, eligibility_of, eligible, expect_child_of_17_to_mark,
+}
+import ./support/apps { App, Reply, Storage }
+import ./support/helpers { fill, list, place, plain, reloaded, repeat, status }
 
 fn mileage(outer: Str, inner: Str) -> Form<Text> {
   Form.new([list("cars"), list("people"), repeat(outer, [repeat(inner, [plain("miles")])])])

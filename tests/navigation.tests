@@ -1,5 +1,5 @@
 import wizard { StepKey, Wizard }
-import ./helpers { fill, finished, place, plain, reachable, start }
+import ./support/helpers { fill, finished, place, plain, reachable, start }
 
 fn three_steps() -> Wizard<Text> { start([plain("name"), plain("town"), plain("job")]) }
 

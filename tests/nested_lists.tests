@@ -1,9 +1,9 @@
 // Follows one form with a list inside a list through progress, a change, erasing and a later form.
 import json
 import wizard { Form, Part, Section, Step, StepKey, Wizard }
-import ./apps { App }
-import ./helpers { fill, list, place, plain, repeat, set_aside, status }
-import ./household { told }
+import ./support/apps { App }
+import ./support/helpers { fill, list, place, plain, repeat, set_aside, status }
+import ./support/household { told }
 
 const total = StepKey("total")
 

@@ -1,8 +1,8 @@
 // Replies that come from a page that was drawn earlier, as in an old tab.
 import wizard { Form, Step, StepKey, Wizard }
-import ./apps { App, Reply, Storage, Tab }
-import ./helpers { fill, list, plain, repeat, start, status }
-import ./household { currency, not_negative, note, pay, people }
+import ./support/apps { App, Reply, Storage, Tab }
+import ./support/helpers { fill, list, plain, repeat, start, status }
+import ./support/household { currency, not_negative, note, pay, people }
 
 test "an amount that was typed in pounds isn't sent in as euros" {
   var session = start([plain("currency"), :step(Step { id: "pay", depends_on: ["currency"] })])

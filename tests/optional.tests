@@ -1,5 +1,5 @@
 import wizard { Step, StepKey, Wizard }
-import ./helpers { fill, finished, place, plain, reachable, start, status }
+import ./support/helpers { fill, finished, place, plain, reachable, start, status }
 
 fn at_phone() -> Wizard<Text> {
   var session = start([

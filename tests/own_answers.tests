@@ -2,9 +2,9 @@
 import bytes
 import json
 import wizard { Draft, Form, PageRecord, Step, StepKey, Wizard }
-import ./apps { App, Reply, Tab }
-import ./helpers { list, place, plain, repeat, status }
-import ./household { currency, note, people, rent }
+import ./support/apps { App, Reply, Tab }
+import ./support/helpers { list, place, plain, repeat, status }
+import ./support/household { currency, note, people, rent }
 
 fn name(person: Str) -> StepKey { StepKey("name", [person]) }
 

@@ -1,5 +1,5 @@
-import ./helpers { fill, start }
-import ./household { currency, household, note, on_review, pay, people, rent, rents, told }
+import ./support/helpers { fill, start }
+import ./support/household { currency, household, note, on_review, pay, people, rent, rents, told }
 
 test "a preview lists the route's pages in order, and then those that would leave it" {
   session = on_review()

@@ -1,5 +1,5 @@
 import wizard { Condition, Section, Step, StepKey, Wizard }
-import ./helpers { fill, list, plain, repeat, start, words }
+import ./support/helpers { fill, list, plain, repeat, start, words }
 
 fn shown(session: Wizard<Text>) -> Text { "{session.progress()}, {session.progress().percent()}%" }
 

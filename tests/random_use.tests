@@ -1,10 +1,10 @@
 import json
 import random { Rng }
 import wizard { Difference, Draft, Form, Page, PageRecord, Progress, Refusal, StepKey, Wizard }
-import ./helpers { route, start }
-import ./model { Action, Model, Sheet, State, by_key, compare, obstacle }
-import ./random_forms { random_answer, random_parts, revised, versions_with_moves }
-import ./samples { without_basis_lists }
+import ./support/helpers { route, start }
+import ./support/model { Action, Model, Sheet, State, by_key, compare, obstacle }
+import ./support/random_forms { random_answer, random_parts, revised, versions_with_moves }
+import ./support/samples { without_basis_lists }
 
 type Outcome = taken | at_first_page | refused(Refusal)
 type Preview = listed(List<Difference<Text>>) | refused(Refusal)

@@ -1,5 +1,5 @@
 import wizard { Step, StepKey, Wizard }
-import ./helpers { fill, place, plain, start }
+import ./support/helpers { fill, place, plain, start }
 
 fn at_review() -> Wizard<Text> {
   var session = start([

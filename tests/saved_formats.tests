@@ -2,8 +2,8 @@
 // let a marked answer through.
 import json
 import wizard { Form, Step, StepKey, Wizard }
-import ./ages { adult_of_17 }
-import ./helpers { fill, list, plain, repeat, start }
+import ./support/ages { adult_of_17 }
+import ./support/helpers { fill, list, plain, repeat, start }
 
 test "the saved format of a draft stays the same" {
   var session = start([list("a"), repeat("a", [plain("b")]), plain("c")])

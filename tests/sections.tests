@@ -1,5 +1,7 @@
 import wizard { Answers, Step, StepKey, Wizard }
-import ./helpers { fill, finished, list, place, plain, repeat, route, set_aside, start, status }
+import ./support/helpers {
+  fill, finished, list, place, plain, repeat, route, set_aside, start, status,
+}
 
 fn household() -> Wizard<Text> {
   var session = start([

@@ -4,7 +4,7 @@ import bytes
 import json
 import random { Rng }
 import wizard { Form, Part, Step, Wizard }
-import ./helpers { repeat, words }
+import ./support/helpers { repeat, words }
 
 // Every step is optional, and a later version drops the note and moves the pay to another list.
 fn form(is_later: Bool) -> Form<Text> {
