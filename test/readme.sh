@@ -6,11 +6,8 @@ rm -rf "$folder"
 mkdir -p "$folder"
 
 # Inside the package, it's imported without the scope that `stet add` gives it.
-sed 's,^import forms/wizard ,import wizard ,' README.md | awk -v folder="$folder" '
-  /^```stet$/ { file = folder "/example_" ++count ".stet"; next }
-  /^```$/ { file = ""; next }
-  file { print > file }
-'
+sed 's,^import forms/wizard ,import wizard ,' README.md |
+  awk -v folder="$folder" -f test/extract_examples.awk
 
 for example in "$folder"/example_*.stet; do
   # What a line prints is in the comment at its end, or else in the one above it.

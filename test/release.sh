@@ -28,12 +28,7 @@ release() {
   diff built.txt released.txt
 }
 
-awk '
-  /^```stet$/ { file = "../example_" ++count ".stet"; next }
-  /^```$/ { file = ""; next }
-  file { print > file }
-' "$package/README.md"
-
+awk -v folder=.. -f "$package/test/extract_examples.awk" "$package/README.md"
 for example in ../example_*.stet; do
   release "$example" < "$example"
 done
