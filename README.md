@@ -1,15 +1,28 @@
 # wizard
-A Stet package that guides someone through a long form whose steps depend on earlier answers. You declare the steps and draw the pages. It works out the live route, sets aside answers that no longer apply, and brings them back when their branch returns. After a change from the review page, it revisits only the steps that the change affected, and can list what the change did or cancel it. On request, it erases the answers that someone has taken back.
+This Stet package guides someone through a long form whose steps depend on earlier answers. You declare the steps and draw the pages. The package works out which pages apply, keeps people from passing one that they haven't finished, and gives you the answers at the end. When someone changes an answer from the final review page, it takes them only to the pages that the change affected.
 
 Add it with `stet add DIR forms/wizard`, where DIR is this folder.
 
+## Guiding someone through a form
+Declare a `Form` once, and make a `Wizard` for each person who fills it in. Show the page that `current()` returns, and pass their reply to `answer`. When there's no current page they're on the review, where you list the answers and call `finish`.
+
 ```stet
-import forms/wizard { Form, Section, Step, StepKey, Wizard }
+import forms/wizard { Form, Page, Section, Step, StepKey, Wizard }
 
 // An answer is your own type. A page with several fields would hold a record.
 type Reply = yes | no | word(Text) | amount(Int) | people(List<Text>)
 
 fn person_ids(reply: Reply) -> List<Text> { if reply is :people(ids) { ids } else { [] } }
+
+// A real app would draw the page here, and wait for the reply.
+fn ask(page: Page<Reply>) -> Reply {
+  match page.key.step {
+    "currency" => :word("GBP")
+    "people" => :people(["p1", "p2"])
+    "works" => if page.key.items == ["p1"] { :yes } else { :no }
+    else => :amount(900)
+  }
+}
 
 fn main() {
   form = Form<Reply>.new([
@@ -25,15 +38,10 @@ fn main() {
   ])
 
   var session = Wizard.new(form)
-  session.answer(StepKey("currency"), :word("GBP"))
-  session.answer(StepKey("people"), :people(["p1", "p2"]))
-  Console.print("{session.progress()}")  // 2 of up to 6
+  while session.current() is some(page) { session.answer(page.key, ask(page)) }
+  Console.print("{session.progress()}")  // 5 of 5
 
-  session.answer(StepKey("works", ["p1"]), :yes)
-  session.answer(StepKey("pay", ["p1"]), :amount(900))
-  session.answer(StepKey("works", ["p2"]), :no)
-
-  // From the review page, change the currency. Only the pay is asked again.
+  // From the review page, they change the currency. Only the pay is asked again.
   session.go_to(StepKey("currency"))
   session.answer(StepKey("currency"), :word("EUR"))
   if session.current() is some(page) { Console.print("{page.key}") }  // pay[p1]
@@ -43,50 +51,82 @@ fn main() {
 }
 ```
 
-demo/ has a form to fill in at the terminal. Build it with `stet build demo/main.stet -o tmp/demo`, and run `tmp/demo`. There, `/changes` lists what a change did, `/cancel` cancels it, and `/erase` erases what has been taken back.
+The pages that apply now are the *route*. If a page leaves the route, its answer is *set aside*, and comes back when the page does. If something that an answer depends on changes, the answer is *marked*, and has to be confirmed or given again.
 
-## Declaring a form
-A part may only refer to steps before it. `Form.new` fails with a `FormError` if one doesn't, or if an id is used twice.
+To try a form at the terminal, run `stet build demo/main.stet -o tmp/demo`, and then `tmp/demo`.
 
+### Declaring the form
 | A `Step`'s field | What it does |
 |-|-|
 | `when` | Puts the step on the route only if a condition holds: `:answered(id)`, `:equals(id, answer)`, `:matches(id, function)`, `:computed(ids, function)`, or `:all_of`, `:any_of` or `:none_of` a list of conditions. |
-| `depends_on` | Marks the answer for confirmation when these steps' answers change, or a later form makes them about another list's items. A step that `when` reads isn't a dependency unless it's listed here too. |
+| `depends_on` | Marks the answer when these steps' answers change. A step that `when` reads only counts if it's listed here too. |
 | `is_required` | If false, lets the step be skipped. |
-| `validate` | Is given an answer and the dependencies' answers, and says what's wrong. Without it, a step takes any case of your type. |
-| `items` | Makes the step a list, by giving the ids of the items in its answer. To add or remove a person, answer the step again. |
+| `validate` | Is given an answer and its dependencies' answers, and says what's wrong. Without it, a step takes any case of your type. |
+| `items` | Makes the step a list, by giving the ids of the items in its answer. |
 
 A `Section` gives several parts one `when`, or repeats them `for_each` item of a list. Sections can nest, and several can repeat over one list. Inside those, a repeated step's id means the same item's answer. Elsewhere it means every item's, so `:equals("works", :yes)` there asks whether anyone works.
 
-**Give each item an id that stays with it,** and not its position. Answers are kept under the id, so an id that's used again gets its old answers back, unless they've been erased.
+- A part may only refer to earlier steps. `Form.new` fails with a `FormError` if one doesn't, or if an id is used twice.
+- **Give each item an id that stays with it,** and not its position. An id that's used again gets its old answers back, unless they've been erased.
+- **Write `items`, conditions and validators to cope with any answer.** One from a draft reaches them even if its own step now refuses it.
 
-**Write `items`, conditions and validators to cope with any answer.** One from a draft reaches them even if its own step's validator now refuses it.
-
-## Using a wizard
+### The calls
 | Call | What it does |
 |-|-|
-| `current()` | Returns the `Page` to show, or none on the review page. |
-| `route()`, `reachable()` | Return the live route's pages, and those that can be opened now. |
-| `progress()` | Returns how many steps are done, on the route and still possible. It prints as "2 of 6", "2 of up to 6" or "2 of about 6", and has a `percent()`. |
-| `set_aside()` | Lists the steps whose answers are kept off the route. |
-| `answer(key, answer)`, `confirm(key)`, `skip(key)` | Give, keep or erase a reachable step's answer, and move on. Each can also take `shown`, to refuse a page that's out of date. |
-| `preview_answer(key, answer)`, `preview_skip(key)` | List what the call would do, without making it. Each can also take `shown`. |
-| `changes()`, `can_cancel()`, `cancel()` | List what a change from the review did, say whether there's one to cancel, and cancel it. |
-| `erase_taken_back()` | Erases every answer in the draft but the present ones on the route. |
+| `route()`, `reachable()` | Return the route's pages, and those that can be opened now. |
+| `answer(key, answer)`, `confirm(key)`, `skip(key)` | Give, keep or remove a page's answer, and move on. These three are the *replies*. |
 | `back()`, `go_to(key)`, `go_to_review()` | Move without changing an answer. |
-| `can_finish()`, `finish()` | Say whether the form is complete, and return the `Answers` on the live route. |
+| `progress()` | Prints as "2 of 6", "2 of up to 6" or "2 of about 6", and has a `percent()`. |
+| `set_aside()` | Lists the pages whose answers are set aside. |
+| `can_finish()`, `finish()` | Say whether the form is complete, and return the `Answers` on the route. |
 | `draft()`, `Wizard.resume(form, draft)` | Save and carry on, even if the form has changed since. |
 
-A page's `status` is `:unanswered`, `:answered(answer)`, `:skipped` or `:needs_confirmation(answer, changed)`. It's `:invalid(answer, reason)` if the form no longer takes the answer, as may happen to one from a draft. A call that isn't allowed fails with a `Refusal`.
+A call that isn't allowed fails with a `Refusal`. A page's `status` is `:unanswered`, `:answered(answer)`, `:skipped` or, if it's marked, `:needs_confirmation(answer, changed)`. It's `:invalid(answer, reason)` if the form no longer takes the answer.
 
-A `Draft` can be written as JSON or bytes if your answer type can. It holds answers that were set aside, those that the last change overwrote, and earlier values of dependencies, so keep it private and submit only what `finish` returns. `erase_taken_back` removes all three.
+You can write a `Draft` as JSON or bytes if your answer type allows it, and the same goes for the records and lists below. A draft also holds answers that were set aside or overwritten, so **keep it private, and submit only what `finish` returns.**
 
-**A draft from an earlier version doesn't say which lists its dependencies were in.** They're worked out when it's first resumed, from the lists that it has those answers under. If it has them under several, because the step had already moved and been answered again, it can't tell which was meant, and takes that form's. An answer that was about the other list's item then isn't marked while the two answers are equal. Nor is it if the earlier version had erased the other's. To avoid that, resume and save such drafts under their own form, with this version, before you move a step.
+Each reply or jump works out the whole route again, which takes about a millisecond for 1,000 pages. Each page keeps a copy of its dependencies' answers, so a repeated step that depends on a whole list grows with the square of its length. With 250 items that each depend on 250 answers, a reply takes about 40 ms and the draft is 2 MB.
 
-Each answer or jump works out the whole route again, which takes about a millisecond for 1,000 pages. Each page keeps a copy of its dependencies' answers, so a repeated step that depends on a whole list costs time and space in proportion to the square of its length. With 250 items that each depend on 250 answers about another list, an answer takes about 40 ms and the draft is 2 MB.
+## Pages that go out of date
+**If answers can change while a page is open, hand in what the page showed.** Every web app needs to, since a second tab or the Back button can submit an old page, and so does an app with several windows or devices. Keep `page.record()` when you draw the page, and pass it to the reply as `shown`.
+
+```stet
+import forms/wizard { Form, PageRecord, Step, StepKey, Wizard }
+import json
+
+fn main() {
+  var session = Wizard.new(Form<Text>.new([
+    :step(Step { id: "currency" }),
+    :step(Step { id: "pay", depends_on: ["currency"] }),
+  ]))
+  session.answer(StepKey("currency"), "GBP")
+
+  // One request draws the pay page, and sends the record with it, as in a hidden field.
+  page = session.current() else return
+  hidden_field = json.encode(page.record())
+
+  // Another tab changes the currency.
+  session.answer(StepKey("currency"), "EUR")
+
+  // A later request takes the reply from the page that still says pounds.
+  shown = json.decode<PageRecord<Text>>(hidden_field)
+  session.answer(StepKey("pay"), "900", shown) catch refusal {
+    // the page for pay is out of date: currency changed after it was shown
+    Console.print("{refusal}")
+  }
+}
+```
+
+If the page is no longer as it was shown, the reply fails with `:out_of_date(key, changed)`, and you should draw the page again. `changed` names the dependencies that differ, and has `key` itself if the page's own answer does. It's empty if the record is another page's, or a later form has moved the step to other lists. Don't offer that reply again, since it may be about someone else.
+
+A change that was undone doesn't count, and a double click is harmless.
+
+- **With no record, nothing is checked.** So refuse a request whose record is missing or can't be read, and don't pass on the none from `try_decode`.
+- Keep a record for each page that you draw, and not one for the session. It holds answers, so keep it as private as the page.
+- **`finish` takes no record.** It returns the present answers, which an old review page may not have shown.
 
 ## Listing and cancelling a change
-Once the review has been seen, a change begins with the first answer, confirmation or skip that alters an answer or what it's based on. It's under way until they're next on the review.
+Once someone has seen the review, a *change* begins with the first reply that alters an answer or what it's based on. It's under way until they're next on the review. `changes()` lists what it did, and `cancel()` takes it back. `preview_answer` and `preview_skip` take the same arguments as their replies, and list what those would do without making them.
 
 ```stet
 import forms/wizard { Difference, Form, Step, StepKey, Wizard }
@@ -119,25 +159,18 @@ fn main() {
 }
 ```
 
-`cancel()` takes back the change that's under way, or on the review, the last one. Otherwise it fails with `:nothing_to_cancel`. Every answer, skip and mark goes back to how it was when the change began, on the route or set aside, and **what was entered since is dropped for good.** They land on the first page that isn't done, or else on the review. Only one change is remembered, and cancelling forgets it.
+Each `Difference` in a list has a page's `key` and a `kind`. The page was `:added` to the route, `:removed` from it, `:changed` to another answer, or `:reopened`, which means that it was done and now isn't. A changed page has its answers in `before` and `after`, and a removed one has `before`. The list follows the route, with the removed pages last.
 
-`changes()` compares the route as cancelling would leave it with the route now, and is empty if there's nothing to cancel. A preview compares the route now with the one that its call would leave. It works before the review too, and is refused just as the call would be. Both give at most one `Difference` for each `key`, in the route's order, and then the removed pages in their earlier order.
+`can_cancel()` is true while a change is under way, and on the review after one. Cancelling leaves them on the first page that isn't done, or else on the review.
 
-| Its `kind` | The page | Its answers |
-|-|-|-|
-| `:added` | Has joined the route. | |
-| `:removed` | Has left the route. | `before` is any that it had. |
-| `:changed` | Has another answer. | They're `before` and `after`, and a blank is none. |
-| `:reopened` | Has the same answer, but was done and now isn't. | |
-
-- **If answers can change while a list is showing, pass it to `cancel`.** If there's something to cancel but the list is now different, that fails with `:list_out_of_date`, and you should show it again. A list can be written as JSON or bytes whenever a draft can. As with a page's record, below, none means that nothing is checked.
-- The list doesn't show all that cancelling drops. It leaves out an added page's answer, a confirmation, and pages that are on neither route. So it can be empty when `can_cancel()` is true.
-- **A draft keeps the answers that a change overwrote until the next change begins, this one is cancelled, or the app calls `erase_taken_back`.** That includes one that was erased by a skip. There's no time limit, and reaching the review or calling `finish` doesn't remove them. One can stay even longer, as what another answer was based on.
-- A draft grows by one copy of each answer that the change overwrote, with what it was based on, and by the key of each that it added.
-- A change survives saving and resuming, even under another form. A draft from before this feature has nothing to cancel.
+- **Cancelling drops what was entered during the change, for good.** Only the last change is remembered.
+- **If answers can change while a list is showing, pass the list to `cancel`.** It fails with `:list_out_of_date` if the list is now different. With no list, nothing is checked.
+- A list doesn't show all that cancelling drops. It leaves out an added page's answer, a confirmation, and pages that are on neither route, so it can be empty when there's something to cancel.
+- **A draft keeps what a change overwrote,** even by a skip, until the next change begins, this one is cancelled, or you erase. There's no time limit, and `finish` doesn't remove it. An old answer can stay longer still, as what another was based on.
+- A change adds one copy of each answer that it overwrote to the draft, with what that was based on, and the key of each that it added.
 
 ## Erasing what has been taken back
-When someone asks for what they've taken back to be deleted, call `erase_taken_back()`, and save the new draft over the old one. Afterwards, the only answers in the draft are the present ones on the live route. The package never makes this call by itself.
+When someone asks you to delete what they've taken back, call `erase_taken_back()`, and save the new draft over the old one. The only answers left in it are the present ones on the route. You can call it at any point, and the package never calls it by itself.
 
 ```stet
 import forms/wizard { Form, Step, StepKey, Wizard }
@@ -160,112 +193,68 @@ fn main() {
 }
 ```
 
-**It can't reach the drafts, page records and lists of differences that your app has already stored or sent.** Delete those yourself, along with any backups. Resuming an earlier draft brings its answers back.
-
-- It erases every answer and skip that's off the route, whether its branch closed, its item was removed, or a later form dropped or moved its step. That includes a branch that's only closed for now, in the middle of a change. If the page comes back, it's unanswered.
-- It forgets the last change and what that overwrote, even if it's under way, so there's nothing to cancel. The next change begins as usual.
-- It erases the earlier values of dependencies, but **an answer that was marked still has to be confirmed.** Once the earlier value is gone, changing it back no longer removes the mark.
-- A mark still says which steps changed, so the earlier answer to a yes-or-no question can be guessed until the mark is dealt with. In its `changed`, a page that's off the route loses its items, so `pay[p1]` becomes `pay`. Don't assume that those keys have items.
-- It can be called at any point, and leaves them on the same page. Calling it again does nothing more.
-
-## Pages that go out of date
-**If answers can change while a page is open, hand in what the page showed.** Every web app needs to, since a second tab or the Back button can submit an old page, and so does one with several windows or devices. An app that shows one page at a time and draws it after each call, as the demo does, needn't.
-
-A page's `record()` is a `PageRecord` of what it shows. Keep it when you draw the page, and pass it to `answer`, `confirm` or `skip` as `shown`. It can be written as JSON or bytes whenever a draft can.
-
-```stet
-import forms/wizard { Form, PageRecord, Step, StepKey, Wizard }
-import json
-
-fn main() {
-  var session = Wizard.new(Form<Text>.new([
-    :step(Step { id: "currency" }),
-    :step(Step { id: "pay", depends_on: ["currency"] }),
-  ]))
-  session.answer(StepKey("currency"), "GBP")
-
-  // One request draws the pay page, and sends the record with it, as in a hidden field.
-  page = session.current() else return
-  hidden_field = json.encode(page.record())
-
-  // Another tab changes the currency.
-  session.answer(StepKey("currency"), "EUR")
-
-  // A later request takes the reply from the page that still says pounds.
-  shown = json.decode<PageRecord<Text>>(hidden_field)
-  session.answer(StepKey("pay"), "900", shown) catch refusal {
-    // the page for pay is out of date: currency changed after it was shown
-    Console.print("{refusal}")
-  }
-}
-```
-
-If the page is no longer as it was shown, the call and its preview fail with `:out_of_date(key, changed)`, and you should draw the page again.
-
-| What's different | `changed` |
-|-|-|
-| A dependency's answer is another, is gained or lost, or is now about another list's item. | Has the dependency's key. |
-| The page's own answer is another. Unanswered and skipped are the same blank. | Has `key`. |
-| A later form repeats the step over other lists, or nests them in another order. Or the record is another page's. | Is empty. Don't offer the reply again, since it may be about someone else. |
-
-A change that was undone doesn't count, nor does the order of a repeated step's answers. **A double click is harmless,** since the page's own answer doesn't count against giving the answer that it has now, or skipping it when it's blank now. A page that's off the route or past an unfinished one is refused as that first. Any objection to the reply itself comes last.
-
-- **With no record, nothing is checked,** and a reply is taken as based on the present dependencies, and as about the present form's lists. So refuse a request whose record is missing or can't be read, and don't pass on the none from `try_decode`.
-- **Keep a record for each page that you draw.** One for the whole session would be replaced by the next tab. It holds answers, so keep it as private as the page.
-- **If your app passed `page.dependencies` as `shown`,** pass `page.record()` instead, and keep and read it as a `PageRecord<A>` and not an `Answers<A>`. A record in the earlier form can't be read, so draw its page again. Also expect `changed` to have `key` itself, or to be empty.
+- **It can't reach the drafts, records and lists that you've already stored or sent.** Delete those yourself, along with any backups.
+- **It erases all that's off the route, even if nobody took it back.** That includes a step that a later form dropped or moved, and a branch that's closed for now, in the middle of a change. It also includes a branch that's only undecided, as when a later form adds a question before it. If such a page comes back, it's unanswered.
+- It forgets the last change, even one that's under way, so there's nothing to cancel.
+- A marked answer still has to be confirmed. Once a dependency's earlier answer is gone, changing it back no longer removes the mark.
+- **An earlier yes or no can still be guessed.** A mark says which steps changed, until it's dealt with. The draft's record for Back can give that away too, since it names the pages that a change led through.
+- In a mark, a page that's off the route loses its items, so `pay[p1]` becomes `pay`. Don't assume that those keys have items.
 
 ## Releasing an app
-An app with no claims of its own can be released with any form and any type of answer, since it doesn't have to prove the package's.
-
-An app that has any claim also proves some of the package's again, for its own types and functions, which takes a minute or two. That goes through for each example on this page, for forms with no list, and for floats, but it isn't certain to for every app. These are known not to be released:
-- An app with a claim that calls `erase_taken_back`, if its answer type both contains itself and holds floats, as `type Reply = amount(F64) | several(List<Reply>)` does. The prover knows too little about `==` on such a type.
-- An app that says `must not panic`, since the package has guards and recursion that are only checked at run time. `must only panic explicitly` is fine.
+An app with no claims of its own can be released with any form and any type of answer. One that has a claim also proves some of the package's again, which takes a minute or two. That works for each example on this page, and for floats, but it isn't certain to for every app. These are known not to be released:
+- An app that has a claim and erases, if its answer type both contains itself and holds floats, as `type Reply = amount(F64) | several(List<Reply>)` does.
+- An app that says `must not panic`, since some of the package's checks are made at run time. `must only panic explicitly` is fine.
 
 ## What's proved
+Stet's prover has shown the following for every form whose answers are `Int`s, whatever its conditions, validators and lists do.
+
 **The route**
-- The route has just the pages that the form asks for, in order: one for each step whose conditions hold, for each item of the lists around it. Conditions only see the answers on earlier pages of the route.
-- A page is required exactly if its step is. Its dependencies are the earlier pages' answers to the steps in `depends_on`, and it only counts as answered if its answer is valid.
-- No two pages share a key. Inside a section that repeats over a list, conditions and dependencies never see the answers about another item of that list.
-- An answer that has been accepted stays with the same items of the same lists, even if the form changes. A reply with a record is only accepted about the items and lists that its page was drawn for.
+- The route has just the pages that the form asks for, in order, and none twice. Each is required, validated and given its dependencies as its step declares.
+- Conditions and dependencies only see answers from earlier on the route. Inside a repeated section, they never see another item's answers from that list.
+- Nobody can get past a required page that they haven't finished, or past an answer that's marked or invalid. Every page up to the first of those can be opened, and `finish` succeeds exactly when nothing is in the way.
+- The result has every answer on the route, and no other.
+- Progress counts just the route's answered and skipped pages, and 100% means that they're all done.
 
 **Answers**
-- An answer is only added, changed or erased by a call that names its page, or by `cancel` or `erase_taken_back`. Whenever that page is on the route, it has the answer.
-- An answer is marked for confirmation exactly if its dependencies differ from when it was last given or confirmed, and `changed` lists just those. One that's now about another list's item differs, even with the same id and an equal answer. For an answer that was marked when the app erased, less is proved: see Erasing, below.
-- `set_aside()` lists just the keys that have an answer and are off the route. Making a draft and resuming it keeps every answer and what it was based on, even under another form. It only adds the lists that an earlier version didn't record.
-- The result has each answer on the route, and no other. Its `get` and `all` give only the answers to the step and items that you ask for.
+- An answer only changes by a reply to its own page, or by cancelling or erasing. Otherwise it's kept, even across a draft and another form. It's shown when its page is on the route, and listed as set aside when that key isn't.
+- An answer stays with the same items of the same lists, even if the form changes.
+- An answer is marked exactly if its dependencies have changed since it was last given or confirmed, and the mark names just those. A dependency that's now about another list's item has changed. Less is proved of a mark that was there at an erasing, as it says below.
 
-**Calls**
-- Nobody can open, answer or be on a page that's past an unfinished required one, or past an answer that's marked as invalid or for confirmation. `reachable()` lists all the pages that aren't past one of those, and `finish` succeeds exactly when the route has none.
-- If you pass `shown`, then `answer`, `confirm` and `skip` are refused as out of date exactly if the page is reachable, and the record is of another page or other lists, or its dependencies differ from those shown, or its own answer does and the reply doesn't just repeat the present answer or blank. The refusal names the page and just what differs. A page that has just been drawn is never out of date.
-- A reply that's accepted is based on just the dependencies in `shown`. It never confirms, replaces or erases an answer that the page didn't show, however old the page is.
-- On a reachable page that isn't out of date, `answer` is accepted exactly if the answer is valid, `confirm` if the page has an answer that's still valid, and `skip` if it's optional. Each leaves that page done.
-- They then move to the next page. Once the review has been seen, they move to the first page that isn't done, or else to the review. That page is always new to the route, wasn't done before, or depends on something that has changed.
-- `go_to` and `go_to_review` land where they're asked to. `back` moves to an earlier page, unless it's on the first.
-- A call that's refused changes nothing.
-- Progress counts just the route's answered and skipped steps, and 100% means that all of the route is done.
+**Replies**
+- A page that can be opened, and isn't out of date, takes any valid answer and no other. Its answer can be confirmed exactly if it's still valid, and it can be skipped exactly if it's optional. A call that's refused changes nothing.
+- A reply leaves its page done, and moves to the next. Once the review has been seen, it moves instead to the first page that isn't done, or to the review. That page is new, wasn't done before, or has dependencies that differ, if only in their order.
+- `go_to` and `go_to_review` land where they're asked to, and `back` moves to an earlier page if there is one.
+- With a record, a reply to a page that can be opened is refused as out of date exactly if the page's dependencies, its own answer or whom it's about differ from what was shown. The refusal names the answers that differ. The page's own answer doesn't count against a reply that gives it again, or that skips a page that's now blank.
+- So a reply with a record never confirms, replaces or removes an answer that its page didn't show. A page that has just been drawn is never out of date.
 
 **Changes**
-- Once the review has been seen, a change begins exactly when none is under way and a reply alters an answer, a skip or what one is based on. Unless it's cancelled or erased, it ends exactly on reaching the review. Making a draft and resuming it keeps what the change overwrote.
-- There's something to cancel exactly if a change is under way, or this is the review and the last one is remembered. `cancel` is refused if there isn't, or if it's given a list that differs from the present one, and is otherwise accepted. A fresh list is never out of date.
-- Cancelling puts back every answer and skip, with what it was based on, keeps no other, and forgets the change. It lands on the first page that isn't done, or else on the review. An answer that was given again after the change ended need only be `==` to the earlier one, as a Map in another order is.
-- `changes()` lists just the pages that differ from the route that `cancel` then leaves, each once, with the right kind and answers. It's empty if there's nothing to cancel. A preview does the same for its call, or gives the same refusal.
+- A change begins just when the section on changes says, and lasts until the review unless it's cancelled or erased. A draft keeps what it overwrote.
+- There's something to cancel exactly while a change is under way, or on the review if the last one is remembered. `cancel` is then refused only if its list is out of date, which a fresh list never is.
+- Cancelling puts back every answer and skip, with what it was based on, and keeps no other. If an equal answer was given after the change ended, such as a Map in another order, that one may stay.
+- `changes()` lists just the pages that cancelling would add, remove, give another answer or leave done again, each once and with the right kind and answers. A preview lists just what its reply would do, or gives the same refusal.
 
 **Erasing**
-- Afterwards, nothing is kept for a page that's off the route, and no change is remembered. Every answer that's left, including those that others are based on, is the present answer of a page on the route. A mark names no item of a page that's off the route.
-- The route has the same pages, with the same answers and dependencies, and each is still unanswered, answered, skipped, invalid or marked, as it was. They're on the same page, and can reach and finish just what they could before.
-- So an answer that was marked is still marked straight after erasing. That the mark then stays until it's dealt with, even if its dependencies change again, is only tested.
+- Afterwards, every answer in the draft is the present answer of a page on the route. No change is remembered, and no mark names an item of a page that's off the route.
+- The route keeps its pages and their answers, and each is still unanswered, answered, skipped, invalid or marked. They stay on the same page, and can reach and finish just what they could before.
 
-**Where the proofs stop.** They take as right the definitions of what a form asks for, which are declared.stet, `Condition.is_met` and `Step.accepts`. They cover `Int` answers with any validators, lists and conditions, and the demo's form. They don't rule out a panic, since some lookups, indexes and recursion depths are only checked at run time. Answers are kept apart by ids, so nothing stops an app from using one id for two people in a list. If a draft is from a version of this package that didn't record lists, its items are taken to be in the form's present lists.
+The proofs take the definitions of what a form asks for as right. Those are declared.stet, `Condition.is_met` and `Step.accepts`. They don't rule out a panic, since some lookups, indexes and recursion depths are only checked at run time. Nor can they tell if you use one id for two people.
 
-**The rest is only tested:**
-- which forms `Form.new` accepts, apart from its refusing an id that's used twice or a list inside itself
-- which `Refusal` a call gives, apart from `:out_of_date` and those of `cancel`, and the wording of messages
-- which page `back` and `resume` land on, and that only the optional steps that were passed count as skipped
-- the order of a list of differences, and how little a change adds to a draft
-- which dependencies a mark names after erasing, that erasing again does nothing more, and that no trace of an erased answer is in a draft's JSON or bytes
-- the forecast of steps to come, and that progress reaches 100%
-- which lists the dependencies in an earlier version's draft are taken to be in, and that it opens with the same marks
-- writing a draft, a page's record or a list of differences as JSON or bytes, and reading it back, including a draft from an earlier version
-- other types of answer, such as floats, where a NaN is refused
+## What's only tested
+- Answers of other types than `Int` are only tested, apart from some proofs for the demo's form. A NaN is refused.
+- Which forms `Form.new` accepts is only tested, apart from its refusing a repeated id or a list inside itself.
+- So are the wording of messages, and which `Refusal` a call gives, apart from `:out_of_date` and those of `cancel`.
+- So are the page that `back` or `resume` lands on, and that only the optional steps that were passed count as skipped.
+- So are the forecast of steps to come, and that progress reaches 100%.
+- So are the order of a list of differences, and how little a change adds to a draft.
+- After erasing, it's only tested that a mark stays through later changes, which dependencies it names, that erasing again does nothing more, and that the draft's JSON and bytes hold no erased answer.
+- Writing and reading drafts, records and lists is only tested. So is whom an earlier version's draft is taken to be about, and that it opens with the same marks.
 
-Besides examples, the tests compare the package with a plain model, on random forms and random use, including replies from old pages, cancelling from old lists, erasing, and drafts that are resumed under a changed form, or one whose steps have moved to other lists. test/readme.sh runs the examples on this page, and test/release.sh releases them and some other apps. slow/release_with_claim.sh does the same with a claim in each app. Run it by hand after changing a claim or a proof.
+Besides examples, the tests compare the package with a plain model, on random forms and random use. Scripts run the examples on this page, and release them as apps.
+
+## Upgrading from an earlier version
+Earlier drafts still open, and some of them lack what later versions record.
+- **A draft may not say which lists its items were in.** It takes those of the first form that repeats the step as deeply.
+- **A draft may not say which lists its dependencies were in.** They're worked out when it's first resumed, from the lists that it has those answers under. If a step had already moved and been answered again, the draft can't tell which list was meant, and takes that form's. An answer that was about the other list's item then isn't marked while the two answers are equal. Nor is it if the earlier version had erased the other's. To avoid that, resume and save such drafts under their own form, with this version, before you move a step.
+- A draft from before changes were remembered has nothing to cancel.
+- **If your app passed `page.dependencies` as `shown`,** pass `page.record()` instead, and keep it as a `PageRecord<A>`. An earlier record can't be read, so draw its page again. Also expect `changed` to have `key` itself, or to be empty.
+- **Going back to a version from before erasing isn't safe.** It loses the marks of an erased draft, so someone could finish without confirming those answers.
