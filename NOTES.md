@@ -15,31 +15,33 @@
 12. Erasing removes every answer that I've taken back from my draft, for good, and never loses or alters one on my live route.
 
 ## Other rules
-- A dependency has changed if its answer is different, or if it has gained or lost one, as by leaving the route. So has one that's now about another list's item, and a mark names its key once. Changing it back removes the mark, unless its earlier answer has been erased.
+**Answers and marks**
+- An answer is the same if it's `==`, as a Map in another order is.
+- A dependency has also changed if it has gained or lost its answer, as by leaving the route. A mark names each key once, and goes when the dependency is changed back.
 - A change only spreads as far as answers really change. If C depends on B and B on A, then changing A marks B, and C is only marked if B's answer then changes.
-- A step that a condition reads isn't a dependency. Changing an age from 30 to 31 doesn't reopen the steps for adults, unless they declare that they depend on it.
-- An optional answer that's marked blocks the way, until it's confirmed, changed or skipped.
-- An answer that's invalid or waiting to be confirmed still decides the route after it, so later pages don't vanish while it's corrected. An app's `items`, conditions and validators have to cope with any answer.
-- Only cancelling and erasing drop an answer that's set aside. Until then, a removed person's answers stay in the draft, and go to whoever is next given that id. An answer that's changed or skipped may also stay there, as what another was based on.
-- A page is out of date if a later form has added or dropped a dependency that has an answer, even if the page now depends on nothing.
-- A reply whose step has moved to other lists is refused first as off the route, or as past an unfinished step, and only otherwise as out of date.
-- An answer that holds a NaN is refused, since it never equals itself. If a draft brings one, a page that showed it can still replace it.
-- Jumping past an unanswered optional step skips it. A skipped step is offered again if its dependencies change.
-- During a change from the review, Back retraces the steps that the change led through. From the first of them, or from the review itself, it goes to the previous step on the route.
 - Reordering a list marks nothing, apart from the steps that depend on the list itself. But an answer becomes invalid if its validator refuses it in the new order.
+- An answer that's invalid or marked still decides the route after it, so later pages don't vanish while it's corrected.
+- A page's dependencies, and the answers that a condition or a validator is given, are in the order of the route.
 - A section can't repeat over a list inside another section that repeats over the same list.
+
+**Moving**
+- Jumping past an unanswered optional step skips it. A skipped step is offered again if its dependencies change, and after erasing, changing them back doesn't stop that.
+- During a change from the review, Back retraces the steps that the change led through. From the first of them, from the review itself, or after cancelling, it goes to the previous step on the route.
 - Progress may go down, when a list turns out to have several items or a change reopens steps.
+
+**Old pages**
+- A reply is refused first as off the route or past an unfinished step, even if its step has moved to other lists. Being out of date comes next, and any objection to the reply itself last.
+- A page is out of date if a later form has added or dropped a dependency that has an answer, even if the page now depends on nothing. The order of a repeated step's answers doesn't count.
+- In a record and in a list of differences, unanswered and skipped are the same blank.
+- If a draft brings an answer that holds a NaN, a page that showed it can still replace it.
+
+**Changes**
+- A skip begins a change if its page had never been answered or skipped, as when a later form adds an optional step. Passing over such a page begins nothing, but cancelling takes that skip back too.
+- A change that's undone by hand is still there to cancel, though its list is empty. The list is also empty when there's nothing to cancel.
+- A change ends if its draft resumes on the review. One that has ended doesn't start again if its draft resumes on a page, as when a later form adds a step.
+
+**Later forms**
+- A draft resumes on its page, or on the first one before it that isn't done. If its page has left the route, it resumes on the first that isn't done, or else on the review.
 - A draft's answers to steps that the form no longer has are set aside. A step that was skipped, and is now required, is asked again.
 - If a later form repeats a step over other lists, or nests them in another order, its pages are asked afresh. The earlier answers come back under a form that has the earlier lists. `set_aside()` gives each key once, and never one that's on the route.
-- A draft that doesn't record its items' lists takes those of the first form that repeats the step as deeply.
-- A draft that doesn't record its dependencies' lists opens with the same pages marked. If a step had moved and only some of its pages had been answered again, a mark names those too.
-- A page's dependencies, and the answers that a condition or a validator is given, are in the order of the route.
-- A draft resumes on its page, or on the first one before it that isn't done. If its page has left the route, it resumes on the first that isn't done, or else on the review.
-- A skip begins a change if its page had never been answered or skipped, as when a later form adds an optional step. Passing over such a page begins nothing, but cancelling takes that skip back too.
-- An answer is the same if it's `==`, as a Map in another order is. Giving it when no change is under way is no part of the last one, so cancelling leaves it as it was last given.
-- A change that's undone by hand is still there to cancel, though its list is empty.
-- A change ends if its draft resumes on the review. One that has ended doesn't start again if its draft resumes on a page, as when a later form adds a step.
-- In the list, a page that's unanswered is as blank as one that's skipped, so skipping it isn't listed.
-- After cancelling, Back goes to the previous step on the route.
-- Erasing removes no mark, and a skipped step that's being offered again still is. If the earlier answer behind either has been erased, it stays until that page is answered, confirmed or skipped.
-- After erasing, a mark names a dependency that's off the route by its step alone, since an item's id is part of a list's earlier answer.
+- In a draft that doesn't record its dependencies' lists, if a step had moved and only some of its pages had been answered again, a mark names those too.
