@@ -202,7 +202,7 @@ fn main() {
 
 ## Releasing an app
 An app with no claims of its own can be released with any form and any type of answer. One that has a claim also proves some of the package's again, which takes a minute or two. That works for each example on this page, and for floats, but it isn't certain to for every app. These are known not to be released:
-- An app that has a claim and erases, if its answer type both contains itself and holds floats, as `type Reply = amount(F64) | several(List<Reply>)` does.
+- An app that has a claim and erases, if its answer type both contains itself and holds floats, as `type Reply = amount(F64) | several(List<Reply>)` does. The same goes for a type that contains itself through a Map.
 - An app that says `must not panic`, since some of the package's checks are made at run time. `must only panic explicitly` is fine.
 
 ## What's proved

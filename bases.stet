@@ -1,7 +1,7 @@
 // What an answer is based on, in a way that means the same under any version of a form.
 // A basis comes from `Page.basis`, and is later compared with the page as it is then.
 import json { Json }
-import ./answers { Answers, StepKey }
+import ./answers { StepKey }
 import ./pages { Page }
 
 // For some repeated steps, the lists that each repeats over, outermost first.

@@ -4,7 +4,7 @@
 
 part proofs/declared
 
-import ./answers { Answers, Given, StepKey, answers_among, as_answers }
+import ./answers { Given, StepKey, answers_among, as_answers }
 import ./bases { has_lists_of, lists_of }
 import ./forms { Form, Index, Part, Section, declares, has_unique_ids }
 import ./pages { Page }

@@ -58,6 +58,19 @@ fn without_earlier_values<A: Owned + Copy + Equal>(
   // The ids in a key come from lists' answers, so one that's off the route only keeps its step.
   named = changed.map(key => if on_route.has(key) { key } else { StepKey(key.step) })
   lists = lists_of(kept, page.dependency_lists)
+
+  // These steps are for an app whose answers hold floats. See slow/release_with_claim.sh.
+  proof if entry.is_current(page) {
+    prove every key, _ in present { present.get(key) == earlier.get(key) }
+    prove every key, _ in present { kept.has(key) }
+    prove changed.is_empty()
+    prove every key, answer in present { answer == answer } by {
+      if earlier.get(key) is some(other) { equals_itself(answer, other) }
+    }
+
+    prove present == kept
+  }
+
   Entry {
     answer: entry.answer,
     based_on: Basis { by_key: kept, lists },
@@ -95,4 +108,10 @@ spec fn is_kept<A: Owned + Copy + Equal>(
   after.get(page.slot()) is some(entry)
     and identical(entry.answer, was.answer)
     and entry.is_current(page) == was.is_current(page)
+}
+
+// A NaN equals nothing, so an answer that equals another holds none.
+proof fn equals_itself<A: Owned + Copy + Equal>(answer: A, other: A) {
+  require answer == other
+  claim answer == answer
 }
