@@ -24,6 +24,8 @@ pub fn lists_of<A: Owned + Copy + Equal>(by_key: Map<StepKey, A>, known: StepLis
   var lists = StepLists()
   for key, _ in by_key {
     invariant every step, own in lists { known.get(step) == some(own) }
+
+    // Each key so far that has items has its step's lists.
     invariant every other, _ in by_key {
       _rest.has(other) or other.items.is_empty() or lists.has(other.step)
     }

@@ -65,6 +65,8 @@ proof fn dependencies_are_shown<A: Owned + Copy + Equal>(state: Filled<A>, pages
     if state.index.scopes.get(page.key.step) is some(lists) {
       seen = state.seen(before, Subject { lists, items: page.key.items })
       prove every each in seen { shows(pages, each.key, some(each.answer)) }
+
+      // The dependency is one of the answers that the page sees.
       prove any each in seen { each.key == key and identical(each.answer, answer) }
     }
   }

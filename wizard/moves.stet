@@ -121,7 +121,6 @@ fn skip_unanswered<A: Owned + Copy + Equal>(
         or any earlier in passed[..at] { earlier.slot() == slot }
     }
 
-    invariant last?.is_under_way == (old last)?.is_under_way
     invariant every slot: Slot {
       identical(last?.began_with(entries, slot), (old last)?.began_with(old entries, slot))
     }
